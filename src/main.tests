@@ -1,0 +1,89 @@
+// These tests run the real main on a simulated network, disk and clock.
+import tasks
+import server/scenarios { checkpoint, power_loss, send_sigterm, set_disk_fault, start, write_bytes }
+
+with scenarios
+
+fn with_server(scenario: fn()) {
+  scenarios.run(main, settings: ["--listen", "127.0.0.1:8090"], scenario)
+}
+
+// Sends a line on the named connection, which stays open, and returns all that arrives up to the
+// end of its reply.
+fn send(connection: Str, line: Str) -> Text {
+  reply = scenarios.write_bytes_until(connection, "{line}\n", 10s, so_far => {
+    so_far.bytes().utf8_lossy().lines().any(it => it.starts_with("OK") or it.starts_with("ERR"))
+  })
+
+  reply.bytes().utf8_lossy()
+}
+
+// Sends a line, and returns its reply's "OK", or its "ERR" and code.
+fn status(connection: Str, line: Str) -> Text {
+  last = copy (send(connection, line).lines().last() else "")
+  if last.starts_with("OK") { "OK" } else { last.cut(':').0 }
+}
+
+// Joins on a connection with the player's name, and returns the line that signs them in again.
+fn join(name: Str) -> Text {
+  reply = send(name, "join {name}")
+  reply.cut_text("come back with: ").1?.trim() else panic("{name} couldn't join")
+}
+
+test "a player comes back with their key, even after a power failure" {
+  with_server(() => {
+    resume = join("ann")
+    power_loss()
+    start([])
+    expect status("again", resume) == "OK"
+    expect status("again", resume) == "ERR signed_in"
+    expect status("other", "JOIN Ann") == "ERR taken"
+  })
+}
+
+test "a wrong key, or a visitor's line that isn't a command, closes the connection" {
+  with_server(() => {
+    _ = join("ann")
+    bobs_key = join("bob").cut_last(' ').1 else panic("no key")
+    for line in ["resume ann {bobs_key}", "resume nobody {bobs_key}", "HELO there"] {
+      reply = write_bytes(line, "{line}\njoin cy\n", 1s)
+      expect reply.is_closed() and not reply.bytes().contains("OK")
+    }
+
+    expect status("ann", "HELO there") == "ERR unknown"
+    expect status("ann", "quit") == "OK"
+  })
+}
+
+test "when several people ask for one name at once, one gets it" {
+  with_server(() => {
+    replies = simulate(only: [], () => tasks.map_index(3, i => status("client-{i}", "join ann")))
+    expect replies.sorted() == ["ERR taken", "ERR taken", "OK"]
+  })
+}
+
+test "the seats run out" {
+  with_server(() => {
+    for i in 0..state.max_players { _ = join("player-{i}") }
+    expect status("late", "join late") == "ERR full"
+  })
+}
+
+test "a request that can't be saved is refused, and works once there's room" {
+  with_server(() => {
+    set_disk_fault(:full)
+    expect status("ann", "join ann") == "ERR not_saved"
+    set_disk_fault(:ok)
+    expect status("ann", "join ann") == "OK"
+  })
+}
+
+test "a shutdown doesn't wait for an idle player" {
+  with_server(() => {
+    _ = join("ann")
+    since = checkpoint()
+    send_sigterm()
+    expect since.exit_codes() == [0]
+    expect checkpoint().at - since.at < 1000
+  })
+}

@@ -1,0 +1,10 @@
+// Why a request was refused. The client gets "ERR", the case's name and its message.
+pub table Refusal | message: Str {
+  unknown         | "there's no such command"
+  bad_name        | "a name is 1 to 20 letters, digits and hyphens"
+  taken           | "another player has that name"
+  full            | "every seat is taken"
+  wrong_key       | "that isn't the right key"
+  try_later       | "too many wrong keys, so wait a little"
+  signed_in       | "you're already signed in"
+}

@@ -1,0 +1,43 @@
+// Who is on a connection, and how they prove it.
+import codec
+import net
+import sha256
+import server/auth_throttle
+import server/rules
+import ./protocol { SignIn }
+import ./refusal { Refusal }
+import ./state { database, KeyHash }
+import ./words { Name }
+
+pub type Seat = visitor | player(name: Name, key: KeyHash)
+
+// Returns the seat, and what to tell the client.
+pub fn sign_in(socket: net.Conn, request: SignIn) -> (Seat, Text) {
+  match request {
+    :join(name) => {
+      key = new_key()
+      hash = sha256.sha256(key)
+      database.change(rules.no_caller(), (state, _) => state.join(name, hash))
+      (:player(name, hash), "welcome. If you're cut off, come back with: resume {name} {key}")
+    }
+    :resume(name, key) => {
+      hash = sha256.sha256(key)
+      origin = auth_throttle.from_conn(socket).unless_long_token_text(key)
+      check_outcome(auth_throttle.attempt(origin, () => {
+        if database.state().keys.get(name) == hash { some(name) } else { none }
+      }))
+
+      (:player(name, hash), "welcome back")
+    }
+  }
+}
+
+fn new_key() -> Text { codec.hex(Random.bytes(16)) }
+
+fn check_outcome<T: Owned>(outcome: auth_throttle.Outcome<T>) {
+  match outcome {
+    :valid(_) => {}
+    :invalid => fail Refusal.wrong_key
+    :try_later => fail Refusal.try_later
+  }
+}

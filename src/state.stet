@@ -1,0 +1,29 @@
+// The saved game.
+import server/saved_state
+import server/store
+import ./refusal { Refusal }
+import ./words { Name }
+
+// The spec's twenty, and a few to spare.
+pub const max_players = 24
+
+// The SHA-256 hash of the key with which a player signs in.
+pub type KeyHash = [u8; 32]
+
+pub type State { pub readonly keys: store.Table<Name, KeyHash> = store.Table() }
+
+pub State is store.Tables
+
+pub const database = saved_state.Database<State>.new()
+
+pub fn State.new() -> State { State {} }
+
+pub State is saved_state.Stored {
+  fn rules(_before: State, _after: State, edit _tx: saved_state.Tx) {}
+}
+
+pub fn State.join(edit self, name: Name, key: KeyHash) {
+  if @keys.has(name) { fail Refusal.taken }
+  if @keys.size() >= max_players { fail Refusal.full }
+  @keys.insert(name, key)
+}

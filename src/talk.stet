@@ -1,0 +1,78 @@
+// Handles one connection. A client hears of a change only once it's on disk.
+import error
+import net
+import server/listener
+import ./protocol
+import ./refusal { Refusal }
+import ./seats { Seat }
+
+const max_line_size = 1_024
+const greeting = "* Orders Sent on Horseback.\n"
+
+pub const options: listener.Options = listener.Options {
+  idle_timeout: 5m,
+  shutdown_timeout: 4s,
+  files_per_connection: 0,
+}
+
+type Session { seat: Seat = :visitor, is_over: Bool = false }
+
+pub fn handle_connection(edit connection: listener.Connection) {
+  var session = Session {}
+  connection.send(greeting)
+  while not session.is_over {
+    connection.mark_idle()  // A shutdown doesn't wait for a connection that is between requests.
+    line = connection.read_line(max_line_size)
+    status = session.respond(edit connection, line) catch e {
+      match e {
+        Refusal(refusal) => session.refuse(refusal)
+        error.Error(failure) => describe_failure(failure)
+      }
+    }
+
+    connection.send("{status}\n")
+  }
+}
+
+// Carries out a request, and returns the line that ends its reply.
+fn Session.respond(edit self, edit connection: listener.Connection, line: [u8]) -> Text {
+  match protocol.parse(line) {
+    :sign_in(request) => {
+      if @seat is not :visitor { fail Refusal.signed_in }
+      (seat, welcome) = seats.sign_in(connection.socket, request)
+      @seat = seat
+
+      // A player may only listen for an hour. TCP keepalive drops a dead connection.
+      connection.read_timeout = options.idle_timeout
+      connection.idle_timeout = forever
+      "OK {welcome}"
+    }
+    :quit => {
+      @is_over = true
+      "OK farewell"
+    }
+  }
+}
+
+fn Session.refuse(edit self, refusal: Refusal) -> Text {
+  // A visitor may be guessing keys or speaking another protocol, so their later lines mustn't run.
+  if @seat is :visitor and refusal is :unknown | :wrong_key | :try_later { @is_over = true }
+  "ERR {refusal.name}: {refusal.message}"
+}
+
+fn describe_failure(failure: error.Error) -> Text {
+  Log.line("can't save a change: {failure}")
+  if failure.had_no_effect() {
+    return "ERR not_saved: the relay couldn't save that, so try again"
+  }
+
+  "ERR unsure: the relay may or may not have saved that, so check before you try again"
+}
+
+pub fn send_goodbye(socket: net.Conn, reason: listener.EndReason) {
+  match reason {
+    :full => _ = Net.write(socket, "ERR busy: the relay has too many connections\n")
+    :too_long => _ = Net.write(socket, "ERR too_long: that line is too long\n")
+    :draining | :idle | :stopped(_) | :closed | :aborted => {}
+  }
+}

@@ -1,0 +1,11 @@
+// The text that players choose. Other people's terminals show it, so its types rule out anything
+// that could pass for a line from the relay.
+
+const max_name_size = 20
+
+// The name of a player or a company.
+pub type Name = Text where is_name(it)
+
+fn is_name(text: Str) -> Bool {
+  1 <= text.size <= max_name_size and text.bytes.all(c => c is 'a'..='z' | '0'..='9' | '-')
+}

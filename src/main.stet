@@ -1,18 +1,24 @@
-// horseback --listen HOST:PORT [--data DIR]
+// horseback --listen HOST:PORT [--data DIR] [--map FILE]
 //
 // The relay for a convention game in which messages travel by rider. README.md has the commands.
 import cli
+import io
 import net
 import system
 import tasks
+import server/config
 import server/listener
+import server/rules
 import server/saved_state
+import ./atlas { Atlas }
+import ./map_file
 import ./state { database }
 import ./talk
 
 data Options is cli.Cli {
   listen: net.Address,  // where players connect
   data: cli.File?,      // the folder that holds the game (data by default)
+  map: cli.File?,       // the map for a new game (there's one built in)
 }
 
 // The exit code is 2 for a bad setting, 3 if the data is in use, 4 if it's damaged, and 1 for any
@@ -21,8 +27,29 @@ fn main() {
   system.private_file_modes()  // so that this machine's other users can't read the dispatches
   options = cli.read<Options>("horseback")
   data: Path = options.data?.path() else "data"
+  given_map = if options.map is some(file) { some(read_map(file.path())) } else { none }
   with saved_state.Store = database.open_in(data) {
+    set_up_map(given_map)
     database.upkeep().run(() => serve(options.listen))
+  }
+}
+
+fn read_map(file: Path) -> Atlas {
+  text = io.read_text(file, map_file.max_file_size) catch e {
+    fail config.exit_error(2, "can't read the map: {e}")
+  }
+
+  map_file.parse(text) catch e { fail config.exit_error(2, "can't use the map: {e}") }
+}
+
+// A game keeps the map that it was created with, since its columns and riders are somewhere on it.
+fn set_up_map(given: Atlas?) {
+  saved = database.state().atlas
+  if saved.place_count() == 0 {
+    atlas = given else map_file.built_in()
+    database.change(rules.no_caller(), (state, _) => { state.atlas = Frozen.of(atlas) })
+  } else if given is some(atlas) and atlas != saved.value {
+    fail config.exit_error(2, "the saved game has another map, so use a new --data folder")
   }
 }
 

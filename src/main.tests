@@ -87,3 +87,28 @@ test "a shutdown doesn't wait for an idle player" {
     expect checkpoint().at - since.at < 1000
   })
 }
+
+test "a game keeps its own map, and won't start with another or a bad one" {
+  files: List<(Str, [u8])> = [
+    ("small", "| A-B\ncompany blue A\nroad A B 1\n"),
+    ("other", "company blue A\nroad A B 2\n"),
+    ("bad", "road A B\n"),
+  ]
+  scenarios.run(
+    main,
+    settings: ["--listen", "127.0.0.1:8090", "--map", "small"],
+    files: files,
+    scene: () => {
+      send_sigterm()
+      for name in ["other", "bad", "missing"] {
+        since = checkpoint()
+        start(["--listen", "127.0.0.1:8090", "--map", name])
+        expect since.exit_codes() == [2]
+      }
+
+      start(["--listen", "127.0.0.1:8090"])
+      expect send("ann", "map")
+        .ends_with("   A-B\n  A to B: 1 league\n  The blue company starts at A.\nOK\n")
+    },
+  )
+}

@@ -2,7 +2,7 @@
 import ./refusal { Refusal }
 import ./words { Name }
 
-pub type Request = sign_in(SignIn) | quit
+pub type Request = sign_in(SignIn) | map | quit
 
 pub type SignIn = join(name: Name) | resume(name: Name, key: Text)
 
@@ -12,6 +12,7 @@ pub fn parse(line: [u8]) -> Request {
   match (verb.lower_ascii()[..], rest.words().list()[..]) {
     ("join", [name]) => :sign_in(:join(parse_name(name)))
     ("resume", [name, key]) => :sign_in(:resume(parse_name(name), key))
+    ("map", []) => :map
     ("quit", []) => :quit
     else => fail Refusal.unknown
   }

@@ -1,6 +1,7 @@
 // The saved game.
 import server/saved_state
 import server/store
+import ./atlas { Atlas }
 import ./refusal { Refusal }
 import ./words { Name }
 
@@ -10,7 +11,10 @@ pub const max_players = 24
 // The SHA-256 hash of the key with which a player signs in.
 pub type KeyHash = [u8; 32]
 
-pub type State { pub readonly keys: store.Table<Name, KeyHash> = store.Table() }
+pub type State {
+  pub atlas: Frozen<Atlas> = Frozen.of(Atlas.new()),  // This is set once, as the game is created.
+  pub readonly keys: store.Table<Name, KeyHash> = store.Table(),
+}
 
 pub State is store.Tables
 

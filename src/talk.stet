@@ -5,6 +5,8 @@ import server/listener
 import ./protocol
 import ./refusal { Refusal }
 import ./seats { Seat }
+import ./state { database }
+import ./views
 
 const max_line_size = 1_024
 const greeting = "* Orders Sent on Horseback.\n"
@@ -27,6 +29,7 @@ pub fn handle_connection(edit connection: listener.Connection) {
       match e {
         Refusal(refusal) => session.refuse(refusal)
         error.Error(failure) => describe_failure(failure)
+        listener.EndReason(reason) => fail reason
       }
     }
 
@@ -47,6 +50,10 @@ fn Session.respond(edit self, edit connection: listener.Connection, line: [u8]) 
       connection.idle_timeout = forever
       "OK {welcome}"
     }
+    :map => {
+      send_lines(edit connection, views.map(database.state().atlas))
+      "OK"
+    }
     :quit => {
       @is_over = true
       "OK farewell"
@@ -58,6 +65,11 @@ fn Session.refuse(edit self, refusal: Refusal) -> Text {
   // A visitor may be guessing keys or speaking another protocol, so their later lines mustn't run.
   if @seat is :visitor and refusal is :unknown | :wrong_key | :try_later { @is_over = true }
   "ERR {refusal.name}: {refusal.message}"
+}
+
+// The lines of a reply are indented, so that none can pass for its end or for news.
+fn send_lines(edit connection: listener.Connection, lines: [Text]) {
+  connection.send(lines.map(line => "  {line}\n").join(""))
 }
 
 fn describe_failure(failure: error.Error) -> Text {

@@ -6,6 +6,9 @@ const max_name_size = 20
 // The name of a player or a company.
 pub type Name = Text where is_name(it)
 
+// A town's name keeps its capitals.
+pub type TownName = Text where is_name(it.lower_ascii())
+
 fn is_name(text: Str) -> Bool {
   1 <= text.size <= max_name_size and text.bytes.all(c => c is 'a'..='z' | '0'..='9' | '-')
 }

@@ -1,0 +1,44 @@
+const town_count = 5
+
+type Town = Int where 0 <= it < town_count
+type Length = Int where 1 <= it <= 6
+
+// The distances between towns by Floyd and Warshall's method, which knows nothing of milestones.
+fn plain_distances(roads: [(Town, Town, Length)]) -> List<List<Int>> {
+  var best = List.filled_by(town_count, a => List.filled_by(town_count, b => 999 * (a - b).abs()))
+  for (a, b, leagues) in roads {
+    best[a][b] = min(best[a][b], leagues)
+    best[b][a] = best[a][b]
+  }
+
+  for via in 0..town_count {
+    for a in 0..town_count {
+      for b in 0..town_count { best[a][b] = min(best[a][b], best[a][via] + best[via][b]) }
+    }
+  }
+
+  best
+}
+
+test "walking from town to town takes a step for each league of the shortest way" (
+  more: List<(Town, Town, Length)>,
+) {
+  var roads: List<(Town, Town, Length)> = [(0, 1, 4), (1, 2, 1), (2, 3, 6), (3, 4, 2)]
+  roads.extend(more.filter(((a, b, _)) => a != b).first_items(6))
+  var atlas = Atlas.new()
+  for (a, b, leagues) in roads { atlas.add_road(Road { from: "t{a}", to: "t{b}", leagues }) }
+
+  for a, row in plain_distances(roads) {
+    for b, expected in row {
+      var place = atlas.town("t{a}") else panic("no town"), steps = 0
+      goal = atlas.town("t{b}") else panic("no town")
+      expect atlas.leagues_between(place, goal) == expected
+      while place != goal {
+        place = atlas.step_toward(place, goal)
+        steps += 1
+      }
+
+      expect steps == expected
+    }
+  }
+}

@@ -1,4 +1,4 @@
-// horseback --listen HOST:PORT [--data DIR] [--map FILE]
+// REFEREE_KEY=… horseback --listen HOST:PORT [--data DIR] [--map FILE] [--pace 5s]
 //
 // The relay for a convention game in which messages travel by rider. README.md has the commands.
 import cli
@@ -14,11 +14,13 @@ import ./atlas { Atlas }
 import ./map_file
 import ./state { database }
 import ./talk
+import ./ticker
 
 data Options is cli.Cli {
   listen: net.Address,  // where players connect
   data: cli.File?,      // the folder that holds the game (data by default)
   map: cli.File?,       // the map for a new game (there's one built in)
+  pace: Duration = 5s,  // the real time that a turn takes
 }
 
 // The exit code is 2 for a bad setting, 3 if the data is in use, 4 if it's damaged, and 1 for any
@@ -26,11 +28,13 @@ data Options is cli.Cli {
 fn main() {
   system.private_file_modes()  // so that this machine's other users can't read the dispatches
   options = cli.read<Options>("horseback")
+  if options.pace < 10ms { fail config.exit_error(2, "--pace has to be at least 10ms") }
+  referee_key = config.token_from_env("REFEREE_KEY", "referee")
   data: Path = options.data?.path() else "data"
   given_map = if options.map is some(file) { some(read_map(file.path())) } else { none }
   with saved_state.Store = database.open_in(data) {
     set_up_map(given_map)
-    database.upkeep().run(() => serve(options.listen))
+    database.upkeep().run(() => serve(options.listen, options.pace, referee_key))
   }
 }
 
@@ -53,14 +57,15 @@ fn set_up_map(given: Atlas?) {
   }
 }
 
-fn serve(address: net.Address) {
+fn serve(address: net.Address, pace: Duration, referee_key: config.Tokens) {
   has_listened = listener.serve(
     address.host,
     address.port,
     talk.options,
     port => Console.line("listening on {address.line_with_port(port)}"),
-    connection => talk.handle_connection(edit connection),
+    connection => talk.handle_connection(edit connection, referee_key),
     talk.send_goodbye,
+    background: () => ticker.run(pace),
   )
   if not has_listened { tasks.quit(1) }
 }

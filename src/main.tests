@@ -1,11 +1,19 @@
 // These tests run the real main on a simulated network, disk and clock.
 import tasks
-import server/scenarios { checkpoint, power_loss, send_sigterm, set_disk_fault, start, write_bytes }
+import server/scenarios {
+  checkpoint, power_loss, send_sigterm, set_disk_fault, start, wait, write_bytes,
+}
 
 with scenarios
 
+const referee_key = "0123456789abcdef"
+
 fn with_server(scenario: fn()) {
-  scenarios.run(main, settings: ["--listen", "127.0.0.1:8090"], scenario)
+  scenarios.run(
+    main,
+    settings: ["REFEREE_KEY={referee_key}", "--listen", "127.0.0.1:8090"],
+    scenario,
+  )
 }
 
 // Sends a line on the named connection, which stays open, and returns all that arrives up to the
@@ -30,6 +38,15 @@ fn join(name: Str) -> Text {
   reply.cut_text("come back with: ").1?.trim() else panic("{name} couldn't join")
 }
 
+// Signs in on the connection "ref", and gives each of these rulings.
+fn referee(rulings: [Str]) {
+  expect status("ref", "referee {referee_key}") == "OK"
+  for ruling in rulings { expect status("ref", ruling) == "OK" }
+}
+
+// Returns what has been pushed to a connection since it was last read.
+fn receive(connection: Str) -> Text { write_bytes(connection, "", 100ms).bytes().utf8_lossy() }
+
 test "a player comes back with their key, even after a power failure" {
   with_server(() => {
     resume = join("ann")
@@ -45,7 +62,12 @@ test "a wrong key, or a visitor's line that isn't a command, closes the connecti
   with_server(() => {
     _ = join("ann")
     bobs_key = join("bob").cut_last(' ').1 else panic("no key")
-    for line in ["resume ann {bobs_key}", "resume nobody {bobs_key}", "HELO there"] {
+    for line in [
+      "resume ann {bobs_key}",
+      "resume nobody {bobs_key}",
+      "referee {bobs_key}",
+      "HELO there",
+    ] {
       reply = write_bytes(line, "{line}\njoin cy\n", 1s)
       expect reply.is_closed() and not reply.bytes().contains("OK")
     }
@@ -96,7 +118,7 @@ test "a game keeps its own map, and won't start with another or a bad one" {
   ]
   scenarios.run(
     main,
-    settings: ["--listen", "127.0.0.1:8090", "--map", "small"],
+    settings: ["REFEREE_KEY={referee_key}", "--listen", "127.0.0.1:8090", "--map", "small"],
     files: files,
     scene: () => {
       send_sigterm()
@@ -111,4 +133,25 @@ test "a game keeps its own map, and won't start with another or a bad one" {
         .ends_with("   A-B\n  A to B: 1 league\n  The blue company starts at A.\nOK\n")
     },
   )
+}
+
+test "only the referee runs the clock, and players are told as it starts and stops" {
+  with_server(() => {
+    _ = join("ann")
+    expect status("ann", "start") == "ERR not_referee"
+    expect status("visitor", "start") == "ERR not_referee"
+    referee(["start"])
+    expect receive("ann") == "* Day 1 06:00  The clock is running.\n"
+    expect status("late", "join late") == "ERR begun"
+    expect status("ref", "step") == "ERR not_paused"
+
+    wait(15s)
+    expect status("ref", "pause") == "OK"
+    wait(1m)
+    for ruling in ["step", "end"] { expect status("ref", ruling) == "OK" }
+    expect receive("ann")
+      == "* Day 1 07:00  The clock is stopped.\n* Day 1 07:20  The game is over.\n"
+    expect receive("visitor") == ""
+    expect status("ref", "start") == "ERR over"
+  })
 }

@@ -2,9 +2,11 @@
 import ./refusal { Refusal }
 import ./words { Name }
 
-pub type Request = sign_in(SignIn) | map | quit
+pub type Request = sign_in(SignIn) | ruling(Ruling) | map | quit
 
-pub type SignIn = join(name: Name) | resume(name: Name, key: Text)
+pub type SignIn = join(name: Name) | resume(name: Name, key: Text) | referee(key: Text)
+
+pub type Ruling = start | pause | step | end
 
 pub fn parse(line: [u8]) -> Request {
   text = line.utf8() else fail Refusal.unknown
@@ -12,6 +14,11 @@ pub fn parse(line: [u8]) -> Request {
   match (verb.lower_ascii()[..], rest.words().list()[..]) {
     ("join", [name]) => :sign_in(:join(parse_name(name)))
     ("resume", [name, key]) => :sign_in(:resume(parse_name(name), key))
+    ("referee", [key]) => :sign_in(:referee(key))
+    ("start", []) => :ruling(:start)
+    ("pause", []) => :ruling(:pause)
+    ("step", []) => :ruling(:step)
+    ("end", []) => :ruling(:end)
     ("map", []) => :map
     ("quit", []) => :quit
     else => fail Refusal.unknown

@@ -7,4 +7,10 @@ pub table Refusal | message: Str {
   wrong_key       | "that isn't the right key"
   try_later       | "too many wrong keys, so wait a little"
   signed_in       | "you're already signed in"
+  not_referee     | "only the referee can do that"
+  begun           | "the game has begun"
+  over            | "the game is over"
+  running         | "the clock is already running"
+  not_running     | "the clock isn't running"
+  not_paused      | "the game has to be started and then paused"
 }

@@ -3,16 +3,17 @@ import codec
 import net
 import sha256
 import server/auth_throttle
+import server/config
 import server/rules
 import ./protocol { SignIn }
 import ./refusal { Refusal }
 import ./state { database, KeyHash }
 import ./words { Name }
 
-pub type Seat = visitor | player(name: Name, key: KeyHash)
+pub type Seat = visitor | player(name: Name, key: KeyHash) | referee
 
 // Returns the seat, and what to tell the client.
-pub fn sign_in(socket: net.Conn, request: SignIn) -> (Seat, Text) {
+pub fn sign_in(socket: net.Conn, request: SignIn, referee_key: config.Tokens) -> (Seat, Text) {
   match request {
     :join(name) => {
       key = new_key()
@@ -28,6 +29,10 @@ pub fn sign_in(socket: net.Conn, request: SignIn) -> (Seat, Text) {
       }))
 
       (:player(name, hash), "welcome back")
+    }
+    :referee(key) => {
+      check_outcome(auth_throttle.verify_token_text(socket, key, referee_key))
+      (:referee, "you are the referee")
     }
   }
 }

@@ -2,6 +2,8 @@
 import server/saved_state
 import server/store
 import ./atlas { Atlas }
+import ./chronicle { Chronicle, Entry, Event }
+import ./game_time { Phase, Turns }
 import ./refusal { Refusal }
 import ./words { Name }
 
@@ -13,6 +15,9 @@ pub type KeyHash = [u8; 32]
 
 pub type State {
   pub atlas: Frozen<Atlas> = Frozen.of(Atlas.new()),  // This is set once, as the game is created.
+  pub now: Turns = 0,
+  pub readonly phase: Phase = :mustering,
+  pub readonly chronicle: Chronicle = store.Table(),
   pub readonly keys: store.Table<Name, KeyHash> = store.Table(),
 }
 
@@ -27,7 +32,21 @@ pub State is saved_state.Stored {
 }
 
 pub fn State.join(edit self, name: Name, key: KeyHash) {
+  if @phase is not :mustering { fail Refusal.begun }
   if @keys.has(name) { fail Refusal.taken }
   if @keys.size() >= max_players { fail Refusal.full }
   @keys.insert(name, key)
+  @announce(:joined(name))
 }
+
+pub fn State.enter_phase(edit self, phase: Phase) {
+  @phase = phase
+  @announce(:phase_changed(phase))
+}
+
+pub fn State.record(edit self, take witnesses: List<Name>, take event: Event) {
+  @chronicle.insert(@chronicle.size() + 1, Entry { at: @now, witnesses, event })
+}
+
+// Tells every player, so it's only for events that are outside the story.
+fn State.announce(edit self, take event: Event) { @record(@keys.all().keys(), event) }

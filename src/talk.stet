@@ -1,8 +1,13 @@
 // Handles one connection. A client hears of a change only once it's on disk.
 import error
 import net
+import server/config
 import server/listener
+import server/rules
+import ./chronicle { EntryId }
+import ./feed
 import ./protocol
+import ./referee
 import ./refusal { Refusal }
 import ./seats { Seat }
 import ./state { database }
@@ -17,14 +22,18 @@ pub const options: listener.Options = listener.Options {
   files_per_connection: 0,
 }
 
-type Session { seat: Seat = :visitor, is_over: Bool = false }
+type Session {
+  referee_key: config.Tokens,
+  seat: Seat = :visitor,
+  told: EntryId = 0,  // The last event that was sent.
+  is_over: Bool = false,
+}
 
-pub fn handle_connection(edit connection: listener.Connection) {
-  var session = Session {}
+pub fn handle_connection(edit connection: listener.Connection, referee_key: config.Tokens) {
+  var session = Session { referee_key }
   connection.send(greeting)
   while not session.is_over {
-    connection.mark_idle()  // A shutdown doesn't wait for a connection that is between requests.
-    line = connection.read_line(max_line_size)
+    line = session.next_line(edit connection)
     status = session.respond(edit connection, line) catch e {
       match e {
         Refusal(refusal) => session.refuse(refusal)
@@ -33,7 +42,29 @@ pub fn handle_connection(edit connection: listener.Connection) {
       }
     }
 
+    session.send_events(edit connection)  // So a client sees what its request did before the OK.
     connection.send("{status}\n")
+  }
+}
+
+// Waits for a request, and meanwhile sends events as they happen.
+fn Session.next_line(edit self, edit connection: listener.Connection) -> List<u8> {
+  loop {
+    @send_events(edit connection)
+    news = database.watch(state => feed.page_after(state, @seat, @told) is not none) catch _ {
+      fail listener.EndReason.aborted
+    }
+
+    connection.mark_idle()  // A shutdown doesn't wait for a connection that is between requests.
+    return connection.read_line_or(max_line_size, news.key, () => news.is_due()) else continue
+  }
+}
+
+fn Session.send_events(edit self, edit connection: listener.Connection) {
+  loop {
+    page = feed.page_after(database.state(), @seat, @told) else return
+    connection.send(page.lines.map(line => "* {line}\n").join(""))
+    @told = page.last
   }
 }
 
@@ -42,13 +73,18 @@ fn Session.respond(edit self, edit connection: listener.Connection, line: [u8]) 
   match protocol.parse(line) {
     :sign_in(request) => {
       if @seat is not :visitor { fail Refusal.signed_in }
-      (seat, welcome) = seats.sign_in(connection.socket, request)
+      (seat, welcome) = seats.sign_in(connection.socket, request, @referee_key)
       @seat = seat
 
       // A player may only listen for an hour. TCP keepalive drops a dead connection.
       connection.read_timeout = options.idle_timeout
       connection.idle_timeout = forever
       "OK {welcome}"
+    }
+    :ruling(ruling) => {
+      if @seat is not :referee { fail Refusal.not_referee }
+      database.change(rules.no_caller(), (state, _) => referee.rule(edit state, ruling))
+      "OK"
     }
     :map => {
       send_lines(edit connection, views.map(database.state().atlas))

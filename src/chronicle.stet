@@ -1,0 +1,21 @@
+// Everything that happens, in order. A player is told of an event only if they witnessed it.
+import server/store
+import ./game_time { Phase, Turns }
+import ./words { Name }
+
+pub type Event = joined(player: Name) | phase_changed(Phase)
+
+pub data Entry { at: Turns, witnesses: List<Name>, event: Event }
+
+// Entries count from 1. Players never see these numbers, whose gaps would show events elsewhere.
+pub type EntryId = Size
+
+pub data EntryIndexes { witness: store.Index<Name> }
+
+pub EntryIndexes is store.Indexes<EntryId, Entry> {
+  fn add_keys(edit self, _id: EntryId, entry: Entry) {
+    for name in entry.witnesses { @witness.add(name) }
+  }
+}
+
+pub type Chronicle = store.Table<EntryId, Entry, store.InMemory, EntryIndexes>

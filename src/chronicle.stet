@@ -1,9 +1,16 @@
 // Everything that happens, in order. A player is told of an event only if they witnessed it.
 import server/store
+import ./atlas { Place }
+import ./column { Stance }
 import ./game_time { Phase, Turns }
 import ./words { Name }
 
-pub type Event = joined(player: Name) | phase_changed(Phase)
+pub type Event =
+  | joined(player: Name, company: Name)
+  | phase_changed(Phase)
+  | ordered(player: Name, place: Place, stance: Stance)
+  | left(player: Name, place: Place)
+  | arrived(player: Name, place: Place, found: List<Name>)
 
 pub data Entry { at: Turns, witnesses: List<Name>, event: Event }
 

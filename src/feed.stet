@@ -19,5 +19,5 @@ pub fn page_after(state: State, seat: Seat, told: EntryId) -> Page? {
   }
 
   (last, _) = try entries.last()
-  Page { lines: entries.map(((_, entry)) => narration.entry_line(entry)), last }
+  Page { lines: entries.map(((_, entry)) => narration.entry_line(state.atlas, entry)), last }
 }

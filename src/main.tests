@@ -33,8 +33,8 @@ fn status(connection: Str, line: Str) -> Text {
 }
 
 // Joins on a connection with the player's name, and returns the line that signs them in again.
-fn join(name: Str) -> Text {
-  reply = send(name, "join {name}")
+fn join(name: Str, company: Str = "blue") -> Text {
+  reply = send(name, "join {name} {company}")
   reply.cut_text("come back with: ").1?.trim() else panic("{name} couldn't join")
 }
 
@@ -54,7 +54,7 @@ test "a player comes back with their key, even after a power failure" {
     start([])
     expect status("again", resume) == "OK"
     expect status("again", resume) == "ERR signed_in"
-    expect status("other", "JOIN Ann") == "ERR taken"
+    expect status("other", "JOIN Ann red") == "ERR taken"
   })
 }
 
@@ -68,7 +68,7 @@ test "a wrong key, or a visitor's line that isn't a command, closes the connecti
       "referee {bobs_key}",
       "HELO there",
     ] {
-      reply = write_bytes(line, "{line}\njoin cy\n", 1s)
+      reply = write_bytes(line, "{line}\njoin cy red\n", 1s)
       expect reply.is_closed() and not reply.bytes().contains("OK")
     }
 
@@ -79,7 +79,8 @@ test "a wrong key, or a visitor's line that isn't a command, closes the connecti
 
 test "when several people ask for one name at once, one gets it" {
   with_server(() => {
-    replies = simulate(only: [], () => tasks.map_index(3, i => status("client-{i}", "join ann")))
+    replies =
+      simulate(only: [], () => tasks.map_index(3, i => status("client-{i}", "join ann blue")))
     expect replies.sorted() == ["ERR taken", "ERR taken", "OK"]
   })
 }
@@ -87,16 +88,16 @@ test "when several people ask for one name at once, one gets it" {
 test "the seats run out" {
   with_server(() => {
     for i in 0..state.max_players { _ = join("player-{i}") }
-    expect status("late", "join late") == "ERR full"
+    expect status("late", "join late red") == "ERR full"
   })
 }
 
 test "a request that can't be saved is refused, and works once there's room" {
   with_server(() => {
     set_disk_fault(:full)
-    expect status("ann", "join ann") == "ERR not_saved"
+    expect status("ann", "join ann blue") == "ERR not_saved"
     set_disk_fault(:ok)
-    expect status("ann", "join ann") == "OK"
+    expect status("ann", "join ann blue") == "OK"
   })
 }
 
@@ -142,7 +143,7 @@ test "only the referee runs the clock, and players are told as it starts and sto
     expect status("visitor", "start") == "ERR not_referee"
     referee(["start"])
     expect receive("ann") == "* Day 1 06:00  The clock is running.\n"
-    expect status("late", "join late") == "ERR begun"
+    expect status("late", "join late red") == "ERR begun"
     expect status("ref", "step") == "ERR not_paused"
 
     wait(15s)

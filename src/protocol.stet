@@ -2,9 +2,16 @@
 import ./refusal { Refusal }
 import ./words { Name }
 
-pub type Request = sign_in(SignIn) | ruling(Ruling) | map | quit
+pub type Request = sign_in(SignIn) | query(Query) | order(Order) | ruling(Ruling) | quit
 
-pub type SignIn = join(name: Name) | resume(name: Name, key: Text) | referee(key: Text)
+pub type SignIn =
+  | join(name: Name, company: Name)
+  | resume(name: Name, key: Text)
+  | referee(key: Text)
+
+pub type Query = map | who
+
+pub type Order = march(town: Text) | halt
 
 pub type Ruling = start | pause | step | end
 
@@ -12,14 +19,17 @@ pub fn parse(line: [u8]) -> Request {
   text = line.utf8() else fail Refusal.unknown
   (verb, rest) = first_word(text)
   match (verb.lower_ascii()[..], rest.words().list()[..]) {
-    ("join", [name]) => :sign_in(:join(parse_name(name)))
+    ("join", [name, company]) => :sign_in(:join(parse_name(name), parse_name(company)))
     ("resume", [name, key]) => :sign_in(:resume(parse_name(name), key))
     ("referee", [key]) => :sign_in(:referee(key))
     ("start", []) => :ruling(:start)
     ("pause", []) => :ruling(:pause)
     ("step", []) => :ruling(:step)
     ("end", []) => :ruling(:end)
-    ("map", []) => :map
+    ("map", []) => :query(:map)
+    ("who", []) => :query(:who)
+    ("march", [town]) => :order(:march(town))
+    ("halt", []) => :order(:halt)
     ("quit", []) => :quit
     else => fail Refusal.unknown
   }

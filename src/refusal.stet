@@ -13,4 +13,10 @@ pub table Refusal | message: Str {
   running         | "the clock is already running"
   not_running     | "the clock isn't running"
   not_paused      | "the game has to be started and then paused"
+  no_such_company | "there's no such company, as `map` shows"
+  no_such_town    | "there's no such town, as `map` shows"
+  not_player      | "only a player who has signed in can do that"
+  not_begun       | "the game hasn't begun"
+  already_there   | "your column is already there"
+  quota           | "you've done that as often as one game allows"
 }

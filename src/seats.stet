@@ -15,10 +15,10 @@ pub type Seat = visitor | player(name: Name, key: KeyHash) | referee
 // Returns the seat, and what to tell the client.
 pub fn sign_in(socket: net.Conn, request: SignIn, referee_key: config.Tokens) -> (Seat, Text) {
   match request {
-    :join(name) => {
+    :join(name, company) => {
       key = new_key()
       hash = sha256.sha256(key)
-      database.change(rules.no_caller(), (state, _) => state.join(name, hash))
+      database.change(rules.no_caller(), (state, _) => state.join(name, company, hash))
       (:player(name, hash), "welcome. If you're cut off, come back with: resume {name} {key}")
     }
     :resume(name, key) => {

@@ -1,8 +1,9 @@
 // The saved game.
 import server/saved_state
 import server/store
-import ./atlas { Atlas }
+import ./atlas { Atlas, Place }
 import ./chronicle { Chronicle, Entry, Event }
+import ./column { Column }
 import ./game_time { Phase, Turns }
 import ./refusal { Refusal }
 import ./words { Name }
@@ -19,6 +20,7 @@ pub type State {
   pub readonly phase: Phase = :mustering,
   pub readonly chronicle: Chronicle = store.Table(),
   pub readonly keys: store.Table<Name, KeyHash> = store.Table(),
+  pub columns: store.Table<Name, Column> = store.Table(),
 }
 
 pub State is store.Tables
@@ -31,12 +33,29 @@ pub State is saved_state.Stored {
   fn rules(_before: State, _after: State, edit _tx: saved_state.Tx) {}
 }
 
-pub fn State.join(edit self, name: Name, key: KeyHash) {
+pub fn State.join(edit self, name: Name, company: Name, key: KeyHash) {
   if @phase is not :mustering { fail Refusal.begun }
   if @keys.has(name) { fail Refusal.taken }
   if @keys.size() >= max_players { fail Refusal.full }
+  home = @atlas.homes.get(company) else fail Refusal.no_such_company
   @keys.insert(name, key)
-  @announce(:joined(name))
+  @columns.insert(name, Column(company, home))
+  @announce(:joined(name, company))
+}
+
+pub fn State.players(self) -> List<Name> { @columns.all().keys() }
+
+pub fn State.column(self, player: Name) -> Column {
+  @columns.get(player) else panic("every player has a column")
+}
+
+pub fn State.players_at(self, place: Place) -> List<Name> {
+  var found = List<Name>()
+  for row in @columns.all() {
+    if row.read(column => column.place == place) { found.push(row.key()) }
+  }
+
+  found
 }
 
 pub fn State.enter_phase(edit self, phase: Phase) {
@@ -49,4 +68,4 @@ pub fn State.record(edit self, take witnesses: List<Name>, take event: Event) {
 }
 
 // Tells every player, so it's only for events that are outside the story.
-fn State.announce(edit self, take event: Event) { @record(@keys.all().keys(), event) }
+fn State.announce(edit self, take event: Event) { @record(@players(), event) }

@@ -6,6 +6,7 @@ import server/listener
 import server/rules
 import ./chronicle { EntryId }
 import ./feed
+import ./orders
 import ./protocol
 import ./referee
 import ./refusal { Refusal }
@@ -86,8 +87,13 @@ fn Session.respond(edit self, edit connection: listener.Connection, line: [u8]) 
       database.change(rules.no_caller(), (state, _) => referee.rule(edit state, ruling))
       "OK"
     }
-    :map => {
-      send_lines(edit connection, views.map(database.state().atlas))
+    :order(order) => {
+      :player(name, _) = @seat else fail Refusal.not_player
+      database.change(rules.no_caller(), (state, _) => orders.give(edit state, name, order))
+      "OK"
+    }
+    :query(query) => {
+      send_lines(edit connection, views.answer(database.state(), @seat, query))
       "OK"
     }
     :quit => {

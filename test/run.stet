@@ -17,7 +17,7 @@ fn main() {
   if Exec.stream(server, :output)?.next() is none { panic("the server didn't start") }
 
   client = net.connect("127.0.0.1", port)
-  client.add("join ann\n".bytes)
+  client.add("join ann blue\n".bytes)
   var heard = List<u8>()
   while not heard.contains("OK welcome") { heard.extend(client.next() else panic("no welcome")) }
 

@@ -1,0 +1,47 @@
+// One player's column.
+import server/store
+import ./atlas { Atlas, Place }
+import ./game_time { Turns }
+import ./words { Name }
+
+pub const turns_per_league = 3
+
+pub type Stance = halted | marching(goal: Place)
+
+pub type Column {
+  pub readonly company: Name,
+  pub readonly place: Place,
+  pub readonly stance: Stance = :halted,
+  pub readonly orders_given: Size = 0,
+  since: Turns = 0,  // When it last moved or was given an order.
+} where stance is not :marching(goal) or goal != place
+
+pub Column is store.Row
+
+pub fn Column.new(company: Name, home: Place) -> Column { Column { company, place: home } }
+
+// A new order starts the current league afresh, so changing orders can never gain time.
+pub fn Column.obey(edit self, stance: Stance, now: Turns) {
+  require stance is not :marching(goal) or goal != @place
+
+  @stance = stance
+  @since = now
+  @orders_given += 1
+}
+
+pub fn Column.is_due_to_move(self, now: Turns) -> Bool {
+  @stance is :marching(_) and now - @since >= turns_per_league
+}
+
+// Moves one league, and halts if that's the end of the march.
+pub fn Column.march(edit self, atlas: Atlas, now: Turns) {
+  require @is_due_to_move(now)
+
+  claim atlas.are_neighbors(old @place, @place)
+
+  :marching(goal) = @stance else panic("only a marching column is due to move")
+  next = atlas.step_toward(@place, goal)
+  if next == goal { @stance = :halted }
+  @place = next
+  @since = now
+}

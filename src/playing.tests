@@ -1,0 +1,96 @@
+// Helpers for tests that play a game with no server or disk.
+import ./feed
+import ./map_file
+import ./orders
+import ./protocol
+import ./referee
+import ./refusal { Refusal }
+import ./seats { Seat }
+import ./state { State }
+import ./turn
+import ./views
+import ./words { Name }
+
+// A long way round by Down, and a short one by Bury:
+//
+//     Alby --2-- Bury --2-- Cove --3-- Edge
+//        \                 /
+//         3 --- Down --- 3
+pub const small_map = """
+  road Alby Bury 2
+  road Bury Cove 2
+  road Alby Down 3
+  road Down Cove 3
+  road Cove Edge 3
+  company blue Alby
+  company red Cove
+  """
+
+pub type Game { pub state: State, told: Map<Text, Size> = Map() }
+
+// A game that has begun and is paused. Each player is written as "ann blue".
+pub fn Game.new(players: [Str], map: Str = small_map) -> Game {
+  var game = Game.mustering(players, map)
+  game.order("referee", ["start", "pause"])
+  for player in game.state.players() { _ = game.events(player) }
+  game
+}
+
+pub fn Game.mustering(players: [Str], map: Str = small_map) -> Game {
+  var state = State.new()
+  state.atlas = Frozen.of(map_file.parse(map) catch e { panic("a bad map") })
+  for player in players {
+    [name, company] = player.words().list() else panic("a name and a company")
+    state.join(name_of(name), name_of(company), [0; 32]) catch e { panic("can't join") }
+  }
+
+  Game { state }
+}
+
+fn name_of(text: Str) -> Name { Name.of(text) else panic("a bad name") }
+
+fn seat_of(who: Str) -> Seat {
+  if who == "referee" { :referee } else { :player(name_of(who), [0; 32]) }
+}
+
+// Returns a query's lines, "OK" or the refusal's name. As in the server, a refusal changes nothing.
+pub fn Game.ask(edit self, who: Str, line: Str) -> Text {
+  var draft = copy @state
+  reply = respond(edit draft, who, line) catch e { return e.name }
+  @state = draft
+  reply
+}
+
+fn respond(edit state: State, who: Str, line: Str) -> Text fails Refusal {
+  match protocol.parse(line) {
+    :query(query) => return views.answer(state, seat_of(who), query).join("\n")
+    :order(order) => orders.give(edit state, name_of(who), order)
+    :ruling(ruling) => referee.rule(edit state, ruling)
+    else => panic("that needs a connection")
+  }
+
+  "OK"
+}
+
+pub fn Game.order(edit self, who: Str, lines: [Str]) {
+  for line in lines { expect @ask(who, line) == "OK" }
+}
+
+pub fn Game.wait(edit self, turns: Int) {
+  for _ in 0..turns { turn.play(edit @state) }
+}
+
+// The events that someone has witnessed since this was last asked, without their "Day 1".
+pub fn Game.events(edit self, who: Str) -> List<Text> {
+  var lines = List<Text>()
+  while feed.page_after(@state, seat_of(who), @told.get(who) else 0) is some(page) {
+    lines.append(page.lines.map(line => copy line.trim_prefix("Day 1 ")))
+    @told[who] = page.last
+  }
+
+  lines
+}
+
+pub fn Game.place_of(self, player: Str) -> Text {
+  @state.atlas.name_of(@state.column(name_of(player)).place)
+}

@@ -3,12 +3,13 @@ import server/store
 import ./atlas { Place }
 import ./column { Stance }
 import ./game_time { Phase, Turns }
-import ./words { Name }
+import ./words { Name, Words }
 
 pub type Event =
   | joined(player: Name, company: Name)
   | phase_changed(Phase)
   | ordered(player: Name, place: Place, stance: Stance)
+  | said(player: Name, town: Place, words: Words)
   | left(player: Name, place: Place)
   | arrived(player: Name, place: Place, found: List<Name>)
 

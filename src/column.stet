@@ -13,6 +13,7 @@ pub type Column {
   pub readonly place: Place,
   pub readonly stance: Stance = :halted,
   pub readonly orders_given: Size = 0,
+  pub remarks_made: Size = 0,
   since: Turns = 0,  // When it last moved or was given an order.
 } where stance is not :marching(goal) or goal != place
 

@@ -47,6 +47,10 @@ fn referee(rulings: [Str]) {
 // Returns what has been pushed to a connection since it was last read.
 fn receive(connection: Str) -> Text { write_bytes(connection, "", 100ms).bytes().utf8_lossy() }
 
+fn lines_with(part: Str, text: Str) -> List<Text> {
+  text.lines().filter(line => line.contains(part)).map(line => copy line)
+}
+
 test "a player comes back with their key, even after a power failure" {
   with_server(() => {
     resume = join("ann")
@@ -154,5 +158,18 @@ test "only the referee runs the clock, and players are told as it starts and sto
       == "* Day 1 07:00  The clock is stopped.\n* Day 1 07:20  The game is over.\n"
     expect receive("visitor") == ""
     expect status("ref", "start") == "ERR over"
+  })
+}
+
+test "players who talk at once all hear the same conversation, and hear it again on resuming" {
+  with_server(() => {
+    resume = join("p0")
+    for name in ["p1", "p2"] { _ = join(name) }
+    _ = join("rex", "red")
+    heard = simulate(only: [], () => tasks.map_index(3, i => send("p{i}", "say I am {i}")))
+    talk = List.filled_by(3, i => lines_with("says", heard[i] + receive("p{i}")))
+    expect talk[0].size == 3 and talk[1] == talk[0] and talk[2] == talk[0]
+    expect lines_with("says", send("again", resume)) == talk[0]
+    expect receive("rex") == ""
   })
 }

@@ -18,6 +18,7 @@ fn event_text(atlas: Atlas, event: Event) -> Text {
     :phase_changed(:over) => "The game is over."
     :ordered(player, place, stance) =>
       "{player}, at {atlas.name_of(place)}, is now {stance_text(atlas, stance)}."
+    :said(player, town, words) => "{player} says, in {atlas.name_of(town)}: {words}"
     :left(player, place) => "{player} leaves {atlas.name_of(place)}."
     :arrived(player, place, []) => "{player} reaches {atlas.name_of(place)}."
     :arrived(player, place, found) =>

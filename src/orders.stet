@@ -3,10 +3,11 @@ import ./column { Stance }
 import ./protocol { Order }
 import ./refusal { Refusal }
 import ./state { State }
-import ./words { Name }
+import ./words { Name, Words }
 
-// This quota, for each player's whole game, keeps one of them from filling the relay.
+// These quotas, for each player's whole game, keep one of them from filling the relay.
 pub const max_orders = 2_000
+pub const max_remarks = 2_000
 
 pub fn give(edit state: State, player: Name, order: Order) {
   match order {
@@ -16,6 +17,7 @@ pub fn give(edit state: State, player: Name, order: Order) {
       take_stance(edit state, player, :marching(goal))
     }
     :halt => take_stance(edit state, player, :halted)
+    :say(words) => say(edit state, player, words)
   }
 }
 
@@ -33,5 +35,21 @@ fn take_stance(edit state: State, player: Name, stance: Stance) {
   if column.orders_given >= max_orders { fail Refusal.quota }
   column.obey(stance, state.now)
   state.record([player], :ordered(player, column.place, stance))
+  state.columns.put(player, column)
+}
+
+// A company can make its plans while the game is mustering.
+fn say(edit state: State, player: Name, words: Words) {
+  if state.phase is :over { fail Refusal.over }
+  place = state.column(player).place
+  if not state.atlas.is_town(place) { fail Refusal.not_in_town }
+  count_remark(edit state, player)
+  state.record(state.players_at(place), :said(player, place, words))
+}
+
+fn count_remark(edit state: State, player: Name) {
+  var column = state.column(player)
+  if column.remarks_made >= max_remarks { fail Refusal.quota }
+  column.remarks_made += 1
   state.columns.put(player, column)
 }

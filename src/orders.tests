@@ -51,3 +51,33 @@ test "everyone can see who is in each company" {
   var game = Game(["bob blue", "ann blue"])
   expect game.ask("ann", "who") == "blue: ann, bob\nred: nobody"
 }
+
+test "talk is heard by everyone in the town, rivals too, and by nobody else" {
+  var game = Game(["ann blue", "bob blue", "rex red"])
+  game.order("ann", ["say off to Cove", "march Cove"])
+  expect game.events("bob") == ["06:00  ann says, in Alby: off to Cove"]
+  expect game.events("rex") == []
+
+  game.wait(12)
+  for player in ["bob", "rex"] { _ = game.events(player) }
+  game.order("ann", ["say  good   day "])
+  expect game.events("rex") == ["10:00  ann says, in Cove: good   day"]
+  expect game.events("bob") == []
+}
+
+test "columns can't talk on the road, even side by side" {
+  var game = Game(["ann blue", "bob blue"])
+  for player in ["ann", "bob"] { game.order(player, ["march Bury"]) }
+  game.wait(3)
+  expect game.ask("ann", "say psst") == "not_in_town"
+}
+
+test "words can't forge a line or move the cursor, and have a size and a quota" {
+  var game = Game.mustering(["ann blue"])
+  for words in ["", "a\rOK", "\u{1b}[2J", "a\u{202e}b", "x".repeat(501)] {
+    expect game.ask("ann", "say {words}") == "bad_words"
+  }
+
+  for _ in 0..max_remarks { game.order("ann", ["say {"é".repeat(250)}"]) }
+  expect game.ask("ann", "say more") == "quota"
+}

@@ -1,6 +1,6 @@
 // Parses a line into a request. Commands and names may be typed in either case.
 import ./refusal { Refusal }
-import ./words { Name }
+import ./words { Name, Words }
 
 pub type Request = sign_in(SignIn) | query(Query) | order(Order) | ruling(Ruling) | quit
 
@@ -11,7 +11,7 @@ pub type SignIn =
 
 pub type Query = map | who
 
-pub type Order = march(town: Text) | halt
+pub type Order = march(town: Text) | halt | say(Words)
 
 pub type Ruling = start | pause | step | end
 
@@ -30,6 +30,7 @@ pub fn parse(line: [u8]) -> Request {
     ("who", []) => :query(:who)
     ("march", [town]) => :order(:march(town))
     ("halt", []) => :order(:halt)
+    ("say", _) => :order(:say(parse_words(rest)))
     ("quit", []) => :quit
     else => fail Refusal.unknown
   }
@@ -42,3 +43,5 @@ fn first_word(text: Str) -> (Str, Str) {
 }
 
 fn parse_name(word: Str) -> Name { Name.of(word.lower_ascii()) else fail Refusal.bad_name }
+
+fn parse_words(text: Str) -> Words { Words.of(text) else fail Refusal.bad_words }

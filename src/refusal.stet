@@ -19,4 +19,6 @@ pub table Refusal | message: Str {
   not_begun       | "the game hasn't begun"
   already_there   | "your column is already there"
   quota           | "you've done that as often as one game allows"
+  bad_words       | "a message is 1 to 500 bytes of UTF-8, with no control characters"
+  not_in_town     | "you can only talk in a town, so send a rider"
 }

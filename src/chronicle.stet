@@ -3,6 +3,7 @@ import server/store
 import ./atlas { Place }
 import ./column { Stance }
 import ./game_time { Phase, Turns }
+import ./news { Sighting }
 import ./words { Name, Words }
 
 pub type Event =
@@ -10,8 +11,9 @@ pub type Event =
   | phase_changed(Phase)
   | ordered(player: Name, place: Place, stance: Stance)
   | said(player: Name, town: Place, words: Words)
-  | left(player: Name, place: Place)
+  | left(player: Name, sighting: Sighting)
   | arrived(player: Name, place: Place, found: List<Name>)
+  | heard_at_inn(player: Name, about: Name, sighting: Sighting)
 
 pub data Entry { at: Turns, witnesses: List<Name>, event: Event }
 

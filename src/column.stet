@@ -2,11 +2,12 @@
 import server/store
 import ./atlas { Atlas, Place }
 import ./game_time { Turns }
+import ./news { News, Sighting }
 import ./words { Name }
 
 pub const turns_per_league = 3
 
-pub type Stance = halted | marching(goal: Place)
+pub type Stance = halted | marching(goal: Place, is_secret: Bool)
 
 pub type Column {
   pub readonly company: Name,
@@ -14,24 +15,41 @@ pub type Column {
   pub readonly stance: Stance = :halted,
   pub readonly orders_given: Size = 0,
   pub remarks_made: Size = 0,
+  pub news: News = News.new(),
+  revision: Size = 0,
   since: Turns = 0,  // When it last moved or was given an order.
-} where stance is not :marching(goal) or goal != place
+} where stance is not :marching(goal, _) or goal != place
 
 pub Column is store.Row
 
 pub fn Column.new(company: Name, home: Place) -> Column { Column { company, place: home } }
 
+// The column as others see it.
+pub fn Column.sighting(self, now: Turns) -> Sighting {
+  Sighting {
+    at: now,
+    revision: @revision,
+    place: @place,
+    activity: match @stance {
+      :halted => :halted
+      :marching(goal, false) => :marching(goal)
+      :marching(_, true) => :sneaking
+    },
+  }
+}
+
 // A new order starts the current league afresh, so changing orders can never gain time.
 pub fn Column.obey(edit self, stance: Stance, now: Turns) {
-  require stance is not :marching(goal) or goal != @place
+  require stance is not :marching(goal, _) or goal != @place
 
   @stance = stance
   @since = now
+  @revision += 1
   @orders_given += 1
 }
 
 pub fn Column.is_due_to_move(self, now: Turns) -> Bool {
-  @stance is :marching(_) and now - @since >= turns_per_league
+  @stance is :marching(_, _) and now - @since >= turns_per_league
 }
 
 // Moves one league, and halts if that's the end of the march.
@@ -40,9 +58,10 @@ pub fn Column.march(edit self, atlas: Atlas, now: Turns) {
 
   claim atlas.are_neighbors(old @place, @place)
 
-  :marching(goal) = @stance else panic("only a marching column is due to move")
+  :marching(goal, _) = @stance else panic("only a marching column is due to move")
   next = atlas.step_toward(@place, goal)
   if next == goal { @stance = :halted }
   @place = next
   @since = now
+  @revision += 1
 }

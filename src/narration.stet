@@ -3,7 +3,8 @@
 import ./atlas { Atlas }
 import ./chronicle { Entry, Event }
 import ./column { Stance }
-import ./game_time
+import ./game_time { Phase }
+import ./news { Activity, Sighting }
 
 pub fn entry_line(atlas: Atlas, entry: Entry) -> Text {
   "{game_time.show(entry.at)}  {event_text(atlas, entry.event)}"
@@ -12,23 +13,45 @@ pub fn entry_line(atlas: Atlas, entry: Entry) -> Text {
 fn event_text(atlas: Atlas, event: Event) -> Text {
   match event {
     :joined(player, company) => "{player} joins the {company} company."
-    :phase_changed(:mustering) => "The companies are mustering."
-    :phase_changed(:running) => "The clock is running."
-    :phase_changed(:paused) => "The clock is stopped."
-    :phase_changed(:over) => "The game is over."
+    :phase_changed(phase) => phase_text(phase)
     :ordered(player, place, stance) =>
       "{player}, at {atlas.name_of(place)}, is now {stance_text(atlas, stance)}."
     :said(player, town, words) => "{player} says, in {atlas.name_of(town)}: {words}"
-    :left(player, place) => "{player} leaves {atlas.name_of(place)}."
+    :left(player, Sighting { place, activity: :marching(goal), .. }) =>
+      "{player} leaves {atlas.name_of(place)} for {atlas.name_of(goal)}."
+    :left(player, sighting) => "{player} slips out of {atlas.name_of(sighting.place)}."
     :arrived(player, place, []) => "{player} reaches {atlas.name_of(place)}."
     :arrived(player, place, found) =>
       "{player} reaches {atlas.name_of(place)}, and finds {found.join(", ")}."
+    :heard_at_inn(player, about, sighting) =>
+      "{player} hears at the inn that {about} was {sighting_text(atlas, sighting)}."
   }
+}
+
+pub table phase_text(phase: Phase) -> Str {
+  :mustering => "The companies are mustering."
+  :running   => "The clock is running."
+  :paused    => "The clock is stopped."
+  :over      => "The game is over."
 }
 
 pub fn stance_text(atlas: Atlas, stance: Stance) -> Text {
   match stance {
     :halted => "halted"
+    :marching(goal, false) => "marching for {atlas.name_of(goal)}"
+    :marching(goal, true) => "sneaking to {atlas.name_of(goal)}"
+  }
+}
+
+pub fn sighting_text(atlas: Atlas, sighting: Sighting) -> Text {
+  activity = activity_text(atlas, sighting.activity)
+  "at {atlas.name_of(sighting.place)} on {game_time.show(sighting.at)}, {activity}"
+}
+
+pub fn activity_text(atlas: Atlas, activity: Activity) -> Text {
+  match activity {
+    :halted => "halted"
     :marching(goal) => "marching for {atlas.name_of(goal)}"
+    :sneaking => "on the move"
   }
 }

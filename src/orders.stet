@@ -11,10 +11,10 @@ pub const max_remarks = 2_000
 
 pub fn give(edit state: State, player: Name, order: Order) {
   match order {
-    :march(town) => {
+    :march(town, is_secret) => {
       goal = state.atlas.town(town) else fail Refusal.no_such_town
       if goal == state.column(player).place { fail Refusal.already_there }
-      take_stance(edit state, player, :marching(goal))
+      take_stance(edit state, player, :marching(goal, is_secret))
     }
     :halt => take_stance(edit state, player, :halted)
     :say(words) => say(edit state, player, words)
@@ -36,6 +36,7 @@ fn take_stance(edit state: State, player: Name, stance: Stance) {
   column.obey(stance, state.now)
   state.record([player], :ordered(player, column.place, stance))
   state.columns.put(player, column)
+  state.share_news_at(column.place)
 }
 
 // A company can make its plans while the game is mustering.

@@ -10,14 +10,14 @@ test "a column marches a league an hour by the shortest way, seen only by those 
   game.wait(30)
   expect game.events("ann") == [
     "06:00  ann, at Alby, is now marching for Edge.",
-    "07:00  ann leaves Alby.",
+    "07:00  ann leaves Alby for Edge.",
     "08:00  ann reaches Bury.",
-    "09:00  ann leaves Bury.",
+    "09:00  ann leaves Bury for Edge.",
     "10:00  ann reaches Cove, and finds rex.",
-    "11:00  ann leaves Cove.",
+    "11:00  ann leaves Cove for Edge.",
     "13:00  ann reaches Edge.",
   ]
-  expect game.events("bob") == ["07:00  ann leaves Alby."]
+  expect game.events("bob") == ["07:00  ann leaves Alby for Edge."]
   expect game.events("rex").size == 2
 }
 

@@ -9,9 +9,9 @@ pub type SignIn =
   | resume(name: Name, key: Text)
   | referee(key: Text)
 
-pub type Query = map | who
+pub type Query = map | who | look
 
-pub type Order = march(town: Text) | halt | say(Words)
+pub type Order = march(town: Text, is_secret: Bool) | halt | say(Words)
 
 pub type Ruling = start | pause | step | end
 
@@ -28,7 +28,9 @@ pub fn parse(line: [u8]) -> Request {
     ("end", []) => :ruling(:end)
     ("map", []) => :query(:map)
     ("who", []) => :query(:who)
-    ("march", [town]) => :order(:march(town))
+    ("look", []) => :query(:look)
+    ("march", [town]) => :order(:march(town, is_secret: false))
+    ("sneak", [town]) => :order(:march(town, is_secret: true))
     ("halt", []) => :order(:halt)
     ("say", _) => :order(:say(parse_words(rest)))
     ("quit", []) => :quit

@@ -5,6 +5,7 @@ import ./atlas { Atlas, Place }
 import ./chronicle { Chronicle, Entry, Event }
 import ./column { Column }
 import ./game_time { Phase, Turns }
+import ./news { News, Sighting }
 import ./refusal { Refusal }
 import ./words { Name }
 
@@ -21,6 +22,7 @@ pub type State {
   pub readonly chronicle: Chronicle = store.Table(),
   pub readonly keys: store.Table<Name, KeyHash> = store.Table(),
   pub columns: store.Table<Name, Column> = store.Table(),
+  pub readonly inns: store.Table<Place, News> = store.Table(),  // The word left in each town.
 }
 
 pub State is store.Tables
@@ -58,7 +60,35 @@ pub fn State.players_at(self, place: Place) -> List<Name> {
   found
 }
 
+// All that can be learned at a place: the word at its inn, and the columns that are there.
+pub fn State.news_at(self, place: Place) -> News {
+  var news = @inns.get(place) else News.new()
+  for player in @players_at(place) { news.learn(player, @column(player).sighting(@now)) }
+  news
+}
+
+pub fn State.share_news_at(edit self, place: Place) { @tell(@players_at(place), @news_at(place)) }
+
+fn State.tell(edit self, players: [Name], news: News) {
+  for player in players {
+    var column = @column(player)
+    column.news.absorb(news)
+    @columns.put(player, column)
+  }
+}
+
+pub fn State.leave_word(edit self, player: Name, sighting: Sighting) {
+  var inn = @inns.get(sighting.place) else News.new()
+  inn.learn(player, sighting)
+  @inns.put(sighting.place, inn)
+}
+
 pub fn State.enter_phase(edit self, phase: Phase) {
+  // Everyone knows where each company starts.
+  if @phase is :mustering {
+    for home in @atlas.homes.values() { @tell(@players(), @news_at(home)) }
+  }
+
   @phase = phase
   @announce(:phase_changed(phase))
 }

@@ -1,0 +1,41 @@
+// What someone knows of where the columns are. Each column, inn and rider has news of its own.
+import server/store
+import ./atlas { Place }
+import ./game_time { Turns }
+import ./words { Name }
+
+// What an onlooker can tell. A column that is sneaking doesn't say where it's bound.
+pub type Activity = halted | marching(goal: Place) | sneaking
+
+// `revision` counts the column's orders and steps, which puts two sightings of one turn in order.
+pub data Sighting { at: Turns, revision: Size, place: Place, activity: Activity }
+
+fn Sighting.is_later_than(self, other: Sighting) -> Bool {
+  (@at, @revision) > (other.at, other.revision)
+}
+
+pub type News { pub readonly sightings: Map<Name, Sighting> = Map() }
+
+pub News is store.Row
+
+pub fn News.new() -> News { News {} }
+
+pub fn News.about(self, player: Name) -> Sighting? { @sightings.get(player) }
+
+pub fn News.is_fresh(self, player: Name, sighting: Sighting) -> Bool {
+  known = @about(player) else return true
+  sighting.is_later_than(known)
+}
+
+pub fn News.learn(edit self, player: Name, sighting: Sighting) {
+  if @is_fresh(player, sighting) { @sightings[player] = sighting }
+}
+
+pub fn News.absorb(edit self, other: News) {
+  // Nothing is made up: each sighting was known already, or has just been heard.
+  claim every player, sighting in @sightings {
+    (old @sightings).get(player) == sighting or other.sightings.get(player) == sighting
+  }
+
+  for player, sighting in other.sightings { @learn(player, sighting) }
+}

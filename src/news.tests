@@ -1,0 +1,13 @@
+fn seen(at: Turns, revision: Size) -> Sighting {
+  Sighting { at, revision, place: Place(0), activity: :halted }
+}
+
+test "the latest sighting is kept, in whatever order they come" {
+  for (earlier, later) in [(seen(1, 0), seen(2, 0)), (seen(2, 0), seen(2, 1))] {
+    for order in [[earlier, later], [later, earlier]] {
+      var news = News.new()
+      for sighting in order { news.learn("ann", sighting) }
+      expect news.about("ann") == later
+    }
+  }
+}

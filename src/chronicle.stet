@@ -2,6 +2,7 @@
 import server/store
 import ./atlas { Place }
 import ./column { Stance }
+import ./dispatch { Letter }
 import ./game_time { Phase, Turns }
 import ./news { Sighting }
 import ./words { Name, Words }
@@ -14,6 +15,8 @@ pub type Event =
   | left(player: Name, sighting: Sighting)
   | arrived(player: Name, place: Place, found: List<Name>)
   | heard_at_inn(player: Name, about: Name, sighting: Sighting)
+  | sent(Letter)
+  | delivered(Letter)
 
 pub data Entry { at: Turns, witnesses: List<Name>, event: Event }
 

@@ -3,6 +3,7 @@
 import ./atlas { Atlas }
 import ./chronicle { Entry, Event }
 import ./column { Stance }
+import ./dispatch { Letter }
 import ./game_time { Phase }
 import ./news { Activity, Sighting }
 
@@ -25,7 +26,13 @@ fn event_text(atlas: Atlas, event: Event) -> Text {
       "{player} reaches {atlas.name_of(place)}, and finds {found.join(", ")}."
     :heard_at_inn(player, about, sighting) =>
       "{player} hears at the inn that {about} was {sighting_text(atlas, sighting)}."
+    :sent(letter) => "{letter.from} sends a rider to {letter.to}: {letter.words}"
+    :delivered(letter) => "A rider brings {letter.to} a dispatch {letter_text(atlas, letter)}"
   }
+}
+
+fn letter_text(atlas: Atlas, letter: Letter) -> Text {
+  "from {letter.from}, who was {sighting_text(atlas, letter.heading)}: {letter.words}"
 }
 
 pub table phase_text(phase: Phase) -> Str {

@@ -14,11 +14,20 @@ fn Sighting.is_later_than(self, other: Sighting) -> Bool {
   (@at, @revision) > (other.at, other.revision)
 }
 
+// Where the column was going to end up, as far as an onlooker could tell.
+pub fn Sighting.destination(self) -> Place {
+  if @activity is :marching(goal) { goal } else { @place }
+}
+
 pub type News { pub readonly sightings: Map<Name, Sighting> = Map() }
 
 pub News is store.Row
 
 pub fn News.new() -> News { News {} }
+
+pub fn of(player: Name, sighting: Sighting) -> News {
+  News { sightings: Map.of_pairs([(player, sighting)]) }
+}
 
 pub fn News.about(self, player: Name) -> Sighting? { @sightings.get(player) }
 

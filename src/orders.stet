@@ -1,5 +1,6 @@
 // What a player can do. A refusal depends only on what that player knows, so it gives nothing away.
 import ./column { Stance }
+import ./dispatch { Dispatch, Letter }
 import ./protocol { Order }
 import ./refusal { Refusal }
 import ./state { State }
@@ -8,6 +9,7 @@ import ./words { Name, Words }
 // These quotas, for each player's whole game, keep one of them from filling the relay.
 pub const max_orders = 2_000
 pub const max_remarks = 2_000
+pub const max_dispatches = 500
 
 pub fn give(edit state: State, player: Name, order: Order) {
   match order {
@@ -18,6 +20,7 @@ pub fn give(edit state: State, player: Name, order: Order) {
     }
     :halt => take_stance(edit state, player, :halted)
     :say(words) => say(edit state, player, words)
+    :send(to, words) => send(edit state, player, to, words)
   }
 }
 
@@ -37,6 +40,21 @@ fn take_stance(edit state: State, player: Name, stance: Stance) {
   state.record([player], :ordered(player, column.place, stance))
   state.columns.put(player, column)
   state.share_news_at(column.place)
+}
+
+fn send(edit state: State, from: Name, to: Name, words: Words) {
+  check_in_play(state)
+  if not state.columns.has(to) { fail Refusal.no_such_player }
+  if to == from { fail Refusal.to_yourself }
+
+  // A limit on the riders who are still out would tell the sender when one had arrived.
+  number = state.dispatches.count_under(from) + 1
+  if number > max_dispatches { fail Refusal.quota }
+
+  column = state.column(from)
+  letter = Letter { from, to, heading: column.sighting(state.now), words }
+  state.dispatches.insert((from, number), Dispatch(letter, column.news))
+  state.record([from], :sent(letter))
 }
 
 // A company can make its plans while the game is mustering.

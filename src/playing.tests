@@ -1,4 +1,5 @@
 // Helpers for tests that play a game with no server or disk.
+import ./dispatch { Dispatch }
 import ./feed
 import ./map_file
 import ./orders
@@ -93,4 +94,13 @@ pub fn Game.events(edit self, who: Str) -> List<Text> {
 
 pub fn Game.place_of(self, player: Str) -> Text {
   @state.atlas.name_of(@state.column(name_of(player)).place)
+}
+
+pub fn Game.dispatch(self, sender: Str, number: Size) -> Dispatch {
+  @state.dispatches.get((name_of(sender), number)) else panic("no such dispatch")
+}
+
+pub fn Game.towns_passed(self, sender: Str, number: Size) -> List<Text> {
+  towns = @dispatch(sender, number).trail.filter(place => @state.atlas.is_town(place))
+  towns.map(town => @state.atlas.name_of(town))
 }

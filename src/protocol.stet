@@ -11,7 +11,11 @@ pub type SignIn =
 
 pub type Query = map | who | look
 
-pub type Order = march(town: Text, is_secret: Bool) | halt | say(Words)
+pub type Order =
+  | march(town: Text, is_secret: Bool)
+  | halt
+  | say(Words)
+  | send(to: Name, words: Words)
 
 pub type Ruling = start | pause | step | end
 
@@ -33,6 +37,7 @@ pub fn parse(line: [u8]) -> Request {
     ("sneak", [town]) => :order(:march(town, is_secret: true))
     ("halt", []) => :order(:halt)
     ("say", _) => :order(:say(parse_words(rest)))
+    ("send", [to, ..]) => :order(:send(parse_name(to), parse_words(first_word(rest).1)))
     ("quit", []) => :quit
     else => fail Refusal.unknown
   }

@@ -21,4 +21,6 @@ pub table Refusal | message: Str {
   quota           | "you've done that as often as one game allows"
   bad_words       | "a message is 1 to 500 bytes of UTF-8, with no control characters"
   not_in_town     | "you can only talk in a town, so send a rider"
+  no_such_player  | "there's no such player, as `who` shows"
+  to_yourself     | "you can't send a rider to yourself"
 }

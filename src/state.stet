@@ -4,6 +4,7 @@ import server/store
 import ./atlas { Atlas, Place }
 import ./chronicle { Chronicle, Entry, Event }
 import ./column { Column }
+import ./dispatch { Dispatch }
 import ./game_time { Phase, Turns }
 import ./news { News, Sighting }
 import ./refusal { Refusal }
@@ -15,6 +16,18 @@ pub const max_players = 24
 // The SHA-256 hash of the key with which a player signs in.
 pub type KeyHash = [u8; 32]
 
+// A dispatch is known by its sender, and its number among theirs, which counts from 1.
+pub type DispatchId = (Name, Size)
+
+// The dispatches that are on the road, by when they were sent.
+pub data DispatchIndexes { on_the_road: store.Index<Turns> }
+
+pub DispatchIndexes is store.Indexes<DispatchId, Dispatch> {
+  fn add_keys(edit self, _id: DispatchId, dispatch: Dispatch) {
+    if dispatch.fate is :on_the_road { @on_the_road.add(dispatch.letter.heading.at) }
+  }
+}
+
 pub type State {
   pub atlas: Frozen<Atlas> = Frozen.of(Atlas.new()),  // This is set once, as the game is created.
   pub now: Turns = 0,
@@ -23,6 +36,8 @@ pub type State {
   pub readonly keys: store.Table<Name, KeyHash> = store.Table(),
   pub columns: store.Table<Name, Column> = store.Table(),
   pub readonly inns: store.Table<Place, News> = store.Table(),  // The word left in each town.
+  pub dispatches: store.Table<DispatchId, Dispatch, store.InMemory, DispatchIndexes> =
+    store.Table(),
 }
 
 pub State is store.Tables
@@ -69,7 +84,7 @@ pub fn State.news_at(self, place: Place) -> News {
 
 pub fn State.share_news_at(edit self, place: Place) { @tell(@players_at(place), @news_at(place)) }
 
-fn State.tell(edit self, players: [Name], news: News) {
+pub fn State.tell(edit self, players: [Name], news: News) {
   for player in players {
     var column = @column(player)
     column.news.absorb(news)

@@ -1,10 +1,12 @@
 // One turn of the clock.
 import ./column { turns_per_league }
+import ./post
 import ./state { State }
 import ./words { Name }
 
 pub fn play(edit state: State) {
   state.now += 1
+  post.move_riders(edit state)
 
   // Columns move one at a time, so two that pass each other on a road always meet.
   for player in state.players() {

@@ -1,0 +1,60 @@
+// A message, its rider's journey and its fate. Other modules can't write a dispatch's fields.
+import server/store
+import ./atlas { Atlas, Place }
+import ./game_time { Turns }
+import ./news { News, Sighting }
+import ./rider { Rider }
+import ./words { Name, Words }
+
+// The heading says where and when the letter was written.
+pub data Letter { from: Name, to: Name, heading: Sighting, words: Words }
+
+pub type Fate = on_the_road | delivered
+
+// All that a rider finds at one place.
+pub data Scene { place: Place, present: List<Name>, news: News }
+
+pub type Dispatch {
+  pub readonly letter: Letter,
+  pub readonly rider: Rider,
+  pub readonly trail: List<Place>,  // Each place that the rider has been, in order.
+  pub readonly as_of: Turns,        // When the rider last moved, or when the dispatch met its fate.
+  pub readonly fate: Fate = :on_the_road,
+}
+  // The trail starts where the letter was written, and each league of it has taken a turn or more.
+  claim @trail.size >= 1 and @trail[0] == @letter.heading.place
+  claim @letter.heading.at <= @as_of and @trail.size - 1 <= @as_of - @letter.heading.at
+
+pub Dispatch is store.Row
+
+pub fn Dispatch.new(letter: Letter, senders_news: News) -> Dispatch {
+  Dispatch {
+    letter,
+    rider: Rider(letter.to, senders_news),
+    trail: [letter.heading.place],
+    as_of: letter.heading.at,
+  }
+}
+
+pub fn Dispatch.place(self) -> Place { @trail[@trail.size - 1] }
+
+// The rider takes in the news at this place, and hands the letter over if the recipient is here.
+pub fn Dispatch.look_around(edit self, scene: Scene, now: Turns) {
+  require @fate is :on_the_road, scene.place == @place(), now >= @as_of
+
+  @rider.hear(scene.news)
+  if scene.present.has(@letter.to) {
+    @fate = :delivered
+    @as_of = now
+  }
+}
+
+// Rides one league, unless the rider chooses to stay. Returns whether the rider moved.
+pub fn Dispatch.ride(edit self, atlas: Atlas, now: Turns) -> Bool {
+  require @fate is :on_the_road, now > @as_of
+
+  next = @rider.choose_step(atlas, @place()) else return false
+  @trail.push(next)
+  @as_of = now
+  true
+}

@@ -1,0 +1,74 @@
+import ./orders
+import ./playing { Game }
+
+// Ann is at Alby. Bob is at Cove, four leagues away, and she knows it.
+fn apart() -> Game { Game(["ann blue", "bob red"]) }
+
+// Plays turns until the player witnesses something with this word in it, and returns that.
+fn next_event(edit game: Game, player: Str, word: Str) -> Text? {
+  for _ in 0..200 {
+    game.wait(1)
+    if game.events(player).first_where(line => line.contains(word)) is some(line) { return line }
+  }
+
+  none
+}
+
+test "a rider covers a league a turn, and only the recipient learns of the delivery" {
+  var game = apart()
+  game.order("ann", ["send bob Shall we talk?"])
+  expect game.events("ann") == ["06:00  ann sends a rider to bob: Shall we talk?"]
+  expect next_event(edit game, "bob", "rider")
+    == "07:20  A rider brings bob a dispatch from ann, who was at Alby on Day 1 06:00, halted: Shall we talk?"
+  expect next_event(edit game, "ann", "") is none
+  expect game.events("bob") == []
+}
+
+test "a dispatch to someone close by still takes a turn, even if they leave just then" {
+  var game = Game(["ann blue", "bob blue"])
+  game.order("bob", ["sneak Down"])
+  game.wait(2)
+  game.order("ann", ["send bob take care"])
+  expect not game.events("bob").any(line => line.contains("take care"))
+  expect next_event(edit game, "bob", "take care")?.starts_with("07:00") == true
+}
+
+test "a rider goes to the last known position, and follows the word at its inn" {
+  var game = apart()
+  game.order("bob", ["march Down"])
+  game.wait(9)
+  game.order("ann", ["send bob hello"])
+
+  // Down is three leagues from Alby, but the rider goes seven, by way of Cove.
+  expect next_event(edit game, "bob", "hello")?.starts_with("11:20") == true
+  expect game.towns_passed("ann", 1) == ["Alby", "Bury", "Cove", "Down"]
+}
+
+test "a rider overtakes a column on the road, or meets it head on" {
+  for (goal, time) in [("Edge", "07:40"), ("Alby", "07:20")] {
+    var game = apart()
+    game.order("bob", ["march {goal}"])
+    game.order("ann", ["send bob hello"])
+    expect next_event(edit game, "bob", "hello")?.starts_with(time) == true
+  }
+}
+
+test "a dispatch can be sent from the road, and its heading guides the reply" {
+  var game = apart()
+  game.order("ann", ["sneak Down"])
+  game.wait(6)
+  game.order("ann", ["halt", "send bob here I am"])
+  _ = next_event(edit game, "bob", "here I am")
+  game.order("bob", ["send ann so I see"])
+  expect next_event(edit game, "ann", "so I see") is not none
+  expect game.towns_passed("bob", 1) == ["Cove", "Down"]
+}
+
+test "a refused dispatch is told why" {
+  var game = apart()
+  expect game.ask("ann", "send cy hello") == "no_such_player"
+  expect game.ask("ann", "send ann hello") == "to_yourself"
+  expect game.ask("ann", "send bob") == "bad_words"
+  for _ in 0..orders.max_dispatches { game.order("ann", ["send bob hello"]) }
+  expect game.ask("ann", "send bob hello") == "quota"
+}

@@ -9,7 +9,7 @@ import ./words { Name, Words }
 // The heading says where and when the letter was written.
 pub data Letter { from: Name, to: Name, heading: Sighting, words: Words }
 
-pub type Fate = on_the_road | delivered
+pub type Fate = on_the_road | delivered | returned
 
 // All that a rider finds at one place.
 pub data Scene { place: Place, present: List<Name>, news: News }
@@ -30,7 +30,7 @@ pub Dispatch is store.Row
 pub fn Dispatch.new(letter: Letter, senders_news: News) -> Dispatch {
   Dispatch {
     letter,
-    rider: Rider(letter.to, senders_news),
+    rider: Rider(letter.from, letter.to, senders_news),
     trail: [letter.heading.place],
     as_of: letter.heading.at,
   }
@@ -38,22 +38,25 @@ pub fn Dispatch.new(letter: Letter, senders_news: News) -> Dispatch {
 
 pub fn Dispatch.place(self) -> Place { @trail[@trail.size - 1] }
 
-// The rider takes in the news at this place, and hands the letter over if the recipient is here.
+// The rider takes in the news at this place, and hands the letter over if that can be done here.
 pub fn Dispatch.look_around(edit self, scene: Scene, now: Turns) {
   require @fate is :on_the_road, scene.place == @place(), now >= @as_of
 
   @rider.hear(scene.news)
   if scene.present.has(@letter.to) {
     @fate = :delivered
-    @as_of = now
+  } else if @rider.has_given_up() and scene.present.has(@letter.from) {
+    @fate = :returned
   }
+
+  if @fate is not :on_the_road { @as_of = now }
 }
 
 // Rides one league, unless the rider chooses to stay. Returns whether the rider moved.
 pub fn Dispatch.ride(edit self, atlas: Atlas, now: Turns) -> Bool {
   require @fate is :on_the_road, now > @as_of
 
-  next = @rider.choose_step(atlas, @place()) else return false
+  next = @rider.choose_step(atlas, @place(), now) else return false
   @trail.push(next)
   @as_of = now
   true

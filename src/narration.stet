@@ -3,7 +3,7 @@
 import ./atlas { Atlas }
 import ./chronicle { Entry, Event }
 import ./column { Stance }
-import ./dispatch { Letter }
+import ./dispatch { Dispatch, Letter }
 import ./game_time { Phase }
 import ./news { Activity, Sighting }
 
@@ -28,6 +28,8 @@ fn event_text(atlas: Atlas, event: Event) -> Text {
       "{player} hears at the inn that {about} was {sighting_text(atlas, sighting)}."
     :sent(letter) => "{letter.from} sends a rider to {letter.to}: {letter.words}"
     :delivered(letter) => "A rider brings {letter.to} a dispatch {letter_text(atlas, letter)}"
+    :returned(letter) =>
+      "A rider who couldn't find {letter.to} brings back {letter.from}'s dispatch: {letter.words}"
   }
 }
 
@@ -61,4 +63,18 @@ pub fn activity_text(atlas: Atlas, activity: Activity) -> Text {
     :marching(goal) => "marching for {atlas.name_of(goal)}"
     :sneaking => "on the move"
   }
+}
+
+pub fn fate_text(atlas: Atlas, dispatch: Dispatch) -> Text {
+  place = atlas.name_of(dispatch.place())
+  when = game_time.show(dispatch.as_of)
+  match dispatch.fate {
+    :on_the_road => "still on the road, at {place}"
+    :delivered => "delivered at {place} on {when}"
+    :returned => "returned at {place} on {when}"
+  }
+}
+
+pub fn address_text(letter: Letter) -> Text {
+  "{letter.from} to {letter.to}, sent on {game_time.show(letter.heading.at)}"
 }

@@ -37,5 +37,9 @@ fn hand_over(edit state: State, dispatch: Dispatch) {
       state.tell([letter.to], news.of(letter.from, letter.heading))
       state.record([letter.to], :delivered(letter))
     }
+    :returned => {
+      state.tell([letter.from], dispatch.rider.news)
+      state.record([letter.from], :returned(letter))
+    }
   }
 }

@@ -72,3 +72,52 @@ test "a refused dispatch is told why" {
   for _ in 0..orders.max_dispatches { game.order("ann", ["send bob hello"]) }
   expect game.ask("ann", "send bob hello") == "quota"
 }
+
+test "a rider who loses the trail waits two hours, and comes back with news from the road" {
+  var game = Game(["ann blue", "bob red", "rex red"])
+  game.order("bob", ["sneak Edge"])
+  game.order("rex", ["march Bury"])
+  game.wait(9)
+  game.order("ann", ["send bob hello"])
+  _ = game.events("ann")
+  expect next_event(edit game, "ann", "hello")
+    == "13:40  A rider who couldn't find bob brings back ann's dispatch: hello"
+  expect game.ask("ann", "look").ends_with("rex (red) was at Bury on Day 1 13:20, halted.")
+  expect game.ask("ann", "riders")
+    == "ann to bob, sent on Day 1 09:00: returned at Alby on Day 1 13:40"
+}
+
+test "a returning rider chases the sender, and waits for good if that trail is cold too" {
+  for (order, is_returned) in [("march Down", true), ("sneak Down", false)] {
+    var game = apart()
+    game.order("bob", ["sneak Edge"])
+    game.wait(9)
+    game.order("ann", ["send bob hello", "halt", order])
+    _ = game.events("ann")
+    expect (next_event(edit game, "ann", "hello") is not none) == is_returned
+    if is_returned { continue }
+
+    expect game.ask("referee", "riders").ends_with("still on the road, at Alby")
+    game.order("ann", ["march Alby"])
+    expect next_event(edit game, "ann", "brings back") is not none
+  }
+}
+
+test "a rider who has given up still delivers on meeting the recipient" {
+  var game = apart()
+  game.order("bob", ["sneak Edge"])
+  game.wait(9)
+  game.order("ann", ["send bob hello", "sneak Down"])
+  game.wait(30)
+  game.order("bob", ["sneak Alby"])
+  expect next_event(edit game, "bob", "hello") is not none
+}
+
+test "a sender can't tell a delivered dispatch from one that's on the road" {
+  var game = apart()
+  game.order("ann", ["send bob hello"])
+  before = game.ask("ann", "riders")
+  game.wait(10)
+  expect game.dispatch("ann", 1).fate == :delivered
+  expect game.ask("ann", "riders") == before and before.ends_with("no word")
+}

@@ -9,7 +9,7 @@ pub type SignIn =
   | resume(name: Name, key: Text)
   | referee(key: Text)
 
-pub type Query = map | who | look
+pub type Query = map | who | look | riders
 
 pub type Order =
   | march(town: Text, is_secret: Bool)
@@ -33,6 +33,7 @@ pub fn parse(line: [u8]) -> Request {
     ("map", []) => :query(:map)
     ("who", []) => :query(:who)
     ("look", []) => :query(:look)
+    ("riders", []) => :query(:riders)
     ("march", [town]) => :order(:march(town, is_secret: false))
     ("sneak", [town]) => :order(:march(town, is_secret: true))
     ("halt", []) => :order(:halt)

@@ -2,19 +2,31 @@
 // go on is the map, the sender's news, and what `hear` is given along the road.
 import server/store
 import ./atlas { Atlas, Place }
+import ./column { turns_per_league }
+import ./game_time { Turns, turns_per_hour }
 import ./news { News, Sighting }
 import ./words { Name }
 
-// A rider goes to where the quarry was last seen, and then on to where it was bound.
-type Leg = to_sighting | onward
+// How long a rider waits for a recipient who is overdue.
+const patience = 2 * turns_per_hour
 
-pub type Rider { pub readonly news: News, quarry: Name, leg: Leg = :to_sighting }
+// A rider goes to where the quarry was last seen, then on to where it was bound, and waits there.
+type Leg = to_sighting | onward | waiting(until: Turns)
+
+pub type Rider {
+  pub readonly news: News,
+  sender: Name,
+  quarry: Name,  // The recipient, or the sender once the rider has given up.
+  leg: Leg = :to_sighting,
+}
 
 pub Rider is store.Row
 
-pub fn Rider.new(recipient: Name, senders_news: News) -> Rider {
-  Rider { news: senders_news, quarry: recipient }
+pub fn Rider.new(sender: Name, recipient: Name, senders_news: News) -> Rider {
+  Rider { news: senders_news, sender, quarry: recipient }
 }
+
+pub fn Rider.has_given_up(self) -> Bool { @quarry == @sender }
 
 // Later word of the quarry starts the search afresh.
 pub fn Rider.hear(edit self, news: News) {
@@ -24,17 +36,32 @@ pub fn Rider.hear(edit self, news: News) {
 }
 
 // Returns the next place to ride to, or none to stay.
-pub fn Rider.choose_step(edit self, atlas: Atlas, here: Place) -> Place? {
+pub fn Rider.choose_step(edit self, atlas: Atlas, here: Place, now: Turns) -> Place? {
   claim if result is some(next) { atlas.are_neighbors(here, next) }
 
-  lead = @lead()
-  if here == lead.place { @leg = :onward }
+  @review_search(atlas, here, now)
   goal = match @leg {
-    :to_sighting => lead.place
-    :onward => lead.destination()
+    :to_sighting => @lead().place
+    :onward => @lead().destination()
+    :waiting(_) => here
   }
 
   if here == goal { none } else { atlas.step_toward(here, goal) }
+}
+
+fn Rider.review_search(edit self, atlas: Atlas, here: Place, now: Turns) {
+  // A rider who has lost the sender too has nowhere better to go, and waits for good.
+  if @leg is :waiting(until) and now >= until and not @has_given_up() {
+    @quarry = @sender
+    @leg = :to_sighting
+  }
+
+  lead = @lead()
+  if @leg is :to_sighting and here == lead.place { @leg = :onward }
+  if @leg is :onward and here == lead.destination() {
+    due = lead.at + turns_per_league * atlas.leagues_between(lead.place, here)
+    @leg = :waiting(max(now, due) + patience)
+  }
 }
 
 fn Rider.lead(self) -> Sighting {

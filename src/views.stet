@@ -18,6 +18,11 @@ pub fn answer(state: State, seat: Seat, query: Query) -> List<Text> {
       :player(name, _) => [heading(state)] + look_as_player(state, name)
       :referee => [heading(state)] + look_as_referee(state)
     }
+    :riders => match seat {
+      :visitor => fail Refusal.not_player
+      :player(name, _) => riders_of(state, name)
+      :referee => riders_on_the_road(state)
+    }
   }
 }
 
@@ -47,6 +52,25 @@ fn look_as_referee(state: State) -> List<Text> {
   state.players().map(player => {
     "{title(state, player)} is {position_text(state.atlas, state.column(player))}."
   })
+}
+
+// A sender learns a dispatch's fate only if its rider comes back.
+fn riders_of(state: State, player: Name) -> List<Text> {
+  state.dispatches.all().under(player).values().map(dispatch => {
+    fate = if dispatch.fate is :returned {
+      narration.fate_text(state.atlas, dispatch)
+    } else {
+      "no word"
+    }
+
+    "{narration.address_text(dispatch.letter)}: {fate}"
+  })
+}
+
+fn riders_on_the_road(state: State) -> List<Text> {
+  state.dispatches.all_by(it => it.on_the_road).map(row => row.read(dispatch => {
+    "{narration.address_text(dispatch.letter)}: {narration.fate_text(state.atlas, dispatch)}"
+  }))
 }
 
 fn title(state: State, player: Name) -> Text { "{player} ({state.column(player).company})" }

@@ -82,25 +82,27 @@ pub fn Atlas.leagues_between(self, from: Place, to: Place) -> Size {
 }
 
 // The first league of a shortest way. Of two that tie, it takes the road that the map lists first.
-pub fn Atlas.step_toward(self, from: Place, goal: Place) -> Place {
+// It goes around the `shunned` places, unless there's no way to avoid them all.
+pub fn Atlas.step_toward(self, from: Place, goal: Place, shunned: [Place] = []) -> Place {
   require from != goal
 
   claim @are_neighbors(from, result)
 
-  leagues = @leagues_to(goal)
+  var leagues = @leagues_to(goal, shunned.filter(place => place != from))
+  if leagues[Int(from)] is none { leagues = @leagues_to(goal) }
   here = leagues[Int(from)] else panic("a map's towns are all connected")
   @spots[Int(from)].neighbors.first_where(next => leagues[Int(next)] == here - 1)
     else panic("some neighbor is nearer to the goal")
 }
 
-// Each place's distance from the goal, or none if it has no way there.
-fn Atlas.leagues_to(self, goal: Place) -> List<Size?> {
+// Each place's distance from the goal, or none if every way passes a shunned place.
+fn Atlas.leagues_to(self, goal: Place, shunned: [Place] = []) -> List<Size?> {
   var leagues = List<Size?>.filled(@spots.size, none), frontier = Deque<(Place, Size)>()
   leagues[Int(goal)] = 0
   frontier.push_back((goal, 0))
   while frontier.pop_front() is some((place, so_far)) {
     for next in @spots[Int(place)].neighbors {
-      if leagues[Int(next)] is not none { continue }
+      if leagues[Int(next)] is not none or shunned.has(next) { continue }
       leagues[Int(next)] = so_far + 1
       frontier.push_back((next, so_far + 1))
     }

@@ -17,6 +17,7 @@ pub type Event =
   | heard_at_inn(player: Name, about: Name, sighting: Sighting)
   | sent(Letter)
   | delivered(Letter)
+  | captured(letter: Letter, captor: Name)
   | returned(Letter)
 
 pub data Entry { at: Turns, witnesses: List<Name>, event: Event }

@@ -7,7 +7,7 @@ import ./words { Name }
 
 pub const turns_per_league = 3
 
-pub type Stance = halted | marching(goal: Place, is_secret: Bool)
+pub type Stance = halted | patrolling | marching(goal: Place, is_secret: Bool)
 
 pub type Column {
   pub readonly company: Name,
@@ -29,9 +29,11 @@ pub fn Column.sighting(self, now: Turns) -> Sighting {
   Sighting {
     at: now,
     revision: @revision,
+    company: @company,
     place: @place,
     activity: match @stance {
       :halted => :halted
+      :patrolling => :patrolling
       :marching(goal, false) => :marching(goal)
       :marching(_, true) => :sneaking
     },

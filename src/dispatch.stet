@@ -9,10 +9,12 @@ import ./words { Name, Words }
 // The heading says where and when the letter was written.
 pub data Letter { from: Name, to: Name, heading: Sighting, words: Words }
 
-pub type Fate = on_the_road | delivered | returned
+pub type Fate = on_the_road | delivered | captured(by: Name) | returned
 
 // All that a rider finds at one place.
-pub data Scene { place: Place, present: List<Name>, news: News }
+pub data Scene { place: Place, present: List<Name>, patrols: List<Patrol>, news: News }
+
+pub data Patrol { leader: Name, company: Name }
 
 pub type Dispatch {
   pub readonly letter: Letter,
@@ -30,7 +32,7 @@ pub Dispatch is store.Row
 pub fn Dispatch.new(letter: Letter, senders_news: News) -> Dispatch {
   Dispatch {
     letter,
-    rider: Rider(letter.from, letter.to, senders_news),
+    rider: Rider(letter.from, letter.heading.company, letter.to, senders_news),
     trail: [letter.heading.place],
     as_of: letter.heading.at,
   }
@@ -50,6 +52,15 @@ pub fn Dispatch.look_around(edit self, scene: Scene, now: Turns) {
   }
 
   if @fate is not :on_the_road { @as_of = now }
+}
+
+// The rider has just ridden in. A letter that can be handed over here gets past any patrol.
+pub fn Dispatch.arrive(edit self, scene: Scene, now: Turns) {
+  require @fate is :on_the_road, scene.place == @place(), now == @as_of
+
+  @look_around(scene, now)
+  rival = scene.patrols.first_where(it => it.company != @letter.heading.company) else return
+  if @fate is :on_the_road { @fate = :captured(rival.leader) }
 }
 
 // Rides one league, unless the rider chooses to stay. Returns whether the rider moved.

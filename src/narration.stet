@@ -28,6 +28,8 @@ fn event_text(atlas: Atlas, event: Event) -> Text {
       "{player} hears at the inn that {about} was {sighting_text(atlas, sighting)}."
     :sent(letter) => "{letter.from} sends a rider to {letter.to}: {letter.words}"
     :delivered(letter) => "A rider brings {letter.to} a dispatch {letter_text(atlas, letter)}"
+    :captured(letter, captor) =>
+      "{captor}'s patrol captures a dispatch to {letter.to} {letter_text(atlas, letter)}"
     :returned(letter) =>
       "A rider who couldn't find {letter.to} brings back {letter.from}'s dispatch: {letter.words}"
   }
@@ -47,6 +49,7 @@ pub table phase_text(phase: Phase) -> Str {
 pub fn stance_text(atlas: Atlas, stance: Stance) -> Text {
   match stance {
     :halted => "halted"
+    :patrolling => "on patrol"
     :marching(goal, false) => "marching for {atlas.name_of(goal)}"
     :marching(goal, true) => "sneaking to {atlas.name_of(goal)}"
   }
@@ -60,6 +63,7 @@ pub fn sighting_text(atlas: Atlas, sighting: Sighting) -> Text {
 pub fn activity_text(atlas: Atlas, activity: Activity) -> Text {
   match activity {
     :halted => "halted"
+    :patrolling => "on patrol"
     :marching(goal) => "marching for {atlas.name_of(goal)}"
     :sneaking => "on the move"
   }
@@ -71,6 +75,7 @@ pub fn fate_text(atlas: Atlas, dispatch: Dispatch) -> Text {
   match dispatch.fate {
     :on_the_road => "still on the road, at {place}"
     :delivered => "delivered at {place} on {when}"
+    :captured(captor) => "captured by {captor} at {place} on {when}"
     :returned => "returned at {place} on {when}"
   }
 }

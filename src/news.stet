@@ -5,10 +5,10 @@ import ./game_time { Turns }
 import ./words { Name }
 
 // What an onlooker can tell. A column that is sneaking doesn't say where it's bound.
-pub type Activity = halted | marching(goal: Place) | sneaking
+pub type Activity = halted | patrolling | marching(goal: Place) | sneaking
 
 // `revision` counts the column's orders and steps, which puts two sightings of one turn in order.
-pub data Sighting { at: Turns, revision: Size, place: Place, activity: Activity }
+pub data Sighting { at: Turns, revision: Size, company: Name, place: Place, activity: Activity }
 
 fn Sighting.is_later_than(self, other: Sighting) -> Bool {
   (@at, @revision) > (other.at, other.revision)
@@ -30,6 +30,13 @@ pub fn of(player: Name, sighting: Sighting) -> News {
 }
 
 pub fn News.about(self, player: Name) -> Sighting? { @sightings.get(player) }
+
+// The places that another company was patrolling, when it was last heard of.
+pub fn News.rival_patrols(self, company: Name) -> List<Place> {
+  @sightings.filter_map((_, it) => {
+    if it.activity is :patrolling and it.company != company { some(it.place) } else { none }
+  })
+}
 
 pub fn News.is_fresh(self, player: Name, sighting: Sighting) -> Bool {
   known = @about(player) else return true

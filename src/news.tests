@@ -1,5 +1,5 @@
 fn seen(at: Turns, revision: Size) -> Sighting {
-  Sighting { at, revision, place: Place(0), activity: :halted }
+  Sighting { at, revision, company: "blue", place: Place(0), activity: :halted }
 }
 
 test "the latest sighting is kept, in whatever order they come" {

@@ -19,6 +19,7 @@ pub fn give(edit state: State, player: Name, order: Order) {
       take_stance(edit state, player, :marching(goal, is_secret))
     }
     :halt => take_stance(edit state, player, :halted)
+    :patrol => take_stance(edit state, player, :patrolling)
     :say(words) => say(edit state, player, words)
     :send(to, words) => send(edit state, player, to, words)
   }

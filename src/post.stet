@@ -1,6 +1,6 @@
 // The riders' part of a turn.
 import ./atlas { Place }
-import ./dispatch { Dispatch, Scene }
+import ./dispatch { Dispatch, Patrol, Scene }
 import ./news
 import ./state { State }
 
@@ -14,7 +14,7 @@ pub fn move_riders(edit state: State) {
     // The recipient may have come to the rider since the last turn.
     dispatch.look_around(scene_at(state, edit scenes, dispatch.place()), state.now)
     if dispatch.fate is :on_the_road and dispatch.ride(state.atlas, state.now) {
-      dispatch.look_around(scene_at(state, edit scenes, dispatch.place()), state.now)
+      dispatch.arrive(scene_at(state, edit scenes, dispatch.place()), state.now)
     }
 
     hand_over(edit state, dispatch)
@@ -24,7 +24,10 @@ pub fn move_riders(edit state: State) {
 
 fn scene_at(state: State, edit scenes: Map<Place, Scene>, place: Place) -> Scene {
   scenes.get_or_insert_by(place, () => {
-    Scene { place, present: state.players_at(place), news: state.news_at(place) }
+    present = state.players_at(place)
+    leaders = present.filter(player => state.column(player).stance is :patrolling)
+    patrols = leaders.map(leader => Patrol { leader, company: state.column(leader).company })
+    Scene { place, present, patrols, news: state.news_at(place) }
   })
 }
 
@@ -36,6 +39,10 @@ fn hand_over(edit state: State, dispatch: Dispatch) {
     :delivered => {
       state.tell([letter.to], news.of(letter.from, letter.heading))
       state.record([letter.to], :delivered(letter))
+    }
+    :captured(captor) => {
+      state.tell([captor], news.of(letter.from, letter.heading))
+      state.record([captor], :captured(letter, captor))
     }
     :returned => {
       state.tell([letter.from], dispatch.rider.news)

@@ -121,3 +121,82 @@ test "a sender can't tell a delivered dispatch from one that's on the road" {
   expect game.dispatch("ann", 1).fate == :delivered
   expect game.ask("ann", "riders") == before and before.ends_with("no word")
 }
+
+// Ann is at Alby and Bob is at Cove. A third column has marched to Bury, between them, and is on
+// patrol there, which Ann doesn't know.
+fn with_patrol_at_bury(patroller: Str) -> Game {
+  var game = Game(["ann blue", "bob blue", patroller])
+  (name, _) = patroller.cut(' ')
+  game.order("bob", ["march Cove"])
+  game.order(name, ["sneak Bury"])
+  game.wait(12)
+  game.order(name, ["patrol"])
+  for player in game.state.players() { _ = game.events(player) }
+  game
+}
+
+test "a rival's patrol captures a dispatch, and neither sender nor recipient is told" {
+  var game = with_patrol_at_bury("rex red")
+  game.order("ann", ["send bob attack at dawn"])
+  _ = game.events("ann")
+  expect next_event(edit game, "rex", "dawn")
+    == "10:40  rex's patrol captures a dispatch to bob from ann, who was at Alby on Day 1 10:00, halted: attack at dawn"
+  expect game.ask("rex", "look").contains("ann (blue) was at Alby on Day 1 10:00")
+  expect next_event(edit game, "bob", "") is none and game.events("ann") == []
+  expect game.ask("ann", "riders").ends_with("no word")
+}
+
+test "a friend's patrol lets a rider by, and so does a rival who isn't patrolling" {
+  for (patroller, order) in [("cy blue", "patrol"), ("cy red", "halt")] {
+    var game = with_patrol_at_bury(patroller)
+    game.order("cy", [order])
+    game.order("ann", ["send bob hello"])
+    expect next_event(edit game, "bob", "hello") is not none and game.events("cy").size == 1
+  }
+}
+
+test "a rider goes around a patrol once the sender has seen it" {
+  var game = with_patrol_at_bury("rex red")
+  game.order("ann", ["march Bury"])
+  game.wait(6)
+
+  // In the patrol's own town, a rider can still set out.
+  game.order("ann", ["send bob first", "march Alby"])
+  expect next_event(edit game, "bob", "first") is not none
+  game.wait(6)
+  game.order("ann", ["send bob second"])
+  expect next_event(edit game, "bob", "second") is not none
+  expect game.towns_passed("ann", 2) == ["Alby", "Down", "Cove"]
+}
+
+test "a rider who has no way around a known patrol tries it anyway" {
+  var game = Game(["ann blue", "bob green", "rex red"], """
+    road A B 2
+    road B C 2
+    company blue A
+    company red B
+    company green C
+    """)
+  game.order("rex", ["patrol", "send ann none shall pass"])
+  game.wait(2)
+  game.order("ann", ["send bob hello", "send rex we shall see"])
+  game.wait(2)
+  expect game.dispatch("ann", 1).fate == :captured("rex")
+  expect game.dispatch("ann", 2).fate == :delivered
+}
+
+test "a rider who gets ahead of a column by going around a patrol waits until it's due" {
+  var game = Game(["ann blue", "bob blue", "rex red"], """
+    road A B 1
+    road B C 8
+    road A C 10
+    company blue A
+    company red B
+    """)
+  game.order("rex", ["patrol", "send ann none shall pass"])
+  game.order("bob", ["march C"])
+  game.wait(3)
+  game.order("ann", ["send bob hello"])
+  expect next_event(edit game, "bob", "hello")?.starts_with("15:20") == true
+  expect game.towns_passed("ann", 1) == ["A", "C"]
+}

@@ -14,6 +14,7 @@ pub type Query = map | who | look | riders
 pub type Order =
   | march(town: Text, is_secret: Bool)
   | halt
+  | patrol
   | say(Words)
   | send(to: Name, words: Words)
 
@@ -37,6 +38,7 @@ pub fn parse(line: [u8]) -> Request {
     ("march", [town]) => :order(:march(town, is_secret: false))
     ("sneak", [town]) => :order(:march(town, is_secret: true))
     ("halt", []) => :order(:halt)
+    ("patrol", []) => :order(:patrol)
     ("say", _) => :order(:say(parse_words(rest)))
     ("send", [to, ..]) => :order(:send(parse_name(to), parse_words(first_word(rest).1)))
     ("quit", []) => :quit

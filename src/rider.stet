@@ -16,14 +16,15 @@ type Leg = to_sighting | onward | waiting(until: Turns)
 pub type Rider {
   pub readonly news: News,
   sender: Name,
+  company: Name,
   quarry: Name,  // The recipient, or the sender once the rider has given up.
   leg: Leg = :to_sighting,
 }
 
 pub Rider is store.Row
 
-pub fn Rider.new(sender: Name, recipient: Name, senders_news: News) -> Rider {
-  Rider { news: senders_news, sender, quarry: recipient }
+pub fn Rider.new(sender: Name, company: Name, recipient: Name, senders_news: News) -> Rider {
+  Rider { news: senders_news, sender, company, quarry: recipient }
 }
 
 pub fn Rider.has_given_up(self) -> Bool { @quarry == @sender }
@@ -46,7 +47,8 @@ pub fn Rider.choose_step(edit self, atlas: Atlas, here: Place, now: Turns) -> Pl
     :waiting(_) => here
   }
 
-  if here == goal { none } else { atlas.step_toward(here, goal) }
+  if here == goal { return none }
+  atlas.step_toward(here, goal, shunned: @news.rival_patrols(@company))
 }
 
 fn Rider.review_search(edit self, atlas: Atlas, here: Place, now: Turns) {
@@ -56,8 +58,10 @@ fn Rider.review_search(edit self, atlas: Atlas, here: Place, now: Turns) {
     @leg = :to_sighting
   }
 
+  // It's not worth riding into a patrol to ask after a column that has moved on.
   lead = @lead()
-  if @leg is :to_sighting and here == lead.place { @leg = :onward }
+  is_guarded = @news.rival_patrols(@company).has(lead.place)
+  if @leg is :to_sighting and (here == lead.place or is_guarded) { @leg = :onward }
   if @leg is :onward and here == lead.destination() {
     due = lead.at + turns_per_league * atlas.leagues_between(lead.place, here)
     @leg = :waiting(max(now, due) + patience)

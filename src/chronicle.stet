@@ -10,15 +10,22 @@ import ./words { Name, Words }
 pub type Event =
   | joined(player: Name, company: Name)
   | phase_changed(Phase)
-  | ordered(player: Name, place: Place, stance: Stance)
+  | moved(Move)
   | said(player: Name, town: Place, words: Words)
   | left(player: Name, sighting: Sighting)
   | arrived(player: Name, place: Place, found: List<Name>)
   | heard_at_inn(player: Name, about: Name, sighting: Sighting)
-  | sent(Letter)
   | delivered(Letter)
   | captured(letter: Letter, captor: Name)
   | returned(Letter)
+
+// A player's decision, with what they believed of each other column as they made it.
+pub data Move { player: Name, place: Place, deed: Deed, beliefs: List<Belief> }
+
+pub type Deed = ordered(Stance) | sent(to: Name, words: Words) | noted(Words)
+
+// `truth` is where that column really was, which only the replay may show.
+pub data Belief { about: Name, sighting: Sighting, truth: Place }
 
 pub data Entry { at: Turns, witnesses: List<Name>, event: Event }
 

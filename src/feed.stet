@@ -1,9 +1,10 @@
 // The events that are pushed to a connection. Each connection keeps its own place in the chronicle,
 // so a slow client holds up nobody, and one that signs in again is told everything again.
-import ./chronicle { EntryId }
+import ./chronicle { Entry, EntryId }
 import ./narration
 import ./seats { Seat }
 import ./state { State }
+import ./words { Name }
 
 const page_size = 100
 
@@ -13,11 +14,16 @@ pub data Page { lines: List<Text>, last: EntryId }
 pub fn page_after(state: State, seat: Seat, told: EntryId) -> Page? {
   entries = match seat {
     :visitor => return none
-    :referee => state.chronicle.all().after(told).limit(page_size).to_list()
-    :player(name, _) =>
-      state.chronicle.all_with_key(it => it.witness, name).after(told).limit(page_size).to_list()
+    :referee => entries_after(state, none, told)
+    :player(name, _) => entries_after(state, name, told)
   }
 
   (last, _) = try entries.last()
   Page { lines: entries.map(((_, entry)) => narration.entry_line(state.atlas, entry)), last }
+}
+
+// The next few entries that someone witnessed, or with no witness, the next few of all.
+pub fn entries_after(state: State, witness: Name?, after: EntryId) -> List<(EntryId, Entry)> {
+  name = witness else return state.chronicle.all().after(after).limit(page_size).to_list()
+  state.chronicle.all_with_key(it => it.witness, name).after(after).limit(page_size).to_list()
 }

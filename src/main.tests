@@ -173,3 +173,24 @@ test "players who talk at once all hear the same conversation, and hear it again
     expect receive("rex") == ""
   })
 }
+
+test "a dispatch that arrives while its recipient is away is there on their return, and in the replay" {
+  with_server(() => {
+    _ = join("ann")
+    resume = join("rex", "red")
+    referee(["start"])
+    scenarios.close("rex")
+    expect status("ann", "send rex Shall we talk?") == "OK"
+
+    // Westmark is twelve leagues from Eastgate, and a turn takes five seconds.
+    wait(50s)
+    expect not send("early", resume).contains("Shall we talk?")
+    scenarios.close("early")
+    wait(15s)
+    expect lines_with("Shall we talk?", send("rex", resume)).size == 1
+
+    expect status("ref", "end") == "OK"
+    expect send("rex", "replay").contains("delivered at Eastgate on Day 1 10:00")
+    expect status("visitor", "replay") == "ERR not_player"
+  })
+}

@@ -1,7 +1,7 @@
 // Puts events into words. It sees only the event and the map, so it can't tell a witness more than
 // they saw.
 import ./atlas { Atlas }
-import ./chronicle { Entry, Event }
+import ./chronicle { Entry, Event, Move }
 import ./column { Stance }
 import ./dispatch { Dispatch, Letter }
 import ./game_time { Phase }
@@ -15,8 +15,7 @@ fn event_text(atlas: Atlas, event: Event) -> Text {
   match event {
     :joined(player, company) => "{player} joins the {company} company."
     :phase_changed(phase) => phase_text(phase)
-    :ordered(player, place, stance) =>
-      "{player}, at {atlas.name_of(place)}, is now {stance_text(atlas, stance)}."
+    :moved(move) => move_text(atlas, move)
     :said(player, town, words) => "{player} says, in {atlas.name_of(town)}: {words}"
     :left(player, Sighting { place, activity: :marching(goal), .. }) =>
       "{player} leaves {atlas.name_of(place)} for {atlas.name_of(goal)}."
@@ -26,12 +25,21 @@ fn event_text(atlas: Atlas, event: Event) -> Text {
       "{player} reaches {atlas.name_of(place)}, and finds {found.join(", ")}."
     :heard_at_inn(player, about, sighting) =>
       "{player} hears at the inn that {about} was {sighting_text(atlas, sighting)}."
-    :sent(letter) => "{letter.from} sends a rider to {letter.to}: {letter.words}"
     :delivered(letter) => "A rider brings {letter.to} a dispatch {letter_text(atlas, letter)}"
     :captured(letter, captor) =>
       "{captor}'s patrol captures a dispatch to {letter.to} {letter_text(atlas, letter)}"
     :returned(letter) =>
       "A rider who couldn't find {letter.to} brings back {letter.from}'s dispatch: {letter.words}"
+  }
+}
+
+// This leaves out the move's beliefs, which are for the replay.
+fn move_text(atlas: Atlas, move: Move) -> Text {
+  match move.deed {
+    :ordered(stance) =>
+      "{move.player}, at {atlas.name_of(move.place)}, is now {stance_text(atlas, stance)}."
+    :sent(to, words) => "{move.player} sends a rider to {to}: {words}"
+    :noted(words) => "{move.player} notes: {words}"
   }
 }
 

@@ -1,4 +1,5 @@
 // What a player can do. A refusal depends only on what that player knows, so it gives nothing away.
+import ./chronicle { Belief, Deed, Move }
 import ./column { Stance }
 import ./dispatch { Dispatch, Letter }
 import ./protocol { Order }
@@ -22,6 +23,7 @@ pub fn give(edit state: State, player: Name, order: Order) {
     :patrol => take_stance(edit state, player, :patrolling)
     :say(words) => say(edit state, player, words)
     :send(to, words) => send(edit state, player, to, words)
+    :note(words) => note(edit state, player, words)
   }
 }
 
@@ -38,7 +40,7 @@ fn take_stance(edit state: State, player: Name, stance: Stance) {
   var column = state.column(player)
   if column.orders_given >= max_orders { fail Refusal.quota }
   column.obey(stance, state.now)
-  state.record([player], :ordered(player, column.place, stance))
+  record_move(edit state, player, :ordered(stance))
   state.columns.put(player, column)
   state.share_news_at(column.place)
 }
@@ -55,7 +57,7 @@ fn send(edit state: State, from: Name, to: Name, words: Words) {
   column = state.column(from)
   letter = Letter { from, to, heading: column.sighting(state.now), words }
   state.dispatches.insert((from, number), Dispatch(letter, column.news))
-  state.record([from], :sent(letter))
+  record_move(edit state, from, :sent(to, words))
 }
 
 // A company can make its plans while the game is mustering.
@@ -65,6 +67,25 @@ fn say(edit state: State, player: Name, words: Words) {
   if not state.atlas.is_town(place) { fail Refusal.not_in_town }
   count_remark(edit state, player)
   state.record(state.players_at(place), :said(player, place, words))
+}
+
+// A note is private until the replay, where it shows what its writer was thinking.
+fn note(edit state: State, player: Name, words: Words) {
+  check_in_play(state)
+  count_remark(edit state, player)
+  record_move(edit state, player, :noted(words))
+}
+
+fn record_move(edit state: State, player: Name, deed: Deed) {
+  column = state.column(player)
+  beliefs = state.players().filter(other => other != player).map(about => Belief {
+    about,
+    sighting: column.news.about(about)
+      else panic("everyone has news of everyone once the game has begun"),
+    truth: state.column(about).place,
+  })
+
+  state.record([player], :moved(Move { player, place: column.place, deed, beliefs }))
 }
 
 fn count_remark(edit state: State, player: Name) {

@@ -6,6 +6,7 @@ import ./orders
 import ./protocol
 import ./referee
 import ./refusal { Refusal }
+import ./replay
 import ./seats { Seat }
 import ./state { State }
 import ./turn
@@ -65,6 +66,11 @@ pub fn Game.ask(edit self, who: Str, line: Str) -> Text {
 fn respond(edit state: State, who: Str, line: Str) -> Text fails Refusal {
   match protocol.parse(line) {
     :query(query) => return views.answer(state, seat_of(who), query).join("\n")
+    :replay(player) => {
+      var pages = replay.open(state, seat_of(who), player), lines = List<Text>()
+      while pages.next_page(state) is some(page) { lines.extend(page) }
+      return lines.join("\n")
+    }
     :order(order) => orders.give(edit state, name_of(who), order)
     :ruling(ruling) => referee.rule(edit state, ruling)
     else => panic("that needs a connection")

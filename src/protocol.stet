@@ -2,7 +2,13 @@
 import ./refusal { Refusal }
 import ./words { Name, Words }
 
-pub type Request = sign_in(SignIn) | query(Query) | order(Order) | ruling(Ruling) | quit
+pub type Request =
+  | sign_in(SignIn)
+  | query(Query)
+  | order(Order)
+  | ruling(Ruling)
+  | replay(player: Name?)
+  | quit
 
 pub type SignIn =
   | join(name: Name, company: Name)
@@ -16,6 +22,7 @@ pub type Order =
   | halt
   | patrol
   | say(Words)
+  | note(Words)
   | send(to: Name, words: Words)
 
 pub type Ruling = start | pause | step | end
@@ -41,6 +48,9 @@ pub fn parse(line: [u8]) -> Request {
     ("patrol", []) => :order(:patrol)
     ("say", _) => :order(:say(parse_words(rest)))
     ("send", [to, ..]) => :order(:send(parse_name(to), parse_words(first_word(rest).1)))
+    ("note", _) => :order(:note(parse_words(rest)))
+    ("replay", []) => :replay(none)
+    ("replay", [player]) => :replay(parse_name(player))
     ("quit", []) => :quit
     else => fail Refusal.unknown
   }

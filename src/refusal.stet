@@ -23,4 +23,5 @@ pub table Refusal | message: Str {
   not_in_town     | "you can only talk in a town, so send a rider"
   no_such_player  | "there's no such player, as `who` shows"
   to_yourself     | "you can't send a rider to yourself"
+  not_over        | "the replay has to wait until the game is over"
 }

@@ -10,6 +10,7 @@ import ./orders
 import ./protocol
 import ./referee
 import ./refusal { Refusal }
+import ./replay
 import ./seats { Seat }
 import ./state { database }
 import ./views
@@ -94,6 +95,11 @@ fn Session.respond(edit self, edit connection: listener.Connection, line: [u8]) 
     }
     :query(query) => {
       send_lines(edit connection, views.answer(database.state(), @seat, query))
+      "OK"
+    }
+    :replay(player) => {
+      var pages = replay.open(database.state(), @seat, player)
+      while pages.next_page(database.state()) is some(lines) { send_lines(edit connection, lines) }
       "OK"
     }
     :quit => {

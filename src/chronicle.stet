@@ -9,6 +9,7 @@ import ./words { Name, Words }
 
 pub type Event =
   | joined(player: Name, company: Name)
+  | dismissed(player: Name)
   | phase_changed(Phase)
   | moved(Move)
   | said(player: Name, town: Place, words: Words)

@@ -12,6 +12,7 @@ pub data Page { lines: List<Text>, last: EntryId }
 
 // Returns the next events for this seat, or none if it has been told of them all.
 pub fn page_after(state: State, seat: Seat, told: EntryId) -> Page? {
+  if not seat.is_held(state) { return none }
   entries = match seat {
     :visitor => return none
     :referee => entries_after(state, none, told)
@@ -25,5 +26,7 @@ pub fn page_after(state: State, seat: Seat, told: EntryId) -> Page? {
 // The next few entries that someone witnessed, or with no witness, the next few of all.
 pub fn entries_after(state: State, witness: Name?, after: EntryId) -> List<(EntryId, Entry)> {
   name = witness else return state.chronicle.all().after(after).limit(page_size).to_list()
-  state.chronicle.all_with_key(it => it.witness, name).after(after).limit(page_size).to_list()
+  account = state.accounts.get(name) else panic("a witness is a player")
+  since = max(after, account.joined)
+  state.chronicle.all_with_key(it => it.witness, name).after(since).limit(page_size).to_list()
 }

@@ -34,8 +34,11 @@ fn status(connection: Str, line: Str) -> Text {
 
 // Joins on a connection with the player's name, and returns the line that signs them in again.
 fn join(name: Str, company: Str = "blue") -> Text {
-  reply = send(name, "join {name} {company}")
-  reply.cut_text("come back with: ").1?.trim() else panic("{name} couldn't join")
+  resume_line(send(name, "join {name} {company}"))
+}
+
+fn resume_line(reply: Str) -> Text {
+  reply.cut_text("come back with: ").1?.trim() else panic("no key was given")
 }
 
 // Signs in on the connection "ref", and gives each of these rulings.
@@ -192,5 +195,38 @@ test "a dispatch that arrives while its recipient is away is there on their retu
     expect status("ref", "end") == "OK"
     expect send("rex", "replay").contains("delivered at Eastgate on Day 1 10:00")
     expect status("visitor", "replay") == "ERR not_player"
+  })
+}
+
+test "a new key shuts out the old one, even on a connection that's open" {
+  with_server(() => {
+    old_resume = join("ann")
+    _ = join("bob")
+    expect status("bob", "rekey ann") == "ERR not_referee"
+    referee([])
+    expect status("ref", "rekey cy") == "ERR no_such_player"
+    expect status("also-ann", old_resume) == "OK"
+    new_resume = resume_line(send("ref", "rekey ann"))
+
+    _ = receive("ann")
+    expect status("bob", "say a secret") == "OK"
+    expect receive("ann") == ""
+    expect status("ann", "say it's me") == "ERR signed_out"
+    expect status("also-ann", "look") == "ERR signed_out"
+    expect status("thief", old_resume) == "ERR wrong_key"
+    expect send("real-ann", new_resume).contains("a secret")
+  })
+}
+
+test "whoever takes a dismissed player's name doesn't hear what they heard" {
+  with_server(() => {
+    _ = join("ann")
+    expect status("ann", "say the blue plan") == "OK"
+    referee(["dismiss ann"])
+    expect send("other", "join ann red")
+      .starts_with("* Orders Sent on Horseback.\n* Day 1 06:00  ann joins the red company.\nOK")
+    expect status("ann", "say hello") == "ERR signed_out"
+    expect status("ref", "start") == "OK"
+    expect status("ref", "dismiss ann") == "ERR begun"
   })
 }

@@ -14,6 +14,7 @@ pub fn entry_line(atlas: Atlas, entry: Entry) -> Text {
 fn event_text(atlas: Atlas, event: Event) -> Text {
   match event {
     :joined(player, company) => "{player} joins the {company} company."
+    :dismissed(player) => "{player} is dismissed."
     :phase_changed(phase) => phase_text(phase)
     :moved(move) => move_text(atlas, move)
     :said(player, town, words) => "{player} says, in {atlas.name_of(town)}: {words}"

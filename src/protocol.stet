@@ -8,6 +8,7 @@ pub type Request =
   | order(Order)
   | ruling(Ruling)
   | replay(player: Name?)
+  | rekey(player: Name)
   | quit
 
 pub type SignIn =
@@ -25,7 +26,7 @@ pub type Order =
   | note(Words)
   | send(to: Name, words: Words)
 
-pub type Ruling = start | pause | step | end
+pub type Ruling = start | pause | step | dismiss(player: Name) | end
 
 pub fn parse(line: [u8]) -> Request {
   text = line.utf8() else fail Refusal.unknown
@@ -37,6 +38,8 @@ pub fn parse(line: [u8]) -> Request {
     ("start", []) => :ruling(:start)
     ("pause", []) => :ruling(:pause)
     ("step", []) => :ruling(:step)
+    ("dismiss", [player]) => :ruling(:dismiss(parse_name(player)))
+    ("rekey", [player]) => :rekey(parse_name(player))
     ("end", []) => :ruling(:end)
     ("map", []) => :query(:map)
     ("who", []) => :query(:who)

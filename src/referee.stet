@@ -19,6 +19,7 @@ pub fn rule(edit state: State, ruling: Ruling) {
       if state.phase is not :paused { fail Refusal.not_paused }
       turn.play(edit state)
     }
+    :dismiss(player) => state.dismiss(player)
     :end => state.enter_phase(:over)
   }
 }

@@ -10,6 +10,7 @@ pub table Refusal | message: Str {
   not_referee     | "only the referee can do that"
   begun           | "the game has begun"
   over            | "the game is over"
+  signed_out      | "the referee has dismissed you, or changed your key"
   running         | "the clock is already running"
   not_running     | "the clock isn't running"
   not_paused      | "the game has to be started and then paused"

@@ -16,6 +16,7 @@ pub type Replay { player: Name?, shown: EntryId = 0, senders_left: List<Name> }
 pub fn open(state: State, seat: Seat, player: Name?) -> Replay {
   claim if succeeds { state.phase is :over and seat is not :visitor }
 
+  seat.check_held(state)
   if seat is :visitor { fail Refusal.not_player }
   if state.phase is not :over { fail Refusal.not_over }
   name = player else return Replay { player, senders_left: state.players() }

@@ -7,10 +7,20 @@ import server/config
 import server/rules
 import ./protocol { SignIn }
 import ./refusal { Refusal }
-import ./state { database, KeyHash }
+import ./state { database, KeyHash, State }
 import ./words { Name }
 
 pub type Seat = visitor | player(name: Name, key: KeyHash) | referee
+
+// The referee can take a player's seat away while their connection is open.
+pub fn Seat.is_held(self, state: State) -> Bool {
+  :player(name, key) = self else return true
+  state.accounts.get(name)?.key == key
+}
+
+pub fn Seat.check_held(self, state: State) {
+  if not @is_held(state) { fail Refusal.signed_out }
+}
 
 // Returns the seat, and what to tell the client.
 pub fn sign_in(socket: net.Conn, request: SignIn, referee_key: config.Tokens) -> (Seat, Text) {
@@ -25,7 +35,7 @@ pub fn sign_in(socket: net.Conn, request: SignIn, referee_key: config.Tokens) ->
       hash = sha256.sha256(key)
       origin = auth_throttle.from_conn(socket).unless_long_token_text(key)
       check_outcome(auth_throttle.attempt(origin, () => {
-        if database.state().keys.get(name) == hash { some(name) } else { none }
+        if Seat.player(name, hash).is_held(database.state()) { some(name) } else { none }
       }))
 
       (:player(name, hash), "welcome back")
@@ -35,6 +45,14 @@ pub fn sign_in(socket: net.Conn, request: SignIn, referee_key: config.Tokens) ->
       (:referee, "you are the referee")
     }
   }
+}
+
+// Gives a player a new key in place of one that's lost or stolen, and returns it.
+pub fn replace_key(player: Name) -> Text {
+  key = new_key()
+  hash = sha256.sha256(key)
+  database.change(rules.no_caller(), (state, _) => state.replace_key(player, hash))
+  key
 }
 
 fn new_key() -> Text { codec.hex(Random.bytes(16)) }

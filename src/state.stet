@@ -2,7 +2,7 @@
 import server/saved_state
 import server/store
 import ./atlas { Atlas, Place }
-import ./chronicle { Chronicle, Entry, Event }
+import ./chronicle { Chronicle, Entry, EntryId, Event }
 import ./column { Column }
 import ./dispatch { Dispatch }
 import ./game_time { Phase, Turns }
@@ -15,6 +15,9 @@ pub const max_players = 24
 
 // The SHA-256 hash of the key with which a player signs in.
 pub type KeyHash = [u8; 32]
+
+// A dismissed player's name can be used again, so a player is only told of events after `joined`.
+pub data Account { key: KeyHash, joined: EntryId }
 
 // A dispatch is known by its sender, and its number among theirs, which counts from 1.
 pub type DispatchId = (Name, Size)
@@ -33,7 +36,7 @@ pub type State {
   pub now: Turns = 0,
   pub readonly phase: Phase = :mustering,
   pub readonly chronicle: Chronicle = store.Table(),
-  pub readonly keys: store.Table<Name, KeyHash> = store.Table(),
+  pub readonly accounts: store.Table<Name, Account> = store.Table(),
   pub columns: store.Table<Name, Column> = store.Table(),
   pub readonly inns: store.Table<Place, News> = store.Table(),  // The word left in each town.
   pub dispatches: store.Table<DispatchId, Dispatch, store.InMemory, DispatchIndexes> =
@@ -52,12 +55,24 @@ pub State is saved_state.Stored {
 
 pub fn State.join(edit self, name: Name, company: Name, key: KeyHash) {
   if @phase is not :mustering { fail Refusal.begun }
-  if @keys.has(name) { fail Refusal.taken }
-  if @keys.size() >= max_players { fail Refusal.full }
+  if @accounts.has(name) { fail Refusal.taken }
+  if @accounts.size() >= max_players { fail Refusal.full }
   home = @atlas.homes.get(company) else fail Refusal.no_such_company
-  @keys.insert(name, key)
+  @accounts.insert(name, Account { key, joined: @chronicle.size() })
   @columns.insert(name, Column(company, home))
   @announce(:joined(name, company))
+}
+
+pub fn State.dismiss(edit self, name: Name) {
+  if @phase is not :mustering { fail Refusal.begun }
+  if not @accounts.has(name) { fail Refusal.no_such_player }
+  @accounts.remove(name)
+  @columns.remove(name)
+  @announce(:dismissed(name))
+}
+
+pub fn State.replace_key(edit self, name: Name, key: KeyHash) {
+  if not @accounts.update(name, account => { account.key = key }) { fail Refusal.no_such_player }
 }
 
 pub fn State.players(self) -> List<Name> { @columns.all().keys() }

@@ -90,7 +90,11 @@ fn Session.respond(edit self, edit connection: listener.Connection, line: [u8]) 
     }
     :order(order) => {
       :player(name, _) = @seat else fail Refusal.not_player
-      database.change(rules.no_caller(), (state, _) => orders.give(edit state, name, order))
+      database.change(rules.no_caller(), (state, _) => {
+        @seat.check_held(state)
+        orders.give(edit state, name, order)
+      })
+
       "OK"
     }
     :query(query) => {
@@ -102,6 +106,10 @@ fn Session.respond(edit self, edit connection: listener.Connection, line: [u8]) 
       while pages.next_page(database.state()) is some(lines) { send_lines(edit connection, lines) }
       "OK"
     }
+    :rekey(player) => {
+      if @seat is not :referee { fail Refusal.not_referee }
+      "OK {player} can come back with: resume {player} {seats.replace_key(player)}"
+    }
     :quit => {
       @is_over = true
       "OK farewell"
@@ -112,6 +120,7 @@ fn Session.respond(edit self, edit connection: listener.Connection, line: [u8]) 
 fn Session.refuse(edit self, refusal: Refusal) -> Text {
   // A visitor may be guessing keys or speaking another protocol, so their later lines mustn't run.
   if @seat is :visitor and refusal is :unknown | :wrong_key | :try_later { @is_over = true }
+  if refusal is :signed_out { @is_over = true }
   "ERR {refusal.name}: {refusal.message}"
 }
 

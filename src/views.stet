@@ -10,6 +10,7 @@ import ./state { State }
 import ./words { Name }
 
 pub fn answer(state: State, seat: Seat, query: Query) -> List<Text> {
+  seat.check_held(state)
   match query {
     :map => map(state.atlas)
     :who => who(state)

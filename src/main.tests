@@ -224,7 +224,7 @@ test "whoever takes a dismissed player's name doesn't hear what they heard" {
     expect status("ann", "say the blue plan") == "OK"
     referee(["dismiss ann"])
     expect send("other", "join ann red")
-      .starts_with("* Orders Sent on Horseback.\n* Day 1 06:00  ann joins the red company.\nOK")
+      .contains("COMPANY`.\n* Day 1 06:00  ann joins the red company.\nOK")
     expect status("ann", "say hello") == "ERR signed_out"
     expect status("ref", "start") == "OK"
     expect status("ref", "dismiss ann") == "ERR begun"

@@ -1,4 +1,5 @@
 // Parses a line into a request. Commands and names may be typed in either case.
+import ./help
 import ./refusal { Refusal }
 import ./words { Name, Words }
 
@@ -16,7 +17,7 @@ pub type SignIn =
   | resume(name: Name, key: Text)
   | referee(key: Text)
 
-pub type Query = map | who | look | riders
+pub type Query = help | map | who | look | riders
 
 pub type Order =
   | march(town: Text, is_secret: Bool)
@@ -41,6 +42,7 @@ pub fn parse(line: [u8]) -> Request {
     ("dismiss", [player]) => :ruling(:dismiss(parse_name(player)))
     ("rekey", [player]) => :rekey(parse_name(player))
     ("end", []) => :ruling(:end)
+    ("help" | "", []) => :query(:help)
     ("map", []) => :query(:map)
     ("who", []) => :query(:who)
     ("look", []) => :query(:look)
@@ -55,6 +57,7 @@ pub fn parse(line: [u8]) -> Request {
     ("replay", []) => :replay(none)
     ("replay", [player]) => :replay(parse_name(player))
     ("quit", []) => :quit
+    (word, _) if help.is_command(word) => fail Refusal.usage
     else => fail Refusal.unknown
   }
 }

@@ -1,6 +1,7 @@
 // Why a request was refused. The client gets "ERR", the case's name and its message.
 pub table Refusal | message: Str {
-  unknown         | "there's no such command"
+  unknown         | "there's no such command, as `help` shows"
+  usage           | "that isn't how the command goes, as `help` shows"
   bad_name        | "a name is 1 to 20 letters, digits and hyphens"
   taken           | "another player has that name"
   full            | "every seat is taken"

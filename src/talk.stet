@@ -16,7 +16,9 @@ import ./state { database }
 import ./views
 
 const max_line_size = 1_024
-const greeting = "* Orders Sent on Horseback.\n"
+
+const greeting =
+  "* Orders Sent on Horseback. Try `map`, `who` and `help`, and then `join NAME COMPANY`.\n"
 
 pub const options: listener.Options = listener.Options {
   idle_timeout: 5m,

@@ -2,6 +2,7 @@
 import ./atlas { Atlas }
 import ./column { Column }
 import ./game_time
+import ./help
 import ./narration
 import ./protocol { Query }
 import ./refusal { Refusal }
@@ -12,6 +13,7 @@ import ./words { Name }
 pub fn answer(state: State, seat: Seat, query: Query) -> List<Text> {
   seat.check_held(state)
   match query {
+    :help => help.lines()
     :map => map(state.atlas)
     :who => who(state)
     :look => match seat {

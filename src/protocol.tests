@@ -1,0 +1,20 @@
+test "every command that help lists can be typed as it's shown, in either case" {
+  for line in help.lines() {
+    usage = line.cut_text("  ").0.replace("[NAME]", "NAME")
+    for typed in [usage.lower_ascii(), " {usage.upper_ascii()} "] { _ = parse(typed) }
+  }
+}
+
+test "a command with the wrong words is told apart from a line that isn't one" {
+  for line in ["march", "march Long Town", "send", "join ann", "help me"] {
+    expect parse(line) fails :usage
+  }
+
+  expect parse("GET / HTTP/1.1") fails :unknown
+  expect parse([0xff]) fails :unknown
+  expect parse("join ann* blue") fails :bad_name
+}
+
+test "no line makes the parser panic" (line: List<u8>) {
+  _ = parse(line) catch _ {}
+}

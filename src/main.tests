@@ -230,3 +230,22 @@ test "whoever takes a dismissed player's name doesn't hear what they heard" {
     expect status("ref", "dismiss ann") == "ERR begun"
   })
 }
+
+// This runs many times, each with a different crash or disk fault inside `simulate`.
+test "whatever fails, a confirmed dispatch is kept, and is delivered just once" {
+  with_server(() => {
+    (ann, bob) = (join("ann"), join("bob"))
+    referee(["start", "pause"])
+    reply = simulate(() => {
+      sent = status("ann", "send bob hello")
+      _ = status("ref", "step")
+      sent
+    })
+
+    for line in ["referee {referee_key}", "step"] { expect status("ref-again", line) == "OK" }
+    was_sent = lines_with("hello", send("ann-again", ann)).size
+    was_read = lines_with("hello", send("bob-again", bob)).size
+    expect was_read == was_sent and was_sent <= 1
+    if reply == "OK" { expect was_sent == 1 }
+  })
+}

@@ -1,4 +1,5 @@
 // Helpers for tests that play a game with no server or disk.
+import server/saved_state
 import ./dispatch { Dispatch }
 import ./feed
 import ./map_file
@@ -49,7 +50,7 @@ pub fn Game.mustering(players: [Str], map: Str = small_map) -> Game {
   Game { state }
 }
 
-fn name_of(text: Str) -> Name { Name.of(text) else panic("a bad name") }
+pub fn name_of(text: Str) -> Name { Name.of(text) else panic("a bad name") }
 
 fn seat_of(who: Str) -> Seat {
   if who == "referee" { :referee } else { :player(name_of(who), [0; 32]) }
@@ -59,6 +60,7 @@ fn seat_of(who: Str) -> Seat {
 pub fn Game.ask(edit self, who: Str, line: Str) -> Text {
   var draft = copy @state
   reply = respond(edit draft, who, line) catch e { return e.name }
+  expect keeps_rules(@state, draft)
   @state = draft
   reply
 }
@@ -84,7 +86,17 @@ pub fn Game.order(edit self, who: Str, lines: [Str]) {
 }
 
 pub fn Game.wait(edit self, turns: Int) {
-  for _ in 0..turns { turn.play(edit @state) }
+  for _ in 0..turns {
+    before = copy @state
+    turn.play(edit @state)
+    expect keeps_rules(before, @state)
+  }
+}
+
+pub fn keeps_rules(before: State, after: State) -> Bool {
+  var tx = saved_state.fake_tx("", Moment.epoch())
+  saved_state.run_rules(before, after, edit tx)
+  tx.broken_rule is none
 }
 
 // The events that someone has witnessed since this was last asked, without their "Day 1".

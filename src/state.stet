@@ -2,6 +2,7 @@
 import server/saved_state
 import server/store
 import ./atlas { Atlas, Place }
+import ./audit
 import ./chronicle { Chronicle, Entry, EntryId, Event }
 import ./column { Column }
 import ./dispatch { Dispatch }
@@ -50,7 +51,9 @@ pub const database = saved_state.Database<State>.new()
 pub fn State.new() -> State { State {} }
 
 pub State is saved_state.Stored {
-  fn rules(_before: State, _after: State, edit _tx: saved_state.Tx) {}
+  fn rules(before: State, after: State, edit tx: saved_state.Tx) {
+    audit.check_change(before, after, edit tx)
+  }
 }
 
 pub fn State.join(edit self, name: Name, company: Name, key: KeyHash) {

@@ -1,7 +1,12 @@
+fn is_accepted(line: Str) -> Bool {
+  _ = parse(line) catch _ { return false }
+  true
+}
+
 test "every command that help lists can be typed as it's shown, in either case" {
   for line in help.lines() {
     usage = line.cut_text("  ").0.replace("[NAME]", "NAME")
-    for typed in [usage.lower_ascii(), " {usage.upper_ascii()} "] { _ = parse(typed) }
+    for typed in [usage.lower_ascii(), " {usage.upper_ascii()} "] { expect is_accepted(typed) }
   }
 }
 

@@ -1,0 +1,140 @@
+// These tests play random games, and judge them by what appears on the players' screens.
+import random
+import ./atlas { Place }
+import ./playing { Game, name_of }
+
+const roster: List<Text> = ["ann blue", "bob blue", "cy blue", "rex red", "sal red"]
+const players: List<Text> = ["ann", "bob", "cy", "rex", "sal"]
+const towns: List<Text> = ["Alby", "Bury", "Cove", "Down", "Edge"]
+
+fn pick(edit rng: random.Rng, choices: [Text]) -> Text { choices[rng.below(choices.size)] }
+
+// Any message in the order ends with the tag.
+fn random_order(edit rng: random.Rng, tag: Str) -> Text {
+  match rng.below(10) {
+    0..=1 => "march {pick(edit rng, towns)}"
+    2..=3 => "sneak {pick(edit rng, towns)}"
+    4 => "halt"
+    5 => "patrol"
+    6 => "say {tag}"
+    else => "send {pick(edit rng, players)} {tag}"
+  }
+}
+
+fn place(game: Game, player: Str) -> Place { game.state.column(name_of(player)).place }
+
+fn company(game: Game, player: Str) -> Text { game.state.column(name_of(player)).company }
+
+data Sent { from: Text, to: Text, origin: Place, at: Int, times_read: Int = 0 }
+
+// Plays a turn, and checks each dispatch that someone reads in it.
+fn play_and_check(edit game: Game, edit post: Map<Text, Sent>) {
+  columns = players.map(player => game.state.column(name_of(player)))
+  game.wait(1)
+  for i, reader in players {
+    for line in game.events(reader) {
+      edit sent = post.get(line.cut_last(' ').1 else "") else continue
+      leagues = game.state.atlas.leagues_between(sent.origin, columns[i].place)
+      expect game.state.now - sent.at >= leagues
+
+      is_rival_patrol =
+        columns[i].stance is :patrolling and columns[i].company != company(game, sent.from)
+      expect reader == sent.to or reader == sent.from or is_rival_patrol
+      sent.times_read += 1
+    }
+  }
+}
+
+test "no message outruns a horse, reaches the wrong eyes, is read twice or is lost" (seed: u32) {
+  var rng = random.new(seed), game = Game(roster.map(it => it[..])), post = Map<Text, Sent>()
+  for step in 0..60 {
+    (player, tag) = (pick(edit rng, players), "#{step}")
+    order = random_order(edit rng, tag)
+    is_done = game.ask(player, order) == "OK"
+    if is_done and order.words().list() is ["send", to, _] {
+      post[tag] = Sent { from: player, to, origin: place(game, player), at: game.state.now }
+    }
+
+    for other in players {
+      is_in_earshot = order.starts_with("say") and place(game, other) == place(game, player)
+      expect game.events(other).size
+        == if is_done and (other == player or is_in_earshot) { 1 } else { 0 }
+    }
+
+    for _ in 0..rng.below(3) { play_and_check(edit game, edit post) }
+  }
+
+  // Once the columns are still, each rider finds someone or gives up.
+  for _ in 0..80 { play_and_check(edit game, edit post) }
+  dispatches = game.state.dispatches.all().values()
+  expect dispatches.size == post.size
+  for dispatch in dispatches {
+    is_out = dispatch.fate is :on_the_road
+    expect post[dispatch.letter.words].times_read == if is_out { 0 } else { 1 }
+    expect not is_out or dispatch.rider.has_given_up()
+  }
+}
+
+// The places that Sal's column and riders have touched, and those where everyone else's are now.
+fn sals_places(game: Game) -> List<Place> {
+  [place(game, "sal")] + game.state.dispatches.all().under("sal").values().flat_map(it => it.trail)
+}
+
+fn others_places(game: Game) -> List<Place> {
+  columns = players.filter(it => it != "sal").map(it => place(game, it))
+  columns + others_trails(game).map(trail => trail[trail.size - 1])
+}
+
+fn others_trails(game: Game) -> List<List<Place>> {
+  game.state.dispatches.all().values().filter(it => it.letter.from != "sal").map(it => it.trail)
+}
+
+fn screen(edit game: Game, player: Str) -> List<Text> {
+  game.events(player) + [game.ask(player, "look"), game.ask(player, "riders")]
+}
+
+// Sal does different things in two games that are otherwise the same. Any leak of the true state
+// into a rider's choice, a view or a refusal would show as a difference between them.
+test "what Sal does changes no other rider's way or player's screen until their paths cross" (
+  seed: u32,
+) {
+  // Far is as far from Alby by Gate as by Holt, so a rider who knew of Sal's march would show it.
+  map = """
+    {playing.small_map}
+    road Alby Gate 8
+    road Edge Holt 1
+    road Gate Far 4
+    road Holt Far 4
+    company green Far
+    """
+  var rng = random.new(seed), touched = Set<Place>()
+  var games = List.filled(2, Game(["ann blue", "bob blue", "cy blue", "rex red", "sal green"], map))
+  for i, order in ["march Gate", "sneak Holt"] {
+    games[i].order("sal", [order])
+    for _ in 0..6 {
+      touched.extend(sals_places(games[i]))
+      games[i].wait(1)
+    }
+  }
+
+  for step in 0..60 {
+    (player, order) = (pick(edit rng, players[..4]), random_order(edit rng, "#{step}"))
+    expect games[0].ask(player, order) == games[1].ask(player, order)
+
+    for edit game in games {
+      sals = pick(edit rng, [
+        "march Gate", "sneak Holt", "march Holt", "patrol", "say hm", "send ann hm",
+      ])
+      if rng.below(5) == 0 { _ = game.ask("sal", sals) }
+      touched.extend(sals_places(game))
+      game.wait(1)
+      touched.extend(sals_places(game))
+    }
+
+    if games.any(game => others_places(game).any(it => touched.has(it))) { return }
+    expect others_trails(games[0]) == others_trails(games[1])
+    for other in players[..4] {
+      expect screen(edit games[0], other) == screen(edit games[1], other)
+    }
+  }
+}

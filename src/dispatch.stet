@@ -26,10 +26,15 @@ pub type Dispatch {
   // The trail starts where the letter was written, and each league of it has taken a turn or more.
   claim @trail.size >= 1 and @trail[0] == @letter.heading.place
   claim @letter.heading.at <= @as_of and @trail.size - 1 <= @as_of - @letter.heading.at
+  claim every method { @letter == old @letter }
 
 pub Dispatch is store.Row
 
 pub fn Dispatch.new(letter: Letter, senders_news: News) -> Dispatch {
+  claim result.letter == letter and result.fate is :on_the_road
+  claim result.trail == [letter.heading.place]
+  claim identical(result.rider.news, senders_news)
+
   Dispatch {
     letter,
     rider: Rider(letter.from, letter.heading.company, letter.to, senders_news),
@@ -38,11 +43,24 @@ pub fn Dispatch.new(letter: Letter, senders_news: News) -> Dispatch {
   }
 }
 
-pub fn Dispatch.place(self) -> Place { @trail[@trail.size - 1] }
+pub fn Dispatch.place(self) -> Place {
+  claim @trail.last() == result
+
+  @trail[@trail.size - 1]
+}
 
 // The rider takes in the news at this place, and hands the letter over if that can be done here.
 pub fn Dispatch.look_around(edit self, scene: Scene, now: Turns) {
   require @fate is :on_the_road, scene.place == @place(), now >= @as_of
+
+  claim @trail == old @trail
+  claim @rider.news.comes_from(old @rider.news, scene.news)
+  claim (@fate is :delivered) == scene.present.has(@letter.to)
+  claim if @fate is :returned { scene.present.has(@letter.from) }
+  claim @fate is not :captured(_)
+
+  // Nobody gets the letter sooner than a rider could have come this way.
+  claim @fate is :on_the_road or now - @letter.heading.at >= @trail.size - 1
 
   @rider.hear(scene.news)
   if scene.present.has(@letter.to) {
@@ -58,6 +76,20 @@ pub fn Dispatch.look_around(edit self, scene: Scene, now: Turns) {
 pub fn Dispatch.arrive(edit self, scene: Scene, now: Turns) {
   require @fate is :on_the_road, scene.place == @place(), now == @as_of
 
+  claim @trail == old @trail
+  claim @rider.news.comes_from(old @rider.news, scene.news)
+  claim (@fate is :delivered) == scene.present.has(@letter.to)
+  claim if @fate is :returned { scene.present.has(@letter.from) }
+  claim @fate is :on_the_road or now - @letter.heading.at >= @trail.size - 1
+
+  // No rider slips past a rival's patrol, and nobody else captures one.
+  spec company = (old @letter).heading.company
+
+  claim if @fate is :on_the_road { scene.patrols.all(it => it.company == company) }
+  claim if @fate is :captured(captor) {
+    scene.patrols.any(it => it.leader == captor and it.company != company)
+  }
+
   @look_around(scene, now)
   rival = scene.patrols.first_where(it => it.company != @letter.heading.company) else return
   if @fate is :on_the_road { @fate = :captured(rival.leader) }
@@ -66,6 +98,10 @@ pub fn Dispatch.arrive(edit self, scene: Scene, now: Turns) {
 // Rides one league, unless the rider chooses to stay. Returns whether the rider moved.
 pub fn Dispatch.ride(edit self, atlas: Atlas, now: Turns) -> Bool {
   require @fate is :on_the_road, now > @as_of
+
+  claim @fate is :on_the_road and identical(@rider.news, old @rider.news)
+  claim @trail == if result { old @trail + [@place()] } else { old @trail }
+  claim if result { atlas.are_neighbors(old @place(), @place()) }
 
   next = @rider.choose_step(atlas, @place(), now) else return false
   @trail.push(next)

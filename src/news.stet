@@ -47,11 +47,19 @@ pub fn News.learn(edit self, player: Name, sighting: Sighting) {
   if @is_fresh(player, sighting) { @sightings[player] = sighting }
 }
 
-pub fn News.absorb(edit self, other: News) {
-  // Nothing is made up: each sighting was known already, or has just been heard.
-  claim every player, sighting in @sightings {
-    (old @sightings).get(player) == sighting or other.sightings.get(player) == sighting
+// Nothing is made up: each sighting was known already, or has just been heard.
+pub spec fn News.comes_from(self, known: News, heard: News) -> Bool {
+  every player, sighting in @sightings {
+    known.sightings.get(player) == sighting or heard.sightings.get(player) == sighting
   }
+}
+
+pub fn News.absorb(edit self, other: News) {
+  claim @comes_from(old self, other)
+
+  // Stale word never replaces what's known, and fresh word is never missed.
+  claim every player, known in old @sightings { @about(player) is some(it) and it.at >= known.at }
+  claim every player, heard in other.sightings { @about(player) is some(it) and it.at >= heard.at }
 
   for player, sighting in other.sightings { @learn(player, sighting) }
 }

@@ -85,6 +85,8 @@ pub fn State.column(self, player: Name) -> Column {
 }
 
 pub fn State.players_at(self, place: Place) -> List<Name> {
+  claim every player in result { @columns.row(player)?.place == place }
+
   var found = List<Name>()
   for row in @columns.all() {
     if row.read(column => column.place == place) { found.push(row.key()) }
@@ -95,6 +97,13 @@ pub fn State.players_at(self, place: Place) -> List<Name> {
 
 // All that can be learned at a place: the word at its inn, and the columns that are there.
 pub fn State.news_at(self, place: Place) -> News {
+  claim every player, sighting in result.sightings {
+    @inns.row(place)?.about(player) == sighting
+      or (@columns.row(player) is some(column)
+        and column.place == place
+        and sighting == column.sighting(@now))
+  }
+
   var news = @inns.get(place) else News.new()
   for player in @players_at(place) { news.learn(player, @column(player).sighting(@now)) }
   news

@@ -60,7 +60,8 @@ fn dispatch_lines(state: State, sender: Name) -> List<Text> {
   for dispatch in dispatches {
     address = narration.address_text(dispatch.letter)
     lines.push("    {address}: {narration.fate_text(state.atlas, dispatch)}")
-    towns = dispatch.trail.filter(place => state.atlas.is_town(place))
+    var towns = dispatch.trail.filter(place => state.atlas.is_town(place))
+    towns.dedup()  // A rider may go out to a milestone and turn back.
     if towns.size > 1 {
       lines.push("        by way of {towns.map(town => state.atlas.name_of(town)).join(", ")}")
     }

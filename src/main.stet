@@ -32,7 +32,11 @@ fn main() {
   referee_key = config.token_from_env("REFEREE_KEY", "referee")
   data: Path = options.data?.path() else "data"
   given_map = if options.map is some(file) { some(read_map(file.path())) } else { none }
-  with saved_state.Store = database.open_in(data) {
+
+  // A turn is one change, which writes every moving rider's trail. If that were ever refused as too
+  // large, the clock would stop for good. The players' quotas limit it instead.
+  store_options = saved_state.Options { max_change_bytes: system.no_limit }
+  with saved_state.Store = database.open_in(data, store_options) {
     set_up_map(given_map)
     database.upkeep().run(() => serve(options.listen, options.pace, referee_key))
   }

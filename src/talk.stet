@@ -24,6 +24,7 @@ pub const options: listener.Options = listener.Options {
   idle_timeout: 5m,
   shutdown_timeout: 4s,
   files_per_connection: 0,
+  memory_per_connection: 512 << 10,  // A page of the replay.
 }
 
 type Session {
@@ -80,7 +81,7 @@ fn Session.respond(edit self, edit connection: listener.Connection, line: [u8]) 
       (seat, welcome) = seats.sign_in(connection.socket, request, @referee_key)
       @seat = seat
 
-      // A player may only listen for an hour. TCP keepalive drops a dead connection.
+      // A player may go a long while without typing. TCP keepalive drops a dead connection.
       connection.read_timeout = options.idle_timeout
       connection.idle_timeout = forever
       "OK {welcome}"

@@ -26,6 +26,9 @@ pub fn Column.new(company: Name, home: Place) -> Column { Column { company, plac
 
 // The column as others see it.
 pub fn Column.sighting(self, now: Turns) -> Sighting {
+  claim result.at == now and result.place == @place
+  claim if result.activity is :marching(goal) { @stance == :marching(goal, false) }
+
   Sighting {
     at: now,
     revision: @revision,

@@ -13,3 +13,30 @@
 4. Until the game is over, I learn only what happens where my column is, and what riders and inns tell me. My talk is heard only in my town, and my dispatch is read only by its recipient or by the rival who captures it.
 5. The replay shows what I knew when I made each move, and not what I learned later.
 6. Only I can give orders to my column. An order that got `OK` is never lost, and nor is a message that arrives while I'm disconnected.
+
+## Other rules
+**Columns**
+- Players join only before the game begins, and all then know where everyone starts. Until then they can only talk.
+- Orders can be given while the clock is stopped. The clock also stands still while the relay is down, and runs again as soon as it's back.
+- A column takes the shortest way. Any new order starts its current league afresh.
+- A marching column leaves word of its goal as it leaves each town. Any column or rider who comes there learns it, rivals too.
+- Columns see each other at the same town or milestone, but can't talk at a milestone. They don't see riders pass.
+
+**Riders**
+- A rider can be sent from anywhere, and takes at least a turn. In each turn, riders move before columns.
+- A rider goes to the recipient's last known place, and then to where they were bound. Later word starts that again. The dispatch is handed over wherever the two meet.
+- At the end of the trail, a rider waits until two hours after arriving, or after the recipient was due if that's later. The rider then looks for the sender in the same way, but still delivers on meeting the recipient.
+- A rider who has lost the sender too waits where the trail ends, and is still on the road.
+- A dispatch tells its reader where the sender was and what they were doing. A rider who returns also tells the sender all the news from the road.
+- A sender is never told that a dispatch was delivered or captured.
+
+**Patrols**
+- A patrol captures every rival rider who rides into its place, unless the dispatch can be delivered or returned there. Riders who are already there, or set out from there, get away. If several could capture one, the first by name does.
+- A rider goes around the rival patrols that it or its sender has heard of, if there's a way around them all. It skips a last known place that's patrolled, but not the end of the trail.
+
+**Connections and limits**
+- Signing in again repeats every event that the player has witnessed. A player may have several connections.
+- Before signing in, a wrong key, a line that isn't a command, or five minutes' silence closes the connection.
+- After `dismiss` or `rekey`, the old connections hear nothing more, and can't act as that player.
+- In one game, each player has 500 dispatches, 2,000 orders to their column, and 2,000 uses of `say` and `note` together.
+- A message is up to 500 bytes, with no control characters. A line of over 1,024 bytes closes the connection.

@@ -37,7 +37,7 @@ pub fn Rider.hear(edit self, news: News) {
 }
 
 // Returns the next place to ride to, or none to stay.
-pub fn Rider.choose_step(edit self, atlas: Atlas, here: Place, now: Turns) -> Place? {
+pub fn Rider.choose_step(edit self, atlas: Atlas, here: Place, now: Turns) -> Place? uses nothing {
   claim if result is some(next) { atlas.are_neighbors(here, next) }
 
   @review_search(atlas, here, now)

@@ -27,7 +27,10 @@ pub fn Column.new(company: Name, home: Place) -> Column { Column { company, plac
 // The column as others see it.
 pub fn Column.sighting(self, now: Turns) -> Sighting {
   claim result.at == now and result.place == @place
+  claim result.revision == @revision and result.company == @company
   claim if result.activity is :marching(goal) { @stance == :marching(goal, false) }
+  claim if @stance is :marching(goal, false) { result.activity == :marching(goal) }
+  claim (result.activity is :patrolling) == (@stance is :patrolling)
 
   Sighting {
     at: now,
@@ -47,6 +50,9 @@ pub fn Column.sighting(self, now: Turns) -> Sighting {
 pub fn Column.obey(edit self, stance: Stance, now: Turns) {
   require stance is not :marching(goal, _) or goal != @place
 
+  claim @stance == stance and @place == old @place
+  claim @since == now and @revision > old @revision
+
   @stance = stance
   @since = now
   @revision += 1
@@ -62,6 +68,7 @@ pub fn Column.march(edit self, atlas: Atlas, now: Turns) {
   require @is_due_to_move(now)
 
   claim atlas.are_neighbors(old @place, @place)
+  claim @since == now and @revision > old @revision
 
   :marching(goal, _) = @stance else panic("only a marching column is due to move")
   next = atlas.step_toward(@place, goal)

@@ -55,6 +55,7 @@ pub fn Dispatch.look_around(edit self, scene: Scene, now: Turns) {
 
   claim @trail == old @trail
   claim @rider.news.comes_from(old @rider.news, scene.news)
+  claim @rider.news.covers(old @rider.news) and @rider.news.covers(scene.news)
   claim (@fate is :delivered) == scene.present.has(@letter.to)
   claim if @fate is :returned { scene.present.has(@letter.from) }
   claim @fate is not :captured(_)
@@ -78,6 +79,7 @@ pub fn Dispatch.arrive(edit self, scene: Scene, now: Turns) {
 
   claim @trail == old @trail
   claim @rider.news.comes_from(old @rider.news, scene.news)
+  claim @rider.news.covers(old @rider.news) and @rider.news.covers(scene.news)
   claim (@fate is :delivered) == scene.present.has(@letter.to)
   claim if @fate is :returned { scene.present.has(@letter.from) }
   claim @fate is :on_the_road or now - @letter.heading.at >= @trail.size - 1

@@ -54,12 +54,21 @@ pub spec fn News.comes_from(self, known: News, heard: News) -> Bool {
   }
 }
 
+// This has that sighting or a later one. Within a turn, the later has the higher revision.
+pub spec fn News.is_up_to(self, player: Name, sighting: Sighting) -> Bool {
+  @sightings.get(player) is some(it)
+    and (it.at > sighting.at or (it.at == sighting.at and it.revision >= sighting.revision))
+}
+
+pub spec fn News.covers(self, other: News) -> Bool {
+  every player, sighting in other.sightings { @is_up_to(player, sighting) }
+}
+
 pub fn News.absorb(edit self, other: News) {
   claim @comes_from(old self, other)
 
   // Stale word never replaces what's known, and fresh word is never missed.
-  claim every player, known in old @sightings { @about(player) is some(it) and it.at >= known.at }
-  claim every player, heard in other.sightings { @about(player) is some(it) and it.at >= heard.at }
+  claim @covers(old self) and @covers(other)
 
   for player, sighting in other.sightings { @learn(player, sighting) }
 }

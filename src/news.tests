@@ -11,3 +11,12 @@ test "the latest sighting is kept, in whatever order they come" {
     }
   }
 }
+
+test "of two sightings in one turn, the one after the order wins" {
+  (before, after) = (of("ann", seen(2, 0)), of("ann", seen(2, 1)))
+  for (known, heard) in [(before, after), (after, before)] {
+    var news = copy known
+    news.absorb(heard)
+    expect news == after
+  }
+}

@@ -24,6 +24,15 @@ pub Column is store.Row
 
 pub fn Column.new(company: Name, home: Place) -> Column { Column { company, place: home } }
 
+// The two differ at most in what they know, and how much of their quotas they've used.
+pub spec fn Column.stands_as(self, other: Column) -> Bool {
+  @company == other.company
+    and @place == other.place
+    and @stance == other.stance
+    and @revision == other.revision
+    and @since == other.since
+}
+
 // The column as others see it.
 pub fn Column.sighting(self, now: Turns) -> Sighting {
   claim result.at == now and result.place == @place

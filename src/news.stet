@@ -44,6 +44,8 @@ pub fn News.is_fresh(self, player: Name, sighting: Sighting) -> Bool {
 }
 
 pub fn News.learn(edit self, player: Name, sighting: Sighting) {
+  claim @covers(old self) and @is_up_to(player, sighting)
+
   if @is_fresh(player, sighting) { @sightings[player] = sighting }
 }
 

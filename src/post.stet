@@ -3,11 +3,57 @@ import ./atlas { Place }
 import ./dispatch { Dispatch, Patrol, Scene }
 import ./news
 import ./state { State }
+import ./words { Name }
+
+// The scene has just the columns, the patrols and the news that are at its place now.
+spec fn is_true_scene(state: State, scene: Scene) -> Bool {
+  opaque
+
+  state.are_those_at(scene.present, scene.place)
+    and state.is_only_from(scene.news, scene.place)
+    and state.is_all_from(scene.news, scene.place)
+    and every patrol: Patrol {
+      scene.patrols.has(patrol)
+        == (scene.present.has(patrol.leader) and is_on_patrol(state, patrol))
+    }
+}
+
+spec fn is_on_patrol(state: State, patrol: Patrol) -> Bool {
+  state.columns.row(patrol.leader) is some(column)
+    and column.stance is :patrolling
+    and column.company == patrol.company
+}
+
+spec fn are_true_scenes(state: State, scenes: Map<Place, Scene>) -> Bool {
+  every place, scene in scenes { scene.place == place and is_true_scene(state, scene) }
+}
 
 pub fn move_riders(edit state: State) {
+  // A rider is shown only the true scene of the place where that rider is, cached or not.
+  claim before Dispatch.look_around(dispatch, scene, now) {
+    scene.place == dispatch.place() and is_true_scene(old state, scene) and now == old state.now
+  }
+
+  claim before Dispatch.arrive(dispatch, scene, now) {
+    scene.place == dispatch.place() and is_true_scene(old state, scene) and now == old state.now
+  }
+
+  claim before Dispatch.ride(_, atlas, now) {
+    identical(atlas, (old state).atlas.value) and now == old state.now
+  }
+
   // No column moves meanwhile, so every rider finds the same scene at a place.
   var scenes = Map<Place, Scene>()
   for id in state.dispatches.all_by(it => it.on_the_road).keys() {
+    invariant looks_the_same(state, old state) and are_true_scenes(state, scenes)
+
+    spec earlier = state
+    prove every scene: Scene {
+      is_true_scene(state, scene) == is_true_scene(old state, scene)
+    } by {
+      scene_stays_true(state, old state, scene)
+    }
+
     before = state.dispatches.get(id) else panic("an index lists only rows that exist")
     var dispatch = copy before
 
@@ -19,20 +65,60 @@ pub fn move_riders(edit state: State) {
 
     hand_over(edit state, dispatch)
     if dispatch != before { state.dispatches.put(id, dispatch) }
+    prove every scene: Scene { is_true_scene(state, scene) == is_true_scene(earlier, scene) } by {
+      scene_stays_true(state, earlier, scene)
+    }
   }
 }
 
 fn scene_at(state: State, edit scenes: Map<Place, Scene>, place: Place) -> Scene {
-  scenes.get_or_insert_by(place, () => {
-    present = state.players_at(place)
-    leaders = present.filter(player => state.column(player).stance is :patrolling)
-    patrols = leaders.map(leader => Patrol { leader, company: state.column(leader).company })
-    Scene { place, present, patrols, news: state.news_at(place) }
-  })
+  proved require are_true_scenes(state, scenes)
+
+  claim result.place == place and is_true_scene(state, result)
+  claim are_true_scenes(state, scenes)
+
+  scenes.get_or_insert_by(place, () => survey(state, place))
+}
+
+fn survey(state: State, place: Place) -> Scene {
+  claim result.place == place and is_true_scene(state, result)
+
+  present = state.players_at(place)
+  Scene { place, present, patrols: patrols_among(state, present), news: state.news_at(place) }
+}
+
+fn patrols_among(state: State, players: [Name]) -> List<Patrol> {
+  claim every patrol: Patrol {
+    result.has(patrol) == (players.has(patrol.leader) and is_on_patrol(state, patrol))
+  }
+
+  var patrols = List<Patrol>()
+  for done, leader in players {
+    invariant every patrol: Patrol {
+      patrols.has(patrol) == (players[..done].has(patrol.leader) and is_on_patrol(state, patrol))
+    }
+
+    column = state.column(leader)
+    if column.stance is :patrolling { patrols.push(Patrol { leader, company: column.company }) }
+  }
+
+  patrols
+}
+
+spec fn looks_the_same(state: State, other: State) -> Bool {
+  state.now == other.now and identical(state.inns, other.inns) and state.has_columns_as(other)
+}
+
+proof fn scene_stays_true(state: State, other: State, scene: Scene) {
+  require looks_the_same(state, other)
+
+  claim is_true_scene(state, scene) == is_true_scene(other, scene)
 }
 
 // Tells whoever now has the letter, and nobody else.
 fn hand_over(edit state: State, dispatch: Dispatch) {
+  claim looks_the_same(state, old state)
+
   letter = dispatch.letter
   match dispatch.fate {
     :on_the_road => {}

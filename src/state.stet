@@ -84,8 +84,15 @@ pub fn State.column(self, player: Name) -> Column {
   @columns.get(player) else panic("every player has a column")
 }
 
+// These are all of the players who are there, and nobody else.
+pub spec fn State.are_those_at(self, players: [Name], place: Place) -> Bool {
+  every player: Name {
+    players.has(player) == (@columns.row(player)?.place == place)
+  }
+}
+
 pub fn State.players_at(self, place: Place) -> List<Name> {
-  claim every player in result { @columns.row(player)?.place == place }
+  claim @are_those_at(result, place)
 
   var found = List<Name>()
   for row in @columns.all() {
@@ -95,24 +102,62 @@ pub fn State.players_at(self, place: Place) -> List<Name> {
   found
 }
 
-// All that can be learned at a place: the word at its inn, and the columns that are there.
-pub fn State.news_at(self, place: Place) -> News {
-  claim every player, sighting in result.sightings {
+// The news has nothing but the word at that inn, and true sightings of the columns that are there.
+pub spec fn State.is_only_from(self, news: News, place: Place) -> Bool {
+  every player, sighting in news.sightings {
     @inns.row(place)?.about(player) == sighting
       or (@columns.row(player) is some(column)
         and column.place == place
         and sighting == column.sighting(@now))
   }
+}
+
+// The news misses no word at that inn, and no column that is there.
+pub spec fn State.is_all_from(self, news: News, place: Place) -> Bool {
+  (@inns.row(place) is not some(inn) or news.covers(inn)) and every player: Name {
+    if @columns.row(player) is some(column) and column.place == place {
+      news.is_up_to(player, column.sighting(@now))
+    }
+  }
+}
+
+// All that can be learned at a place: the word at its inn, and the columns that are there.
+pub fn State.news_at(self, place: Place) -> News {
+  claim @is_only_from(result, place) and @is_all_from(result, place)
 
   var news = @inns.get(place) else News.new()
-  for player in @players_at(place) { news.learn(player, @column(player).sighting(@now)) }
+  present = @players_at(place)
+  for done, player in present {
+    invariant @is_only_from(news, place)
+    invariant @inns.row(place) is not some(inn) or news.covers(inn)
+    invariant every seen in present[..done] {
+      @columns.row(seen) is some(column) and news.is_up_to(seen, column.sighting(@now))
+    }
+
+    news.learn(player, @column(player).sighting(@now))
+  }
+
   news
 }
 
 pub fn State.share_news_at(edit self, place: Place) { @tell(@players_at(place), @news_at(place)) }
 
+// Every column stands as it did, though some may know more.
+pub spec fn State.has_columns_as(self, other: State) -> Bool {
+  every player: Name {
+    match (@columns.row(player), other.columns.row(player)) {
+      (some(mine), some(theirs)) => mine.stands_as(theirs)
+      (mine, theirs) => mine is none and theirs is none
+    }
+  }
+}
+
 pub fn State.tell(edit self, players: [Name], news: News) {
+  claim identical(self, State { ..old self, columns: @columns }) and @has_columns_as(old self)
+
   for player in players {
+    invariant @has_columns_as(old self)
+
     var column = @column(player)
     column.news.absorb(news)
     @columns.put(player, column)

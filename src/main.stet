@@ -11,10 +11,20 @@ import server/listener
 import server/rules
 import server/saved_state
 import ./atlas { Atlas }
+import ./dispatch
 import ./map_file
+import ./orders
+import ./post
+import ./rider
 import ./state { database }
 import ./talk
 import ./ticker
+
+// A rider gets news only from its sender and from the scenes on its way, and claims on these
+// functions say which news that is.
+claim never uses dispatch.Dispatch.new except [orders.send]
+claim never uses dispatch.Dispatch.look_around except [post.move_riders]
+claim never uses rider.Rider.hear except [dispatch.Dispatch.look_around]
 
 data Options is cli.Cli {
   listen: net.Address,  // where players connect

@@ -4,7 +4,7 @@ import ./column { Stance }
 import ./dispatch { Dispatch, Letter }
 import ./protocol { Order }
 import ./refusal { Refusal }
-import ./state { State }
+import ./state { DispatchId, State }
 import ./words { Name, Words }
 
 // These quotas, for each player's whole game, keep one of them from filling the relay.
@@ -46,18 +46,40 @@ fn take_stance(edit state: State, player: Name, stance: Stance) {
 }
 
 fn send(edit state: State, from: Name, to: Name, words: Words) {
+  // The rider sets out from where the sender is now, with this letter and the sender's own news.
+  claim if succeeds {
+    (old state).columns.row(from) is some(sender)
+      and state.dispatches.row(next_id(old state, from)) is some(sent)
+      and sent.letter == Letter { from, to, heading: sender.sighting(state.now), words }
+      and sent.trail == [sender.place]
+      and identical(sent.rider.news, sender.news)
+  }
+
+  claim state.dispatches.differs_only_at(old state.dispatches, next_id(old state, from))
+
+  // Only these refuse it, so a refusal says nothing of where anyone is or what became of a rider.
+  claim succeeds
+    == (old state.phase is :running | :paused
+      and (old state).columns.row(to) is not none
+      and to != from
+      and (old state).dispatches.count_under(from) < max_dispatches)
+
   check_in_play(state)
   if not state.columns.has(to) { fail Refusal.no_such_player }
   if to == from { fail Refusal.to_yourself }
 
   // A limit on the riders who are still out would tell the sender when one had arrived.
-  number = state.dispatches.count_under(from) + 1
-  if number > max_dispatches { fail Refusal.quota }
+  id = next_id(state, from)
+  if id.1 > max_dispatches { fail Refusal.quota }
 
   column = state.column(from)
   letter = Letter { from, to, heading: column.sighting(state.now), words }
-  state.dispatches.insert((from, number), Dispatch(letter, column.news))
+  state.dispatches.insert(id, Dispatch(letter, column.news))
   record_move(edit state, from, :sent(to, words))
+}
+
+fn next_id(state: State, sender: Name) -> DispatchId {
+  (sender, state.dispatches.count_under(sender) + 1)
 }
 
 // A company can make its plans while the game is mustering.

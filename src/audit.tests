@@ -1,56 +1,82 @@
-// These tests break each rule on purpose, which the commands never do.
-import ./dispatch { Letter, Scene }
+// These tests break each rule on purpose, which the commands never do. Each names the rule that it
+// expects to break, so that one rule can't cover for another.
+import ./dispatch { Letter, Patrol, Scene }
+import ./map_file
 import ./news { News }
-import ./playing { Game }
+import ./playing { Game, name_of }
 import ./state { DispatchId }
 import ./turn
 
 const riding: DispatchId = ("ann", 2)
 const delivered: DispatchId = ("ann", 1)
 
-fn is_allowed(make_edit: fn(edit State)) -> Bool {
+const clock_rule = "the clock moves one turn at a time"
+const history_rule = "an event is never changed or removed"
+const fate_rule = "no dispatch vanishes, is rewritten or ends twice"
+const ride_rule = "a rider sets out from the sender, and rides a league a turn"
+const hand_over_rule = "a dispatch changes hands only where its rider is"
+const capture_rule = "a dispatch is captured only by riding into a rival's patrol"
+const roster_rule = "columns join at home and leave only while the game musters"
+const march_rule = "a column moves only by marching, a league of road an hour"
+
+fn broken_in(game: Game, make_edit: fn(edit State)) -> Text? {
+  var after = copy game.state
+  make_edit(edit after)
+  playing.broken_rule(game.state, after)
+}
+
+// Ann, at Alby, has had one dispatch delivered to Bob at Cove, and has just sent another.
+fn broken_by(make_edit: fn(edit State)) -> Text? {
   var game = Game(["ann blue", "bob red"])
   game.order("ann", ["send bob one"])
   game.wait(4)
   game.order("ann", ["send bob two"])
+  broken_in(game, make_edit)
+}
 
-  var after = copy game.state
-  make_edit(edit after)
-  playing.keeps_rules(game.state, after)
+fn State.dispatch(self, id: DispatchId) -> Dispatch {
+  @dispatches.get(id) else panic("no dispatch")
 }
 
 test "a turn is allowed, but not two at once, or going back" {
-  expect is_allowed(state => turn.play(edit state))
-  expect not is_allowed(state => { state.now += 2 })
-  expect not is_allowed(state => { state.now -= 1 })
+  expect broken_by(state => turn.play(edit state)) is none
+  expect broken_by(state => { state.now += 2 }) == clock_rule
+  expect broken_by(state => { state.now -= 1 }) == clock_rule
 }
 
 test "a dispatch can't be removed or swapped for another" {
   for id in [riding, delivered] {
-    expect not is_allowed(state => state.dispatches.remove(id))
-    expect not is_allowed(state => {
-      var letter = copy (state.dispatches.get(id) else panic("no dispatch")).letter
-      letter.words = "forged"
+    expect broken_by(state => state.dispatches.remove(id)) == fate_rule
+    expect fate_rule == broken_by(state => {
+      letter = Letter { ..state.dispatch(id).letter, words: "forged" }
       state.dispatches.put(id, Dispatch(letter, state.column("ann").news))
     })
   }
 }
 
+test "a dispatch that has been delivered can't be put back on the road" {
+  expect fate_rule == broken_by(state => {
+    state.dispatches.put(delivered, Dispatch(state.dispatch(delivered).letter, News.new()))
+  })
+}
+
 test "a rider can't move between turns, or go two leagues in one" {
-  for (turns, leagues, expected) in [(1, 1, true), (0, 1, false), (1, 2, false)] {
-    expect expected == is_allowed(state => {
-      var dispatch = state.dispatches.get(riding) else panic("no dispatch")
+  for (turns, leagues, is_fair) in [(1, 1, true), (0, 1, false), (1, 2, false)] {
+    broken = broken_by(state => {
+      var dispatch = state.dispatch(riding)
       for league in 1..=leagues { _ = dispatch.ride(state.atlas, state.now + league) }
       state.now += turns
       state.dispatches.put(riding, dispatch)
     })
+
+    expect broken == if is_fair { none } else { some(ride_rule) }
   }
 }
 
 test "a dispatch can't be backdated, or set out from somewhere else" {
-  for (who, age, expected) in [("ann", 0, true), ("ann", 1, false), ("bob", 0, false)] {
-    expect expected == is_allowed(state => {
-      column = state.column(playing.name_of(who))
+  for (who, age, is_fair) in [("ann", 0, true), ("ann", 1, false), ("bob", 0, false)] {
+    broken = broken_by(state => {
+      column = state.column(name_of(who))
       letter = Letter {
         from: "ann",
         to: "bob",
@@ -60,14 +86,102 @@ test "a dispatch can't be backdated, or set out from somewhere else" {
 
       state.dispatches.insert(("ann", 3), Dispatch(letter, column.news))
     })
+
+    expect broken == if is_fair { none } else { some(ride_rule) }
   }
 }
 
 test "a dispatch can't be handed to someone who is somewhere else" {
-  expect not is_allowed(state => {
-    var dispatch = state.dispatches.get(riding) else panic("no dispatch")
+  expect hand_over_rule == broken_by(state => {
+    var dispatch = state.dispatch(riding)
     scene = Scene { place: dispatch.place(), present: ["bob"], patrols: [], news: News.new() }
     dispatch.look_around(scene, state.now)
     state.dispatches.put(riding, dispatch)
+  })
+}
+
+test "only a rival who is on patrol can capture, and only a rider who rides in" {
+  for (captor, is_riding_in, is_fair) in [
+    ("rex", true, true),
+    ("sal", true, false),   // a rival who has halted
+    ("cy", true, false),    // a friend on patrol
+    ("tom", false, false),  // a rival on patrol where the rider sets out
+  ] {
+    var game = Game(
+      ["ann blue", "bob green", "cy blue", "rex red", "sal red", "tom red"],
+      "road A B 1\nroad B C 1\ncompany blue A\ncompany red B\ncompany green C",
+    )
+    game.order("cy", ["march B"])
+    game.order("tom", ["march A"])
+    game.wait(3)
+    for player in ["cy", "rex", "tom"] { game.order(player, ["patrol"]) }
+    game.order("ann", ["send bob hello"])
+
+    broken = broken_in(game, state => {
+      var dispatch = state.dispatch(("ann", 1))
+      if is_riding_in {
+        state.now += 1
+        _ = dispatch.ride(state.atlas, state.now)
+      }
+
+      patrols: List<Patrol> = [Patrol { leader: name_of(captor), company: "red" }]
+      scene = Scene { place: dispatch.place(), present: [], patrols, news: News.new() }
+      dispatch.arrive(scene, state.now)
+      state.dispatches.put(("ann", 1), dispatch)
+    })
+
+    expect broken == if is_fair { none } else { some(capture_rule) }
+  }
+}
+
+test "a column can't appear, vanish or change sides once the game has begun" {
+  expect roster_rule == broken_by(state => state.columns.remove("bob"))
+  expect roster_rule == broken_by(state => state.columns.put("cy", state.column("ann")))
+  expect roster_rule
+    == broken_by(state => state.columns.put("ann", Column("red", state.column("ann").place)))
+}
+
+test "a column can't start away from its company's home" {
+  for (company, is_fair) in [("blue", true), ("red", false)] {
+    broken = broken_in(Game.mustering(["ann blue"]), state => {
+      state.columns.put("cy", Column(name_of(company), state.column("ann").place))
+    })
+
+    expect broken == if is_fair { none } else { some(roster_rule) }
+  }
+}
+
+// Ann gave this order at Alby, and some turns have passed. Then one change moves her column, by
+// this map, and maybe the clock.
+fn broken_by_march(order: Str, waited: Int, turns: Size, map: Str = playing.small_map) -> Text? {
+  atlas = map_file.parse(map) catch _ { panic("a bad map") }
+  var game = Game(["ann blue"])
+  game.wait(3)
+  game.order("ann", [order])
+  game.wait(waited)
+  broken_in(game, state => {
+    state.now += turns
+    var column = state.column("ann")
+    column.obey(:marching(state.atlas.town("Bury") else panic("no town"), false), state.now - 3)
+    column.march(atlas, state.now)
+    state.columns.put("ann", column)
+  })
+}
+
+test "a column can't move early, between turns, unordered, or off the roads" {
+  expect broken_by_march("march Bury", waited: 2, turns: 1) is none
+  expect broken_by_march("march Bury", waited: 1, turns: 1) == march_rule
+  expect broken_by_march("march Bury", waited: 2, turns: 0) == march_rule
+  expect broken_by_march("halt", waited: 2, turns: 1) == march_rule
+
+  short_cut = "road Alby Bury 1\ncompany blue Alby"
+  expect broken_by_march("march Bury", waited: 2, turns: 1, map: short_cut) == march_rule
+}
+
+test "an order can't be backdated, which would shorten the next league" {
+  expect march_rule == broken_by(state => {
+    var column = state.column("ann")
+    column.obey(:marching(state.column("bob").place, false), state.now - 1)
+    state.columns.put("ann", column)
   })
 }

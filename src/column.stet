@@ -17,7 +17,7 @@ pub type Column {
   pub remarks_made: Size = 0,
   pub news: News = News.new(),
   revision: Size = 0,
-  since: Turns = 0,  // When it last moved or was given an order.
+  pub readonly since: Turns = 0,  // When it last moved or was given an order.
 } where stance is not :marching(goal, _) or goal != place
 
 pub Column is store.Row

@@ -60,7 +60,7 @@ fn seat_of(who: Str) -> Seat {
 pub fn Game.ask(edit self, who: Str, line: Str) -> Text {
   var draft = copy @state
   reply = respond(edit draft, who, line) catch e { return e.name }
-  expect keeps_rules(@state, draft)
+  expect broken_rule(@state, draft) is none
   @state = draft
   reply
 }
@@ -89,14 +89,15 @@ pub fn Game.wait(edit self, turns: Int) {
   for _ in 0..turns {
     before = copy @state
     turn.play(edit @state)
-    expect keeps_rules(before, @state)
+    expect broken_rule(before, @state) is none
   }
 }
 
-pub fn keeps_rules(before: State, after: State) -> Bool {
+// The name of the first rule in src/audit.stet that this change breaks.
+pub fn broken_rule(before: State, after: State) -> Text? {
   var tx = saved_state.fake_tx("", Moment.epoch())
   saved_state.run_rules(before, after, edit tx)
-  tx.broken_rule is none
+  (tx.broken_rule?.text()).map(line => copy Str(line))
 }
 
 // The events that someone has witnessed since this was last asked, without their "Day 1".

@@ -1,16 +1,23 @@
 // The rules that are checked after every change. Nothing is saved if one is broken. They look only
 // at the game before and after, so they also cover commands that are added later.
 import server/saved_state
+import ./atlas { Place }
+import ./chronicle { Entry }
 import ./column { Column, turns_per_league }
 import ./dispatch { Dispatch }
 import ./state { State }
+import ./words { Name }
 
 pub fn check_change(before: State, after: State, edit tx: saved_state.Tx) {
   tx.guard_rule("the clock moves one turn at a time", 0 <= after.now - before.now <= 1)
+  check_dispatches(before, after, edit tx)
+  check_columns(before, after, edit tx)
+  check_events(before, after, edit tx)
+}
 
-  is_history_kept = after.chronicle.all_old_rows(before.chronicle, _ => false)
-  tx.guard_rule("an event is never changed or removed", is_history_kept)
+// ## Dispatches
 
+fn check_dispatches(before: State, after: State, edit tx: saved_state.Tx) {
   are_fates_final = after.dispatches.all_changes(before.dispatches, (_, was, now) => {
     was is not some(earlier) or (earlier.fate is :on_the_road and now?.letter == earlier.letter)
   })
@@ -34,23 +41,6 @@ pub fn check_change(before: State, after: State, edit tx: saved_state.Tx) {
   })
 
   tx.guard_rule("a dispatch is captured only by riding into a rival's patrol", are_captures_fair)
-
-  is_roster_fair = after.columns.all_changes(before.columns, (_, was, now) => match (was, now) {
-    (some(earlier), some(column)) => column.company == earlier.company
-    (none, some(column)) =>
-      after.phase is :mustering and after.atlas.homes.get(column.company) == column.place
-    (_, none) => after.phase is :mustering
-  })
-
-  tx.guard_rule("columns join at home and leave only while the game musters", is_roster_fair)
-
-  are_marches_fair = after.columns.all_changes(before.columns, (_, was, now) => {
-    was is not some(earlier)
-      or now is not some(column)
-      or is_fair_march(before, after, earlier, column)
-  })
-
-  tx.guard_rule("a column moves only by marching, a league of road an hour", are_marches_fair)
 }
 
 fn is_fair_ride(before: State, after: State, was: Dispatch?, dispatch: Dispatch) -> Bool {
@@ -85,6 +75,27 @@ fn is_fair_capture(before: State, was: Dispatch?, dispatch: Dispatch) -> Bool {
     and earlier.trail.size < dispatch.trail.size
 }
 
+// ## Columns
+
+fn check_columns(before: State, after: State, edit tx: saved_state.Tx) {
+  is_roster_fair = after.columns.all_changes(before.columns, (_, was, now) => match (was, now) {
+    (some(earlier), some(column)) => column.company == earlier.company
+    (none, some(column)) =>
+      after.phase is :mustering and after.atlas.homes.get(column.company) == column.place
+    (_, none) => after.phase is :mustering
+  })
+
+  tx.guard_rule("columns join at home and leave only while the game musters", is_roster_fair)
+
+  are_marches_fair = after.columns.all_changes(before.columns, (_, was, now) => {
+    was is not some(earlier)
+      or now is not some(column)
+      or is_fair_march(before, after, earlier, column)
+  })
+
+  tx.guard_rule("a column moves only by marching, a league of road an hour", are_marches_fair)
+}
+
 // A league is timed from `since`, so that can only be set to the present.
 fn is_fair_march(before: State, after: State, earlier: Column, column: Column) -> Bool {
   if column.place == earlier.place {
@@ -96,4 +107,86 @@ fn is_fair_march(before: State, after: State, earlier: Column, column: Column) -
     and after.now - earlier.since >= turns_per_league
     and column.since == after.now
     and after.atlas.are_neighbors(earlier.place, column.place)
+}
+
+// ## Events, which are what the players read
+
+fn check_events(before: State, after: State, edit tx: saved_state.Tx) {
+  is_history_kept = after.chronicle.all_old_rows(before.chronicle, _ => false)
+  tx.guard_rule("an event is never changed or removed", is_history_kept)
+
+  // A connection is only sent the entries that come after the last one that it was sent.
+  are_entries_in_order = after.chronicle.all_changes(before.chronicle, (id, _, now) => {
+    before.chronicle.size() < id <= after.chronicle.size() and now?.at == after.now
+  })
+
+  tx.guard_rule("an event goes at the end, with the present time", are_entries_in_order)
+
+  are_fates_told = letters_read(before, after) == letters_handed_over(before, after)
+  tx.guard_rule("a dispatch is read as it ends, once, by its holder alone", are_fates_told)
+
+  are_witnesses_fair = after.chronicle.all_changes(before.chronicle, (_, _, now) => {
+    now is not some(entry) or has_fair_witnesses(before, after, entry)
+  })
+
+  tx.guard_rule("an event is seen only by those who are there", are_witnesses_fair)
+}
+
+// Two letters can be alike in every way, so these are counted.
+fn letters_read(before: State, after: State) -> Map<Entry, Int> {
+  var counts = Map<Entry, Int>()
+  _ = after.chronicle.all_changes(before.chronicle, (_, _, now) => {
+    if now is some(entry) and entry.event is :delivered(_) | :captured(_, _) | :returned(_) {
+      counts.increment(entry)
+    }
+
+    true
+  })
+
+  counts
+}
+
+// The entries that this change owes, for the dispatches that it ended.
+fn letters_handed_over(before: State, after: State) -> Map<Entry, Int> {
+  var counts = Map<Entry, Int>()
+  _ = after.dispatches.all_changes(before.dispatches, (_, _, now) => {
+    if now is some(dispatch) and entry_owed(dispatch) is some(entry) { counts.increment(entry) }
+    true
+  })
+
+  counts
+}
+
+fn entry_owed(dispatch: Dispatch) -> Entry? {
+  (letter, at) = (dispatch.letter, dispatch.as_of)
+  match dispatch.fate {
+    :on_the_road => none
+    :delivered => Entry { at, witnesses: [letter.to], event: :delivered(letter) }
+    :captured(captor) => Entry { at, witnesses: [captor], event: :captured(letter, captor) }
+    :returned => Entry { at, witnesses: [letter.from], event: :returned(letter) }
+  }
+}
+
+fn has_fair_witnesses(before: State, after: State, entry: Entry) -> Bool {
+  match entry.event {
+    :joined(_, _) | :dismissed(_) | :phase_changed(_) => true  // These are outside the story.
+    :delivered(_) | :captured(_, _) | :returned(_) => true     // These have a rule of their own.
+    :moved(move) => entry.witnesses == [move.player]
+    :heard_at_inn(player, _, sighting) =>
+      entry.witnesses == [player] and were_at(before, after, [player], sighting.place)
+    :said(player, town, _) =>
+      after.atlas.is_town(town) and were_at(before, after, entry.witnesses + [player], town)
+    :left(player, sighting) => were_at(before, after, entry.witnesses + [player], sighting.place)
+    :arrived(player, place, found) =>
+      were_at(before, after, entry.witnesses + found + [player], place)
+  }
+}
+
+// Columns move one at a time, so in a turn, each is seen both where it was and where it ends up.
+fn were_at(before: State, after: State, players: [Name], place: Place) -> Bool {
+  players.all(player => is_at(after, player, place) or is_at(before, player, place))
+}
+
+fn is_at(state: State, player: Name, place: Place) -> Bool {
+  state.columns.read(player, column => column.place) == place
 }

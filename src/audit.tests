@@ -1,5 +1,7 @@
 // These tests break each rule on purpose, which the commands never do. Each names the rule that it
-// expects to break, so that one rule can't cover for another.
+// expects to break, so that one rule can't cover for another. Only state.tests can rewrite the
+// chronicle, so the rules against that are broken there.
+import ./chronicle { Event, Move }
 import ./dispatch { Letter, Patrol, Scene }
 import ./map_file
 import ./news { News }
@@ -11,19 +13,14 @@ const riding: DispatchId = ("ann", 2)
 const delivered: DispatchId = ("ann", 1)
 
 const clock_rule = "the clock moves one turn at a time"
-const history_rule = "an event is never changed or removed"
 const fate_rule = "no dispatch vanishes, is rewritten or ends twice"
 const ride_rule = "a rider sets out from the sender, and rides a league a turn"
 const hand_over_rule = "a dispatch changes hands only where its rider is"
 const capture_rule = "a dispatch is captured only by riding into a rival's patrol"
 const roster_rule = "columns join at home and leave only while the game musters"
 const march_rule = "a column moves only by marching, a league of road an hour"
-
-fn broken_in(game: Game, make_edit: fn(edit State)) -> Text? {
-  var after = copy game.state
-  make_edit(edit after)
-  playing.broken_rule(game.state, after)
-}
+const reading_rule = "a dispatch is read as it ends, once, by its holder alone"
+const witness_rule = "an event is seen only by those who are there"
 
 // Ann, at Alby, has had one dispatch delivered to Bob at Cove, and has just sent another.
 fn broken_by(make_edit: fn(edit State)) -> Text? {
@@ -31,7 +28,7 @@ fn broken_by(make_edit: fn(edit State)) -> Text? {
   game.order("ann", ["send bob one"])
   game.wait(4)
   game.order("ann", ["send bob two"])
-  broken_in(game, make_edit)
+  game.rule_broken_by(make_edit)
 }
 
 fn State.dispatch(self, id: DispatchId) -> Dispatch {
@@ -117,7 +114,7 @@ test "only a rival who is on patrol can capture, and only a rider who rides in" 
     for player in ["cy", "rex", "tom"] { game.order(player, ["patrol"]) }
     game.order("ann", ["send bob hello"])
 
-    broken = broken_in(game, state => {
+    broken = game.rule_broken_by(state => {
       var dispatch = state.dispatch(("ann", 1))
       if is_riding_in {
         state.now += 1
@@ -128,6 +125,7 @@ test "only a rival who is on patrol can capture, and only a rider who rides in" 
       scene = Scene { place: dispatch.place(), present: [], patrols, news: News.new() }
       dispatch.arrive(scene, state.now)
       state.dispatches.put(("ann", 1), dispatch)
+      state.record([name_of(captor)], :captured(dispatch.letter, name_of(captor)))
     })
 
     expect broken == if is_fair { none } else { some(capture_rule) }
@@ -143,7 +141,7 @@ test "a column can't appear, vanish or change sides once the game has begun" {
 
 test "a column can't start away from its company's home" {
   for (company, is_fair) in [("blue", true), ("red", false)] {
-    broken = broken_in(Game.mustering(["ann blue"]), state => {
+    broken = Game.mustering(["ann blue"]).rule_broken_by(state => {
       state.columns.put("cy", Column(name_of(company), state.column("ann").place))
     })
 
@@ -159,7 +157,7 @@ fn broken_by_march(order: Str, waited: Int, turns: Size, map: Str = playing.smal
   game.wait(3)
   game.order("ann", [order])
   game.wait(waited)
-  broken_in(game, state => {
+  game.rule_broken_by(state => {
     state.now += turns
     var column = state.column("ann")
     column.obey(:marching(state.atlas.town("Bury") else panic("no town"), false), state.now - 3)
@@ -184,4 +182,79 @@ test "an order can't be backdated, which would shorten the next league" {
     column.obey(:marching(state.column("bob").place, false), state.now - 1)
     state.columns.put("ann", column)
   })
+}
+
+test "nobody reads a dispatch that is still on the road, or reads one again" {
+  for id in [riding, delivered] {
+    expect reading_rule
+      == broken_by(state => state.record(["bob"], :delivered(state.dispatch(id).letter)))
+    expect reading_rule
+      == broken_by(state => state.record(["bob"], :captured(state.dispatch(id).letter, "bob")))
+    expect reading_rule
+      == broken_by(state => state.record(["ann"], :returned(state.dispatch(id).letter)))
+  }
+}
+
+// One change delivers two dispatches from Ann to Bob that are just alike, and records these events.
+fn broken_by_telling(events: fn(Letter) -> List<(List<Name>, Event)>) -> Text? {
+  var game = Game(["ann blue", "bob blue", "cy blue"])
+  game.order("ann", ["send bob hello", "send bob hello"])
+  game.rule_broken_by(state => {
+    for number in 1..=2 {
+      var dispatch = state.dispatch(("ann", number))
+      scene = Scene { place: dispatch.place(), present: ["bob"], patrols: [], news: News.new() }
+      dispatch.look_around(scene, state.now)
+      state.dispatches.put(("ann", number), dispatch)
+    }
+
+    for (witnesses, event) in events(state.dispatch(("ann", 1)).letter) {
+      state.record(witnesses, event)
+    }
+  })
+}
+
+test "each dispatch that ends has one event" {
+  for times in 0..=3 {
+    broken = broken_by_telling(letter => List.filled(times, (["bob"], :delivered(letter))))
+    expect broken == if times == 2 { none } else { some(reading_rule) }
+  }
+}
+
+test "a dispatch's event has its own words and fate, and its holder as the only witness" {
+  audiences: List<List<Name>> = [[], ["cy"], ["bob", "ann"]]
+  for witnesses in audiences {
+    expect reading_rule
+      == broken_by_telling(letter => List.filled(2, (witnesses, :delivered(letter))))
+  }
+
+  expect reading_rule
+    == broken_by_telling(letter => List.filled(2, (["bob"], :captured(letter, "bob"))))
+  expect reading_rule == broken_by_telling(
+    letter => List.filled(2, (["bob"], :delivered(Letter { ..letter, words: "no" })))
+  )
+}
+
+test "nobody sees what happens somewhere else, or another player's move" {
+  game = Game(["ann blue", "bob blue", "rex red"])
+  sighting = game.state.column("ann").sighting(0)
+  alby = sighting.place
+
+  // Each event, and whether Bob may see it, who is with Ann.
+  events: List<(Event, Bool)> = [
+    (:said("ann", alby, "hello"), true),
+    (:left("ann", sighting), true),
+    (:arrived("ann", alby, ["bob"]), true),
+    (:heard_at_inn("ann", "bob", sighting), false),
+    (:moved(Move { player: "ann", place: alby, deed: :noted("hm"), beliefs: [] }), false),
+  ]
+  for (event, is_public) in events {
+    expect game.rule_broken_by(state => state.record(["ann"], event)) is none
+    expect game.rule_broken_by(state => state.record(["ann", "rex"], event)) == witness_rule
+    expect game.rule_broken_by(state => state.record(["rex"], event)) == witness_rule
+    expect game.rule_broken_by(state => state.record(["ann", "bob"], event))
+      == if is_public { none } else { some(witness_rule) }
+  }
+
+  expect game.rule_broken_by(state => state.record(["ann"], :said("rex", alby, "hello")))
+    == witness_rule
 }

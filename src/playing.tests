@@ -93,8 +93,15 @@ pub fn Game.wait(edit self, turns: Int) {
   }
 }
 
+// Tries an edit as one change, which isn't kept.
+pub fn Game.rule_broken_by(self, make_edit: fn(edit State)) -> Text? {
+  var after = copy @state
+  make_edit(edit after)
+  broken_rule(@state, after)
+}
+
 // The name of the first rule in src/audit.stet that this change breaks.
-pub fn broken_rule(before: State, after: State) -> Text? {
+fn broken_rule(before: State, after: State) -> Text? {
   var tx = saved_state.fake_tx("", Moment.epoch())
   saved_state.run_rules(before, after, edit tx)
   (tx.broken_rule?.text()).map(line => copy Str(line))

@@ -1,6 +1,5 @@
-// The rules that are checked after every change. Nothing is saved if one is broken. They look only
-// at the game before and after, so they also cover commands that are added later.
-import server/saved_state
+// The rules that `State.rules` checks after every change. They look only at the game before and
+// after, so they also cover commands that are added later.
 import ./atlas { Place }
 import ./chronicle { Entry }
 import ./column { Column, turns_per_league }
@@ -8,50 +7,45 @@ import ./dispatch { Dispatch }
 import ./state { State }
 import ./words { Name }
 
-pub fn check_change(before: State, after: State, edit tx: saved_state.Tx) {
-  tx.guard_rule("the clock moves one turn at a time", 0 <= after.now - before.now <= 1)
-  check_dispatches(before, after, edit tx)
-  check_columns(before, after, edit tx)
-  check_events(before, after, edit tx)
-}
-
 // ## Dispatches
 
-fn check_dispatches(before: State, after: State, edit tx: saved_state.Tx) {
-  are_fates_final = after.dispatches.all_changes(before.dispatches, (_, was, now) => {
+pub fn are_fates_final(before: State, after: State) -> Bool {
+  after.dispatches.all_changes(before.dispatches, (_, was, now) => {
     was is not some(earlier) or (earlier.fate is :on_the_road and now?.letter == earlier.letter)
   })
+}
 
-  tx.guard_rule("no dispatch vanishes, is rewritten or ends twice", are_fates_final)
-
-  are_rides_fair = after.dispatches.all_changes(before.dispatches, (_, was, now) => {
+pub fn are_rides_fair(before: State, after: State) -> Bool {
+  after.dispatches.all_changes(before.dispatches, (_, was, now) => {
     now is not some(dispatch) or is_fair_ride(before, after, was, dispatch)
   })
+}
 
-  tx.guard_rule("a rider sets out from the sender, and rides a league a turn", are_rides_fair)
-
-  are_hand_overs_fair = after.dispatches.all_changes(before.dispatches, (_, _, now) => {
+pub fn are_hand_overs_fair(before: State, after: State) -> Bool {
+  after.dispatches.all_changes(before.dispatches, (_, _, now) => {
     now is not some(dispatch) or is_fair_hand_over(before, after, dispatch)
   })
+}
 
-  tx.guard_rule("a dispatch changes hands only where its rider is", are_hand_overs_fair)
-
-  are_captures_fair = after.dispatches.all_changes(before.dispatches, (_, was, now) => {
+pub fn are_captures_fair(before: State, after: State) -> Bool {
+  after.dispatches.all_changes(before.dispatches, (_, was, now) => {
     now is not some(dispatch) or is_fair_capture(before, was, dispatch)
   })
-
-  tx.guard_rule("a dispatch is captured only by riding into a rival's patrol", are_captures_fair)
 }
 
 fn is_fair_ride(before: State, after: State, was: Dispatch?, dispatch: Dispatch) -> Bool {
-  earlier = was
-    else return dispatch.letter.heading.at == after.now
-      and dispatch.trail == [after.column(dispatch.letter.from).place]
-
+  earlier = was else return is_fair_start(after, dispatch)
   dispatch.trail == earlier.trail
     or (after.now > before.now
       and dispatch.trail == earlier.trail + [dispatch.place()]
       and after.atlas.are_neighbors(earlier.place(), dispatch.place()))
+}
+
+fn is_fair_start(after: State, dispatch: Dispatch) -> Bool {
+  sender = after.column(dispatch.letter.from)
+  dispatch.letter.heading == sender.sighting(after.now)
+    and dispatch.trail == [sender.place]
+    and dispatch.rider.news == sender.news
 }
 
 // Riders move before columns do, so it's a column's place before the turn that counts.
@@ -70,30 +64,28 @@ fn is_fair_capture(before: State, was: Dispatch?, dispatch: Dispatch) -> Bool {
   :captured(captor) = dispatch.fate else return true
   patrol = before.column(captor)
   patrol.stance is :patrolling
-    and patrol.company != before.column(dispatch.letter.from).company
+    and patrol.company != dispatch.letter.heading.company
     and was is some(earlier)
     and earlier.trail.size < dispatch.trail.size
 }
 
 // ## Columns
 
-fn check_columns(before: State, after: State, edit tx: saved_state.Tx) {
-  is_roster_fair = after.columns.all_changes(before.columns, (_, was, now) => match (was, now) {
+pub fn is_roster_fair(before: State, after: State) -> Bool {
+  after.columns.all_changes(before.columns, (_, was, now) => match (was, now) {
     (some(earlier), some(column)) => column.company == earlier.company
     (none, some(column)) =>
       after.phase is :mustering and after.atlas.homes.get(column.company) == column.place
     (_, none) => after.phase is :mustering
   })
+}
 
-  tx.guard_rule("columns join at home and leave only while the game musters", is_roster_fair)
-
-  are_marches_fair = after.columns.all_changes(before.columns, (_, was, now) => {
+pub fn are_marches_fair(before: State, after: State) -> Bool {
+  after.columns.all_changes(before.columns, (_, was, now) => {
     was is not some(earlier)
       or now is not some(column)
       or is_fair_march(before, after, earlier, column)
   })
-
-  tx.guard_rule("a column moves only by marching, a league of road an hour", are_marches_fair)
 }
 
 // A league is timed from `since`, so that can only be set to the present.
@@ -111,25 +103,25 @@ fn is_fair_march(before: State, after: State, earlier: Column, column: Column) -
 
 // ## Events, which are what the players read
 
-fn check_events(before: State, after: State, edit tx: saved_state.Tx) {
-  is_history_kept = after.chronicle.all_old_rows(before.chronicle, _ => false)
-  tx.guard_rule("an event is never changed or removed", is_history_kept)
+pub fn is_history_kept(before: State, after: State) -> Bool {
+  after.chronicle.all_old_rows(before.chronicle, _ => false)
+}
 
-  // A connection is only sent the entries that come after the last one that it was sent.
-  are_entries_in_order = after.chronicle.all_changes(before.chronicle, (id, _, now) => {
+// A connection is only sent the entries that come after the last one that it was sent.
+pub fn are_entries_in_order(before: State, after: State) -> Bool {
+  after.chronicle.all_changes(before.chronicle, (id, _, now) => {
     before.chronicle.size() < id <= after.chronicle.size() and now?.at == after.now
   })
+}
 
-  tx.guard_rule("an event goes at the end, with the present time", are_entries_in_order)
+pub fn are_fates_told(before: State, after: State) -> Bool {
+  letters_read(before, after) == letters_handed_over(before, after)
+}
 
-  are_fates_told = letters_read(before, after) == letters_handed_over(before, after)
-  tx.guard_rule("a dispatch is read as it ends, once, by its holder alone", are_fates_told)
-
-  are_witnesses_fair = after.chronicle.all_changes(before.chronicle, (_, _, now) => {
+pub fn are_witnesses_fair(before: State, after: State) -> Bool {
+  after.chronicle.all_changes(before.chronicle, (_, _, now) => {
     now is not some(entry) or has_fair_witnesses(before, after, entry)
   })
-
-  tx.guard_rule("an event is seen only by those who are there", are_witnesses_fair)
 }
 
 // Two letters can be alike in every way, so these are counted.

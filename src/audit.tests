@@ -88,6 +88,15 @@ test "a dispatch can't be backdated, or set out from somewhere else" {
   }
 }
 
+test "a rider can't set out with someone else's news" {
+  expect ride_rule == broken_by(state => {
+    state.dispatches.insert(
+      ("ann", 3),
+      Dispatch(state.dispatch(riding).letter, state.column("bob").news),
+    )
+  })
+}
+
 test "a dispatch can't be handed to someone who is somewhere else" {
   expect hand_over_rule == broken_by(state => {
     var dispatch = state.dispatch(riding)

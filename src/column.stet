@@ -76,7 +76,7 @@ pub fn Column.is_due_to_move(self, now: Turns) -> Bool {
 pub fn Column.march(edit self, atlas: Atlas, now: Turns) {
   require @is_due_to_move(now)
 
-  claim atlas.are_neighbors(old @place, @place)
+  claim atlas.are_neighbors(old @place, @place) and @company == old @company
   claim @since == now and @revision > old @revision
 
   :marching(goal, _) = @stance else panic("only a marching column is due to move")

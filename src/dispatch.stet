@@ -59,6 +59,7 @@ pub fn Dispatch.look_around(edit self, scene: Scene, now: Turns) {
   claim (@fate is :delivered) == scene.present.has(@letter.to)
   claim if @fate is :returned { scene.present.has(@letter.from) }
   claim @fate is not :captured(_)
+  claim @as_of == if @fate is :on_the_road { old @as_of } else { now }
 
   // Nobody gets the letter sooner than a rider could have come this way.
   claim @fate is :on_the_road or now - @letter.heading.at >= @trail.size - 1
@@ -77,7 +78,7 @@ pub fn Dispatch.look_around(edit self, scene: Scene, now: Turns) {
 pub fn Dispatch.arrive(edit self, scene: Scene, now: Turns) {
   require @fate is :on_the_road, scene.place == @place(), now == @as_of
 
-  claim @trail == old @trail
+  claim @trail == old @trail and @as_of == now
   claim @rider.news.comes_from(old @rider.news, scene.news)
   claim @rider.news.covers(old @rider.news) and @rider.news.covers(scene.news)
   claim (@fate is :delivered) == scene.present.has(@letter.to)
@@ -104,6 +105,7 @@ pub fn Dispatch.ride(edit self, atlas: Atlas, now: Turns) -> Bool {
   claim @fate is :on_the_road and identical(@rider.news, old @rider.news)
   claim @trail == if result { old @trail + [@place()] } else { old @trail }
   claim if result { atlas.are_neighbors(old @place(), @place()) }
+  claim @as_of == if result { now } else { old @as_of }
 
   next = @rider.choose_step(atlas, @place(), now) else return false
   @trail.push(next)

@@ -1,8 +1,9 @@
 // The riders' part of a turn.
 import ./atlas { Place }
 import ./dispatch { Dispatch, Patrol, Scene }
+import ./game_time { Turns }
 import ./news
-import ./state { State }
+import ./state { DispatchId, State }
 import ./words { Name }
 
 // The scene has just the columns, the patrols and the news that are at its place now.
@@ -28,7 +29,45 @@ spec fn are_true_scenes(state: State, scenes: Map<Place, Scene>) -> Bool {
   every place, scene in scenes { scene.place == place and is_true_scene(state, scene) }
 }
 
+// Each dispatch is as it was, or has had one turn on the road.
+pub spec fn have_ridden(start: State, end: State) -> Bool {
+  every id: DispatchId {
+    match (start.dispatches.row(id), end.dispatches.row(id)) {
+      (some(was), some(now)) => identical(was, now) or has_ridden(start, end.now, was, now)
+      (was, now) => was is none and now is none
+    }
+  }
+}
+
+spec fn has_ridden(state: State, turn: Turns, was: Dispatch, now: Dispatch) -> Bool {
+  has_moved = now.trail == was.trail + [now.place()]
+    and state.atlas.are_neighbors(was.place(), now.place())
+    and now.as_of == turn
+  is_held_by = match now.fate {
+    :on_the_road => true
+    :delivered => is_with(state, turn, now.letter.to, now)
+    :returned => is_with(state, turn, now.letter.from, now)
+    :captured(captor) => has_moved
+      and is_with(state, turn, captor, now)
+      and state.columns.row(captor) is some(patrol)
+      and patrol.stance is :patrolling
+      and patrol.company != now.letter.heading.company
+  }
+
+  was.fate is :on_the_road
+    and now.letter == was.letter
+    and (now.trail == was.trail or has_moved)
+    and is_held_by
+}
+
+spec fn is_with(state: State, turn: Turns, holder: Name, dispatch: Dispatch) -> Bool {
+  state.columns.row(holder)?.place == dispatch.place() and dispatch.as_of == turn
+}
+
 pub fn move_riders(edit state: State) {
+  claim state.continues(old state, turns: 0) and state.has_columns_as(old state)
+  claim have_ridden(old state, state)
+
   // A rider is shown only the true scene of the place where that rider is, cached or not.
   claim before Dispatch.look_around(dispatch, scene, now) {
     scene.place == dispatch.place() and is_true_scene(old state, scene) and now == old state.now
@@ -45,6 +84,7 @@ pub fn move_riders(edit state: State) {
   // No column moves meanwhile, so every rider finds the same scene at a place.
   var scenes = Map<Place, Scene>()
   for id in state.dispatches.all_by(it => it.on_the_road).keys() {
+    invariant state.continues(old state, turns: 0) and have_ridden(old state, state)
     invariant looks_the_same(state, old state) and are_true_scenes(state, scenes)
 
     spec earlier = state
@@ -63,6 +103,7 @@ pub fn move_riders(edit state: State) {
       dispatch.arrive(scene_at(state, edit scenes, dispatch.place()), state.now)
     }
 
+    prove has_ridden(old state, state.now, before, dispatch)
     hand_over(edit state, dispatch)
     if dispatch != before { state.dispatches.put(id, dispatch) }
     prove every scene: Scene { is_true_scene(state, scene) == is_true_scene(earlier, scene) } by {
@@ -117,7 +158,8 @@ proof fn scene_stays_true(state: State, other: State, scene: Scene) {
 
 // Tells whoever now has the letter, and nobody else.
 fn hand_over(edit state: State, dispatch: Dispatch) {
-  claim looks_the_same(state, old state)
+  claim looks_the_same(state, old state) and state.continues(old state, turns: 0)
+  claim identical(state.dispatches, old state.dispatches)
 
   letter = dispatch.letter
   match dispatch.fate {

@@ -52,8 +52,71 @@ pub fn State.new() -> State { State {} }
 
 pub State is saved_state.Stored {
   fn rules(before: State, after: State, edit tx: saved_state.Tx) {
-    audit.check_change(before, after, edit tx)
+    clock = tx.keeps_rule("the clock moves one turn at a time", 0 <= after.now - before.now <= 1)
+    proved require clock
+
+    are_fates_final = audit.are_fates_final(before, after)
+    fates = tx.keeps_rule("no dispatch vanishes, is rewritten or ends twice", are_fates_final)
+    proved require fates
+
+    are_rides_fair = audit.are_rides_fair(before, after)
+    rides =
+      tx.keeps_rule("a rider sets out from the sender, and rides a league a turn", are_rides_fair)
+    proved require rides
+
+    are_hand_overs_fair = audit.are_hand_overs_fair(before, after)
+    hand_overs =
+      tx.keeps_rule("a dispatch changes hands only where its rider is", are_hand_overs_fair)
+    proved require hand_overs
+
+    are_captures_fair = audit.are_captures_fair(before, after)
+    captures = tx.keeps_rule(
+      "a dispatch is captured only by riding into a rival's patrol",
+      are_captures_fair,
+    )
+    proved require captures
+
+    is_roster_fair = audit.is_roster_fair(before, after)
+    roster =
+      tx.keeps_rule("columns join at home and leave only while the game musters", is_roster_fair)
+    proved require roster
+
+    are_marches_fair = audit.are_marches_fair(before, after)
+    marches =
+      tx.keeps_rule("a column moves only by marching, a league of road an hour", are_marches_fair)
+    proved require marches
+
+    is_history_kept = audit.is_history_kept(before, after)
+    history = tx.keeps_rule("an event is never changed or removed", is_history_kept)
+    proved require history
+
+    are_entries_in_order = audit.are_entries_in_order(before, after)
+    order = tx.keeps_rule("an event goes at the end, with the present time", are_entries_in_order)
+    proved require order
+
+    are_fates_told = audit.are_fates_told(before, after)
+    tx.guard_rule("a dispatch is read as it ends, once, by its holder alone", are_fates_told)
+
+    are_witnesses_fair = audit.are_witnesses_fair(before, after)
+    tx.guard_rule("an event is seen only by those who are there", are_witnesses_fair)
   }
+}
+
+// This is the same game, that many turns on, whose chronicle has only had present events added.
+pub spec fn State.continues(self, earlier: State, turns: Int) -> Bool {
+  identical(@atlas, earlier.atlas)
+    and @now == earlier.now + turns
+    and @phase == earlier.phase
+    and @columns.has_same_origin(earlier.columns)
+    and @dispatches.has_same_origin(earlier.dispatches)
+    and @chronicle.has_same_origin(earlier.chronicle)
+    and @chronicle.size() >= earlier.chronicle.size()
+    and every id: EntryId {
+      identical(@chronicle.row(id), earlier.chronicle.row(id))
+        or (earlier.chronicle.row(id) is none
+          and earlier.chronicle.size() < id <= @chronicle.size()
+          and @chronicle.row(id)?.at == @now)
+    }
 }
 
 pub fn State.join(edit self, name: Name, company: Name, key: KeyHash) {
@@ -144,7 +207,7 @@ pub fn State.share_news_at(edit self, place: Place) { @tell(@players_at(place), 
 
 // Every column stands as it did, though some may know more.
 pub spec fn State.has_columns_as(self, other: State) -> Bool {
-  every player: Name {
+  @columns.has_same_origin(other.columns) and every player: Name {
     match (@columns.row(player), other.columns.row(player)) {
       (some(mine), some(theirs)) => mine.stands_as(theirs)
       (mine, theirs) => mine is none and theirs is none
@@ -173,7 +236,11 @@ pub fn State.leave_word(edit self, player: Name, sighting: Sighting) {
 pub fn State.enter_phase(edit self, phase: Phase) {
   // Everyone knows where each company starts.
   if @phase is :mustering {
-    for home in @atlas.homes.values() { @tell(@players(), @news_at(home)) }
+    for home in @atlas.homes.values() {
+      invariant @has_columns_as(old self)
+
+      @tell(@players(), @news_at(home))
+    }
   }
 
   @phase = phase

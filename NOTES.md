@@ -21,6 +21,7 @@
 - A column takes the shortest way. Any new order starts its current league afresh.
 - A marching column leaves word of its goal as it leaves each town. Any column or rider who comes there learns it, rivals too.
 - Columns see each other at the same town or milestone, but can't talk at a milestone. They don't see riders pass.
+- Columns are told when they meet at a milestone, unless they're traveling together, which is when one follows the other from the same place within the hour.
 
 **Riders**
 - A rider can be sent from anywhere, and takes at least a turn. In each turn, riders move before columns.

@@ -9,6 +9,9 @@ pub const turns_per_league = 3
 
 pub type Stance = halted | patrolling | marching(goal: Place, is_secret: Bool)
 
+// One league of a march: the place that the column left, and when.
+pub data Step { from: Place, at: Turns }
+
 pub type Column {
   pub readonly company: Name,
   pub readonly place: Place,
@@ -18,6 +21,7 @@ pub type Column {
   pub news: News = News.new(),
   revision: Size = 0,
   pub readonly since: Turns = 0,  // When it last moved or was given an order.
+  pub readonly last_step: Step? = none,
 } where stance is not :marching(goal, _) or goal != place
 
 pub Column is store.Row
@@ -31,6 +35,7 @@ pub spec fn Column.stands_as(self, other: Column) -> Bool {
     and @stance == other.stance
     and @revision == other.revision
     and @since == other.since
+    and @last_step == other.last_step
 }
 
 // The column as others see it.
@@ -82,6 +87,7 @@ pub fn Column.march(edit self, atlas: Atlas, now: Turns) {
   :marching(goal, _) = @stance else panic("only a marching column is due to move")
   next = atlas.step_toward(@place, goal)
   if next == goal { @stance = :halted }
+  @last_step = Step { from: @place, at: now }
   @place = next
   @since = now
   @revision += 1

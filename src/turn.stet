@@ -1,4 +1,5 @@
 // One turn of the clock.
+import ./atlas { Place }
 import ./column { Column, turns_per_league }
 import ./post
 import ./state { State }
@@ -54,22 +55,28 @@ fn move_column(edit state: State, player: Name) {
   claim have_marched(old state, state)
 
   var column = state.column(player)
-  if state.atlas.is_town(column.place) { leave_town(edit state, player) }
+  origin = column.place
+  if state.atlas.is_town(origin) { leave_town(edit state, player) }
   column.march(state.atlas, state.now)
   found = state.players_at(column.place)
   state.columns.put(player, column)
 
   // Columns that travel together needn't be told of each other at every milestone.
-  is_a_meeting = found.any(other => {
-    column.news.about(other) is not some(seen) or state.now - seen.at > turns_per_league
-  })
-
+  is_a_meeting = found.any(other => not is_following(state, player, origin, other))
   if is_a_meeting or state.atlas.is_town(column.place) {
     state.record(found + [player], :arrived(player, column.place, found))
   }
 
   report_word_at_inn(edit state, player, found)
   state.share_news_at(column.place)
+}
+
+// Whether the other column left the origin during the hour that the player has just spent there.
+// Within a turn, columns move in order of name. This mustn't go by the player's news, or the other
+// could tell from it whether a dispatch had arrived.
+fn is_following(state: State, player: Name, origin: Place, other: Name) -> Bool {
+  step = state.column(other).last_step else return false
+  step.from == origin and (step.at + turns_per_league, other) > (state.now, player)
 }
 
 fn leave_town(edit state: State, player: Name) {

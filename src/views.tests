@@ -44,3 +44,45 @@ test "columns that pass on the road meet once, and those that travel together ar
   ]
   expect game.events("bob").count(line => line.contains("milestone")) == 1
 }
+
+test "a meeting on the road is told of whether or not a dispatch got there first" {
+  for order in ["note I'll wait", "send bob I'll wait"] {
+    var game = Game(["ann blue", "bob blue"], "road A B 5\ncompany blue A")
+    game.order("ann", ["sneak B"])
+    game.wait(6)
+    game.order("ann", ["halt"])
+    game.order("bob", ["sneak B"])
+    game.wait(4)
+    game.order("ann", [order])
+    game.wait(2)
+    for player in ["ann", "bob"] {
+      expect game.events(player).last()
+        == "10:00  bob reaches milestone 2 from A to B, and finds ann."
+    }
+  }
+}
+
+test "columns that only just missed each other in town are told when they do meet" {
+  var game = Game(["ann blue", "bob red"], "road A B 1\nroad B C 5\ncompany red A\ncompany blue B")
+  for player in ["ann", "bob"] { game.order(player, ["march C"]) }
+  game.wait(3)
+  game.order("ann", ["patrol"])
+  game.wait(3)
+  for player in ["ann", "bob"] {
+    expect game.events(player).last()
+      == "08:00  bob reaches milestone 1 from B to C, and finds ann."
+  }
+}
+
+test "columns up to an hour apart are together, whichever is ahead" {
+  for (ahead, behind) in [("ann", "bob"), ("bob", "ann")] {
+    for lead in 0..=3 {
+      var game = Game(["ann blue", "bob blue"], "road A B 5\ncompany blue A")
+      game.order(ahead, ["sneak B"])
+      game.wait(lead)
+      game.order(behind, ["sneak B"])
+      game.wait(15)
+      expect not game.events(ahead).any(line => line.contains("milestone"))
+    }
+  }
+}

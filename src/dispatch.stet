@@ -65,6 +65,7 @@ pub fn Dispatch.look_around(edit self, scene: Scene, now: Turns) {
   claim @fate is :on_the_road or now - @letter.heading.at >= @trail.size - 1
 
   @rider.hear(scene.news)
+  @rider.give_up_if_overdue(now)
   if scene.present.has(@letter.to) {
     @fate = :delivered
   } else if @rider.has_given_up() and scene.present.has(@letter.from) {

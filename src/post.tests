@@ -200,3 +200,16 @@ test "a rider who gets ahead of a column by going around a patrol waits until it
   expect next_event(edit game, "bob", "hello")?.starts_with("15:20") == true
   expect game.towns_passed("ann", 1) == ["A", "C"]
 }
+
+test "a rider who gives up just as the sender marches by doesn't ride off with the dispatch" {
+  var game = apart()
+  game.order("bob", ["sneak Down"])
+  game.wait(6)
+  game.order("ann", ["march Edge"])
+  game.wait(3)
+  game.order("ann", ["send bob hello"])
+
+  // Ann is at Cove from 12:00 until 13:00, and the rider who is waiting there gives up at 12:20.
+  game.wait(30)
+  expect game.ask("ann", "riders").ends_with("returned at Cove on Day 1 12:20")
+}

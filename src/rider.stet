@@ -36,6 +36,14 @@ pub fn Rider.hear(edit self, news: News) {
   if @lead() != lead { @leg = :to_sighting }
 }
 
+// A rider who has lost the sender too has nowhere better to go, and waits for good.
+pub fn Rider.give_up_if_overdue(edit self, now: Turns) {
+  if @leg is :waiting(until) and now >= until and not @has_given_up() {
+    @quarry = @sender
+    @leg = :to_sighting
+  }
+}
+
 // Returns the next place to ride to, or none to stay.
 pub fn Rider.choose_step(edit self, atlas: Atlas, here: Place, now: Turns) -> Place? uses nothing {
   claim if result is some(next) { atlas.are_neighbors(here, next) }
@@ -52,12 +60,6 @@ pub fn Rider.choose_step(edit self, atlas: Atlas, here: Place, now: Turns) -> Pl
 }
 
 fn Rider.review_search(edit self, atlas: Atlas, here: Place, now: Turns) {
-  // A rider who has lost the sender too has nowhere better to go, and waits for good.
-  if @leg is :waiting(until) and now >= until and not @has_given_up() {
-    @quarry = @sender
-    @leg = :to_sighting
-  }
-
   // It's not worth riding into a patrol to ask after a column that has moved on.
   lead = @lead()
   is_guarded = @news.rival_patrols(@company).has(lead.place)

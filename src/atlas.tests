@@ -42,3 +42,36 @@ test "walking from town to town takes a step for each league of the shortest way
     }
   }
 }
+
+test "a way around the shunned towns is the shortest that passes none, if there is one" (
+  more: List<(Town, Town, Length)>,
+  shunned: List<Town>,
+) {
+  var roads: List<(Town, Town, Length)> = [(0, 1, 4), (1, 2, 1), (2, 3, 6), (3, 4, 2)]
+  roads.extend(more.filter(((a, b, _)) => a != b).first_items(6))
+  var atlas = Atlas.new()
+  for (a, b, leagues) in roads { atlas.add_road(Road { from: "t{a}", to: "t{b}", leagues }) }
+
+  towns = List.filled_by(town_count, a => atlas.town("t{a}") else panic("no town"))
+  places = shunned.map(a => towns[a])
+  for a in 0..town_count {
+    for b in 0..town_count {
+      closed = shunned.filter(town => town != a and town != b)
+      open_roads = roads.filter(((from, to, _)) => not closed.has(from) and not closed.has(to))
+      expected = plain_distances(open_roads)[a][b]
+      if expected >= 999 {
+        expect atlas.step_toward(towns[a], towns[b], places)
+          == atlas.step_toward(towns[a], towns[b])
+        continue
+      }
+
+      var place = towns[a]
+      for _ in 0..expected {
+        place = atlas.step_toward(place, towns[b], places)
+        expect place == towns[b] or not places.has(place)
+      }
+
+      expect place == towns[b]
+    }
+  }
+}

@@ -1,25 +1,10 @@
 // These tests play random games, and judge them by what appears on the players' screens.
 import random
 import ./atlas { Place }
+import ./drawn { pick, players, random_order }
 import ./playing { Game, name_of }
 
 const roster: List<Text> = ["ann blue", "bob blue", "cy blue", "rex red", "sal red"]
-const players: List<Text> = ["ann", "bob", "cy", "rex", "sal"]
-const towns: List<Text> = ["Alby", "Bury", "Cove", "Down", "Edge"]
-
-fn pick(edit rng: random.Rng, choices: [Text]) -> Text { choices[rng.below(choices.size)] }
-
-// Any message in the order ends with the tag.
-fn random_order(edit rng: random.Rng, tag: Str) -> Text {
-  match rng.below(10) {
-    0..=1 => "march {pick(edit rng, towns)}"
-    2..=3 => "sneak {pick(edit rng, towns)}"
-    4 => "halt"
-    5 => "patrol"
-    6 => "say {tag}"
-    else => "send {pick(edit rng, players)} {tag}"
-  }
-}
 
 fn place(game: Game, player: Str) -> Place { game.state.column(name_of(player)).place }
 

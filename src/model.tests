@@ -1,0 +1,319 @@
+// A slow, plain model of the rules in NOTES.md, and a test that every player's screen agrees with
+// it. It shares only the map, the parser and the wording with the relay, and has to stay that way.
+import random
+import ./atlas { Atlas, Place }
+import ./chronicle { Deed, Entry, Event, Move }
+import ./column { Stance }
+import ./dispatch { Fate, Letter }
+import ./drawn { pick, players, random_game, random_order }
+import ./narration
+import ./news { Activity, Sighting }
+import ./playing { Game, name_of }
+import ./protocol { Order }
+import ./words { Name }
+
+const hour = 3
+
+// Sightings are numbered as they're made, so the model needs no revisions.
+data Seen { number: Int, sighting: Sighting }
+
+type Knowledge = Map<Name, Seen>
+
+data Party {
+  company: Name,
+  place: Place,
+  stance: Stance = :halted,
+  turns_marched: Int = 0,
+  knows: Knowledge = Map(),
+  gone_ahead: Map<Name, Int> = Map(),  // When each of those who were here with it moved on.
+  unread: List<Entry> = [],
+}
+
+data Courier {
+  letter: Letter,
+  heading: Seen,
+  knows: Knowledge,
+  trail: List<Place>,
+  seeks: Name,
+  has_asked: Bool = false,  // Whether the rider has been to where the quarry was last seen.
+  waits_until: Int? = none,
+  fate: Fate = :on_the_road,
+}
+
+data Model {
+  atlas: Atlas,
+  now: Size = 0,
+  sightings_made: Int = 0,
+  parties: Map<Name, Party> = Map(),
+  inns: Map<Place, Knowledge> = Map(),
+  couriers: List<Courier> = [],
+}
+
+fn Model.of(game: Game) -> Model {
+  var model = Model { atlas: game.state.atlas.value }
+  for player in players.map(it => name_of(it)) {
+    company = game.state.column(player).company
+    model.parties[player] = Party { company, place: model.atlas.homes[company] }
+  }
+
+  for player in model.parties.keys() {
+    seen = model.see(player)
+    for other in model.parties.keys() { model.parties[other].knows[player] = seen }
+  }
+
+  model
+}
+
+// ## News
+
+fn Model.see(edit self, player: Name) -> Seen {
+  @sightings_made += 1
+  party = @parties[player]
+  activity: Activity = match party.stance {
+    :halted => :halted
+    :patrolling => :patrolling
+    :marching(goal, is_secret) => if is_secret { :sneaking } else { :marching(goal) }
+  }
+
+  sighting = Sighting {
+    at: @now,
+    revision: 0,
+    company: party.company,
+    place: party.place,
+    activity,
+  }
+
+  Seen { number: @sightings_made, sighting }
+}
+
+fn is_news(knows: Knowledge, about: Name, seen: Seen) -> Bool {
+  seen.number > knows[about].number and seen.sighting != knows[about].sighting
+}
+
+fn learn(edit knows: Knowledge, heard: Knowledge) {
+  for about, seen in heard {
+    if is_news(knows, about, seen) { knows[about] = seen }
+  }
+}
+
+fn Model.those_at(self, place: Place) -> List<Name> {
+  @parties.keys().filter(player => @parties[player].place == place).sorted()
+}
+
+fn Model.news_at(edit self, place: Place) -> Knowledge {
+  var news = copy @inns.get(place) else Map()
+  for player in @those_at(place) { news[player] = @see(player) }
+  news
+}
+
+fn Model.share_news(edit self, place: Place) {
+  news = @news_at(place)
+  for player in @those_at(place) { learn(edit @parties[player].knows, news) }
+}
+
+fn Model.show(edit self, witnesses: [Name], event: Event) {
+  for player in witnesses {
+    @parties[player].unread.push(Entry { at: @now, witnesses: [], event })
+  }
+}
+
+// ## Orders
+
+// Returns the reply.
+fn Model.obey(edit self, player: Name, order: Order) -> Text {
+  place = @parties[player].place
+  deed: Deed = match order {
+    :march(town, is_secret) => {
+      goal = @atlas.town(town) else return "no_such_town"
+      if goal == place { return "already_there" }
+      :ordered(:marching(goal, is_secret))
+    }
+    :halt => :ordered(:halted)
+    :patrol => :ordered(:patrolling)
+    :note(words) => :noted(words)
+    :send(to, words) => if to == player { return "to_yourself" } else { :sent(to, words) }
+    :say(words) => {
+      if not @atlas.is_town(place) { return "not_in_town" }
+      @show(@those_at(place), :said(player, place, words))
+      return "OK"
+    }
+  }
+
+  @show([player], :moved(Move { player, place, deed, beliefs: [] }))
+  match deed {
+    :ordered(stance) => {
+      @parties[player].stance = stance
+      @parties[player].turns_marched = 0
+      @share_news(place)
+    }
+    :sent(to, words) => {
+      heading = @see(player)
+      letter = Letter { from: player, to, heading: heading.sighting, words }
+      knows = @parties[player].knows
+      @couriers.push(Courier { letter, heading, knows, trail: [place], seeks: to })
+    }
+    :noted(_) => {}
+  }
+
+  "OK"
+}
+
+// ## A turn
+
+fn Model.play_turn(edit self) {
+  @now += 1
+  @couriers = @couriers.sorted_by(it => (it.letter.heading.at, it.letter.from[..]))
+  for i in 0..@couriers.size {
+    if @couriers[i].fate is not :on_the_road { continue }
+    var courier = copy @couriers[i]
+    @ride(edit courier)
+    @hand_over(courier)
+    @couriers[i] = courier
+  }
+
+  for player in @parties.keys().sorted() { @march(player) }
+  for player in @parties.keys() { @share_news(@parties[player].place) }
+}
+
+fn Courier.place(self) -> Place { @trail[@trail.size - 1] }
+
+fn Courier.seek(edit self, quarry: Name) {
+  (@seeks, @has_asked, @waits_until) = (quarry, false, none)
+}
+
+fn Model.ride(edit self, edit courier: Courier) {
+  @ask_around(edit courier)
+  if courier.fate is not :on_the_road { return }
+
+  (here, company) = (courier.place(), courier.letter.heading.company)
+  patrolled = courier.knows.values()
+    .filter(it => it.sighting.activity is :patrolling and it.sighting.company != company)
+    .map(it => it.sighting.place)
+  lead = courier.knows[courier.seeks].sighting
+  if here == lead.place or patrolled.has(lead.place) { courier.has_asked = true }
+  goal = if courier.has_asked and lead.activity is :marching(bound) { bound } else { lead.place }
+  if here == goal {
+    due = lead.at + hour * @atlas.leagues_between(lead.place, goal)
+    courier.waits_until = courier.waits_until else (max(@now, due) + 2 * hour)
+    return
+  }
+
+  courier.trail.push(@atlas.step_toward(here, goal, patrolled))
+  @ask_around(edit courier)
+  for player in @those_at(courier.place()) {
+    is_rival_patrol = @parties[player].stance is :patrolling and @parties[player].company != company
+    if is_rival_patrol and courier.fate is :on_the_road { courier.fate = :captured(player) }
+  }
+}
+
+fn Model.ask_around(edit self, edit courier: Courier) {
+  (from, to, present) = (courier.letter.from, courier.letter.to, @those_at(courier.place()))
+  lead = copy courier.knows[courier.seeks]
+  learn(edit courier.knows, @news_at(courier.place()))
+  if courier.knows[courier.seeks] != lead { courier.seek(courier.seeks) }
+  if courier.seeks == to and courier.waits_until == @now { courier.seek(from) }
+  if courier.seeks == from and present.has(from) { courier.fate = :returned }
+  if present.has(to) { courier.fate = :delivered }
+}
+
+fn Model.hand_over(edit self, courier: Courier) {
+  letter = courier.letter
+  heading = Map.of_pairs([(letter.from, courier.heading)])
+  (holder, news, event) = match courier.fate {
+    :on_the_road => return
+    :delivered => (letter.to, heading, Event.delivered(letter))
+    :captured(captor) => (captor, heading, Event.captured(letter, captor))
+    :returned => (letter.from, courier.knows, Event.returned(letter))
+  }
+
+  learn(edit @parties[holder].knows, news)
+  @show([holder], event)
+}
+
+fn Model.march(edit self, player: Name) {
+  :marching(goal, is_secret) = @parties[player].stance else return
+  @parties[player].turns_marched += 1
+  if @parties[player].turns_marched % hour != 0 { return }
+
+  from = @parties[player].place
+  for other in @those_at(from) { @parties[other].gone_ahead[player] = @now }
+  if @atlas.is_town(from) {
+    seen = @see(player)
+    if not is_secret { @inns.get_or_insert(from, Map())[player] = seen }
+    @show(@those_at(from), :left(player, seen.sighting))
+  }
+
+  place = @atlas.step_toward(from, goal)
+  found = @those_at(place)
+
+  // A turn that's just an hour ago counts only for those who move after this player.
+  are_together = found.all(other => {
+    @parties[player].gone_ahead.get(other) is some(left)
+      and (@now - left < hour or (@now - left == hour and other > player))
+  })
+
+  @parties[player].gone_ahead.clear()
+  @parties[player].place = place
+  if place == goal { @parties[player].stance = :halted }
+  if @atlas.is_town(place) or not are_together {
+    @show(found + [player], :arrived(player, place, found))
+  }
+
+  for about, seen in copy @inns.get(place) else Map() {
+    if @parties[about].place != place and is_news(@parties[player].knows, about, seen) {
+      @show([player], :heard_at_inn(player, about, seen.sighting))
+    }
+  }
+
+  @share_news(place)
+}
+
+// ## The comparison
+
+// What `look` says of the other columns.
+fn Model.others(self, player: Name) -> List<Text> {
+  me = @parties[player]
+  @parties.keys().filter(other => other != player).map(other => {
+    (party, sighting) = (@parties[other], me.knows[other].sighting)
+    if party.place == me.place {
+      "{other} ({party.company}) is here, {narration.activity_text(@atlas, sighting.activity)}."
+    } else {
+      "{other} ({party.company}) was {narration.sighting_text(@atlas, sighting)}."
+    }
+  })
+}
+
+fn expect_same(edit game: Game, edit model: Model) {
+  for player in model.parties.keys() {
+    events = model.parties[player].unread.map(entry => narration.entry_line(model.atlas, entry))
+    model.parties[player].unread.clear()
+    expect game.events(player) == events.map(line => copy line.trim_prefix("Day 1 "))
+
+    look = game.ask(player, "look")
+    lines = look.lines().map(line => copy line)
+    expect lines[1].starts_with("You are at {model.atlas.name_of(model.parties[player].place)},")
+    expect lines[2..].sorted() == model.others(player).sorted()
+
+    sent = game.state.dispatches.all().under(player).values()
+    couriers = model.couriers.filter(it => it.letter.from == player)
+    expect sent.map(it => (it.trail, it.fate)) == couriers.map(it => (it.trail, it.fate))
+  }
+}
+
+test "every screen and every rider's trail agree with a plain model" (seed: u32) {
+  var rng = random.new(seed), game = random_game(edit rng), model = Model.of(game)
+
+  // In a quiet game, marches end and riders give up.
+  rest = 2 + rng.below(6)
+  for step in 0..40 {
+    (player, line) = (pick(edit rng, players), random_order(edit rng, "#{step}"))
+    :order(order) = protocol.parse(line) else panic("not an order")
+    expect game.ask(player, line) == model.obey(name_of(player), order)
+    expect_same(edit game, edit model)
+    for _ in 0..rng.below(rest) {
+      game.wait(1)
+      model.play_turn()
+      expect_same(edit game, edit model)
+    }
+  }
+}

@@ -289,8 +289,7 @@ fn expect_same(edit game: Game, edit model: Model) {
     model.parties[player].unread.clear()
     expect game.events(player) == events.map(line => copy line.trim_prefix("Day 1 "))
 
-    look = game.ask(player, "look")
-    lines = look.lines().map(line => copy line)
+    lines = game.view(player, :look)
     expect lines[1].starts_with("You are at {model.atlas.name_of(model.parties[player].place)},")
     expect lines[2..].sorted() == model.others(player).sorted()
 

@@ -81,6 +81,11 @@ fn respond(edit state: State, who: Str, line: Str) -> Text fails Refusal {
   "OK"
 }
 
+// This is much quicker than `ask`, since a query can't change anything that has to be audited.
+pub fn Game.view(self, who: Str, query: protocol.Query) -> List<Text> {
+  views.answer(@state, seat_of(who), query) catch _ { panic("the query was refused") }
+}
+
 pub fn Game.order(edit self, who: Str, lines: [Str]) {
   for line in lines { expect @ask(who, line) == "OK" }
 }

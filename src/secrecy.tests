@@ -1,0 +1,162 @@
+// Rules 2 and 4, at any point in a game. A game that has had its meetings, deliveries and captures
+// splits in two, and one player, the spy, does different things in each. Until a sign of that
+// reaches a player or a rider, they have to see and do just the same in both.
+import random
+import ./atlas { Place }
+import ./dispatch { Dispatch, Fate }
+import ./drawn { pick, players, random_game, random_order }
+import ./news { Sighting }
+import ./playing { Game, name_of }
+import ./state { DispatchId }
+
+data Split {
+  games: List<Game>,
+  spy: Text,
+  alerted: Set<Text>,  // The players who can rightly tell the games apart.
+  alerted_riders: Set<DispatchId> = Set(),
+}
+
+// How many screens were compared in each of the cases that this test is for.
+data Tally { with_the_spy: Int = 0, after_reading: Int = 0, with_other_fates: Int = 0 }
+
+// Nobody is shown a revision.
+fn visible(sighting: Sighting) -> Sighting { Sighting { ..sighting, revision: 0 } }
+
+fn place(game: Game, player: Str) -> Place { game.state.column(name_of(player)).place }
+
+// The places where the two games look different: the spy's, and the inns that have other word.
+fn Split.signs(self) -> List<Place> {
+  spy = name_of(@spy)
+  sightings = @games.map(game => visible(game.state.column(spy).sighting(game.state.now)))
+  var places = if sightings[0] == sightings[1] { [] } else { sightings.map(it => it.place) }
+  for town in @games.flat_map(game => game.state.inns.all().keys()) {
+    word = @games.map(game => game.state.inns.get(town)?.about(spy).map(it => visible(it)))
+    if word[0] != word[1] { places.push(town) }
+  }
+
+  places
+}
+
+fn Split.alert_players_at(edit self, places: [Place]) {
+  for player in players {
+    if places.has(place(@games[0], player)) { @alerted.add(player) }
+  }
+}
+
+fn Split.dispatch_ids(self) -> Set<DispatchId> {
+  Set.of(@games.flat_map(game => game.state.dispatches.all().keys()))
+}
+
+fn Split.both(self, id: DispatchId) -> List<Dispatch?> {
+  @games.map(game => game.state.dispatches.get(id))
+}
+
+fn Split.give_orders(edit self, edit rng: random.Rng, tag: Str) {
+  earlier = @dispatch_ids()
+  player = pick(edit rng, players.filter(it => it != @spy))
+  order = random_order(edit rng, tag)
+  expect @games[0].ask(player, order) == @games[1].ask(player, order)
+
+  for i in 0..2 {
+    if rng.below(3) != 0 { continue }
+    secret = random_order(edit rng, "{tag}-{i}")
+    is_done = @games[i].ask(@spy, secret) == "OK"
+    if is_done and secret.starts_with("say") { @alert_players_at([place(@games[i], @spy)]) }
+  }
+
+  for id in @dispatch_ids().difference(earlier) {
+    if @alerted.has(id.0) { @alerted_riders.add(id) }
+  }
+
+  @alert_players_at(@signs())
+}
+
+fn Split.play_turn(edit self) {
+  before = copy self
+  for edit game in @games { game.wait(1) }
+
+  // Riders move first, so they find the signs that were there before the turn.
+  signs = before.signs()
+  for id in @dispatch_ids() {
+    (was, now) = (before.both(id), @both(id))
+    for i in 0..2 {
+      if was[i] is not some(earlier) or earlier.fate is not :on_the_road { continue }
+      dispatch = now[i] else panic("a dispatch vanished")
+      if signs.has(earlier.place()) or signs.has(dispatch.place()) { @alerted_riders.add(id) }
+    }
+
+    for i in 0..2 {
+      if was[i]?.fate != Fate.on_the_road { continue }
+      dispatch = now[i] else panic("a dispatch vanished")
+      if @alerted_riders.has(id) and holder(dispatch) is some(reader) { @alerted.add(reader) }
+    }
+  }
+
+  // A column sees both the place that it leaves and the one that it reaches.
+  all_signs = signs + @signs()
+  for player in players {
+    places = [place(before.games[0], player), place(@games[0], player)]
+    if places.any(it => all_signs.has(it)) { @alerted.add(player) }
+  }
+}
+
+fn holder(dispatch: Dispatch) -> Text? {
+  match dispatch.fate {
+    :on_the_road => none
+    :delivered => dispatch.letter.to
+    :captured(captor) => captor
+    :returned => dispatch.letter.from
+  }
+}
+
+fn screen(edit game: Game, player: Str) -> List<Text> {
+  game.events(player)
+    + game.view(player, :look)
+    + game.view(player, :riders)
+    + game.view(player, :who)
+}
+
+fn Split.compare(edit self, edit tally: Tally) {
+  for id in @dispatch_ids().difference(@alerted_riders) {
+    journeys = @both(id).map(dispatch => dispatch.map(it => (it.trail, it.fate)))
+    expect journeys[0] == journeys[1]
+  }
+
+  for player in players {
+    screens = [screen(edit @games[0], player), screen(edit @games[1], player)]
+    if @alerted.has(player) { continue }
+    expect screens[0] == screens[1]
+
+    sent = @dispatch_ids().keys().filter(id => id.0 == player).map(id => @both(id))
+    if sent.any(both => both[0]?.fate != both[1]?.fate) { tally.with_other_fates += 1 }
+    if place(@games[0], player) == place(@games[0], @spy) { tally.with_the_spy += 1 }
+    if screens[0].any(line => line.contains("a dispatch")) { tally.after_reading += 1 }
+  }
+}
+
+fn play_with_spies(seed: u32, edit tally: Tally) {
+  var rng = random.new(seed), game = random_game(edit rng)
+  for round in 0..5 {
+    spy = pick(edit rng, players)
+    var split = Split { games: List.filled(2, game), spy, alerted: Set.of([spy]) }
+    for step in 0..10 {
+      split.give_orders(edit rng, "#{round}-{step}")
+      split.compare(edit tally)
+      split.play_turn()
+      split.compare(edit tally)
+    }
+
+    game = copy split.games[0]
+  }
+}
+
+test "what a spy does changes no screen or rider's way until a sign of it gets there" (seed: u32) {
+  var tally = Tally {}
+  play_with_spies(seed, edit tally)
+}
+
+test "those games do compare screens at meetings, at deliveries, and as a dispatch's fate differs" {
+  var tally = Tally {}
+  for seed in 0..8 { play_with_spies(u32(seed), edit tally) }
+  expect tally.with_the_spy > 0 and tally.after_reading > 0 and tally.with_other_fates > 0
+}

@@ -98,7 +98,28 @@ fn note(edit state: State, player: Name, words: Words) {
   record_move(edit state, player, :noted(words))
 }
 
+spec fn are_beliefs_of(state: State, player: Name, beliefs: [Belief]) -> Bool {
+  state.columns.row(player) is some(column)
+    and every belief in beliefs {
+      column.news.sightings.get(belief.about) == belief.sighting
+        and state.columns.row(belief.about)?.place == belief.truth
+    }
+    and every other: Name {
+      if other != player and state.columns.row(other) is not none {
+        beliefs.any(belief => belief.about == other)
+      }
+    }
+}
+
 fn record_move(edit state: State, player: Name, deed: Deed) {
+  // The move is saved with what its player then knew of each other column, and with no other
+  // belief.
+  claim state.chronicle.row(old state.chronicle.size() + 1) is some(entry)
+    and entry.event is :moved(move)
+    and move.player == player
+    and move.deed == deed
+    and are_beliefs_of(old state, player, move.beliefs)
+
   column = state.column(player)
   beliefs = state.players().filter(other => other != player).map(about => Belief {
     about,

@@ -1,3 +1,5 @@
+import random
+import ./drawn { pick, players, random_game, random_order }
 import ./playing { Game }
 
 fn finished_game() -> Game {
@@ -51,4 +53,79 @@ test "nobody gets the replay until the game is over, or sees what was true in th
   game.order("ann", ["note hm"])
   expect game.events("ann") == ["09:00  ann notes: hm"] and game.events("cy") == []
   for who in ["ann", "referee"] { expect game.ask(who, "replay") == "not_over" }
+}
+
+// What the replay should say under a move that this player makes now, going by what `look` shows
+// them, and by where the columns really are.
+fn beliefs_now(game: Game, player: Str) -> List<Text> {
+  var company = List<Text>(), beliefs = List<Text>()
+  for line in game.view(player, :look)[2..] {
+    [other, _, verb, ..] = line.words().list() else panic("not a line about a column")
+    if verb == "is" {
+      company.push(other)
+      continue
+    }
+
+    sighting = (line.cut_text(") was ").1 else panic("no sighting")).trim_suffix(".")
+    place = game.place_of(other)
+    is_right = sighting.starts_with("at {place} on Day")
+    truth = if is_right { "still there" } else { "in truth, now at {place}" }
+    beliefs.push("    believed {other} was {sighting} [{truth}]")
+  }
+
+  if not company.is_empty() { beliefs.insert(0, "    was with {company.join(", ")}") }
+  beliefs
+}
+
+// The replay from the start of play, as it's split by the first line of the dispatches.
+fn replay_parts(edit game: Game, who: Str) -> (List<Text>, List<Text>) {
+  replay = game.ask("referee", if who == "referee" { "replay" } else { "replay {who}" })
+  lines = replay.lines().map(line => copy line.trim_prefix("Day 1 "))
+  start = lines.find_where(line => line.ends_with("The clock is stopped.")) else panic("no start")
+  end = lines.find_where(line => line.contains("'s dispatches: ")) else panic("no dispatches")
+  (copy lines[start + 1..end], copy lines[end..])
+}
+
+test "the replay has each event that was shown, and under each move what `look` showed then" (
+  seed: u32,
+) {
+  var rng = random.new(seed), game = random_game(edit rng), expected = Map<Text, List<Text>>()
+  viewers = players + ["referee"]
+  _ = game.events("referee")
+  var senders = Map<Text, Text>()  // By each dispatch's tag.
+
+  // This is long enough for the whole replay to have several pages.
+  for step in 0..100 {
+    (player, tag) = (pick(edit rng, players), "#{step}")
+    order = if rng.below(10) == 0 { "note {tag}" } else { random_order(edit rng, tag) }
+    beliefs = beliefs_now(game, player)
+    is_move = game.ask(player, order) == "OK" and not order.starts_with("say")
+    if is_move and order.starts_with("send") { senders[tag] = player }
+    for who in viewers {
+      edit lines = expected.get_or_insert(who, [])
+      lines.append(game.events(who))
+      if is_move and (who == player or who == "referee") { lines.extend(beliefs) }
+    }
+
+    game.wait(rng.below(3))
+  }
+
+  game.order("referee", ["end"])
+  for who in viewers { expected[who].append(game.events(who)) }
+  for who in viewers { expect replay_parts(edit game, who).0 == expected[who] }
+
+  // Each sender's tally agrees with what was read, and the rest are still on the road.
+  for sender in players {
+    tags = senders.keys().filter(tag => senders[tag] == sender)
+    read = players
+      .flat_map(player => expected[player])
+      .filter(line => tags.any(tag => line.ends_with(tag)))
+    [delivered, captured, returned] = ["A rider brings", "captures", "brings back"].map(words => {
+      read.count(line => line.contains(words))
+    }) else panic("three fates")
+
+    riding = tags.size - delivered - captured - returned
+    expect replay_parts(edit game, sender).1[0]
+      == "{sender}'s dispatches: {delivered} delivered, {captured} captured, {returned} returned, {riding} still on the road"
+  }
 }

@@ -37,6 +37,10 @@ pub data EntryIndexes { witness: store.Index<Name> }
 
 pub EntryIndexes is store.Indexes<EntryId, Entry> {
   fn add_keys(edit self, _id: EntryId, entry: Entry) {
+    claim every name: Name {
+      @witness.has(name) == ((old @witness).has(name) or entry.witnesses.has(name))
+    }
+
     for name in entry.witnesses { @witness.add(name) }
   }
 }

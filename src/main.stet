@@ -11,11 +11,14 @@ import server/listener
 import server/rules
 import server/saved_state
 import ./atlas { Atlas }
+import ./column
 import ./dispatch
 import ./map_file
 import ./orders
 import ./post
+import ./referee
 import ./rider
+import ./seats
 import ./state { database }
 import ./talk
 import ./ticker
@@ -25,6 +28,12 @@ import ./ticker
 claim never uses dispatch.Dispatch.new except [orders.send]
 claim never uses dispatch.Dispatch.look_around except [post.move_riders]
 claim never uses rider.Rider.hear except [dispatch.Dispatch.look_around]
+
+// There's no other way to give an order or a ruling than the one that checks who is asking.
+claim never uses column.Column.obey except [orders.give]
+claim never uses orders.give except [talk.Session.respond]
+claim never uses referee.rule except [talk.Session.respond]
+claim never uses seats.replace_key except [talk.Session.respond]
 
 data Options is cli.Cli {
   listen: net.Address,  // where players connect

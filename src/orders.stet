@@ -13,6 +13,13 @@ pub const max_remarks = 2_000
 pub const max_dispatches = 500
 
 pub fn give(edit state: State, player: Name, order: Order) {
+  // No order moves anyone else's column, or changes what it's doing.
+  claim every other: Name {
+    if other != player and (old state).columns.row(other) is some(was) {
+      state.columns.row(other) is some(now) and now.stands_as(was)
+    }
+  }
+
   match order {
     :march(town, is_secret) => {
       goal = state.atlas.town(town) else fail Refusal.no_such_town

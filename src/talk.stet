@@ -75,6 +75,15 @@ fn Session.send_events(edit self, edit connection: listener.Connection) {
 
 // Carries out a request, and returns the line that ends its reply.
 fn Session.respond(edit self, edit connection: listener.Connection, line: [u8]) -> Text {
+  // An order goes to the column of whoever is signed in here, if their key is still the right one.
+  claim before orders.give(state, player, _) {
+    old @seat is :player(name, key) and player == name and state.accounts.row(name)?.key == key
+  }
+
+  claim before referee.rule(_, _) { old @seat is :referee }
+  claim before seats.replace_key(_) { old @seat is :referee }
+  claim before views.answer(_, seat, _) { seat == old @seat }
+
   match protocol.parse(line) {
     :sign_in(request) => {
       if @seat is not :visitor { fail Refusal.signed_in }

@@ -19,6 +19,7 @@ import ./post
 import ./referee
 import ./rider
 import ./seats
+import ./secrecy
 import ./state { database }
 import ./talk
 import ./ticker

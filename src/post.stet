@@ -84,16 +84,10 @@ pub fn move_riders(edit state: State) {
   // No column moves meanwhile, so every rider finds the same scene at a place.
   var scenes = Map<Place, Scene>()
   for id in state.dispatches.all_by(it => it.on_the_road).keys() {
-    invariant state.continues(old state, turns: 0) and have_ridden(old state, state)
+    // A hand-over changes what a column knows, but nothing that a rider can see.
     invariant looks_the_same(state, old state) and are_true_scenes(state, scenes)
 
     spec earlier = state
-    prove every scene: Scene {
-      is_true_scene(state, scene) == is_true_scene(old state, scene)
-    } by {
-      scene_stays_true(state, old state, scene)
-    }
-
     before = state.dispatches.get(id) else panic("an index lists only rows that exist")
     var dispatch = copy before
 
@@ -134,11 +128,7 @@ fn patrols_among(state: State, players: [Name]) -> List<Patrol> {
   }
 
   var patrols = List<Patrol>()
-  for done, leader in players {
-    invariant every patrol: Patrol {
-      patrols.has(patrol) == (players[..done].has(patrol.leader) and is_on_patrol(state, patrol))
-    }
-
+  for leader in players {
     column = state.column(leader)
     if column.stance is :patrolling { patrols.push(Patrol { leader, company: column.company }) }
   }

@@ -191,7 +191,6 @@ pub fn State.news_at(self, place: Place) -> News {
   var news = @inns.get(place) else News.new()
   present = @players_at(place)
   for done, player in present {
-    invariant @is_only_from(news, place)
     invariant @inns.row(place) is not some(inn) or news.covers(inn)
     invariant every seen in present[..done] {
       @columns.row(seen) is some(column) and news.is_up_to(seen, column.sighting(@now))

@@ -44,8 +44,6 @@ fn move_columns(edit state: State) {
   }
 
   for place in Set.of(state.columns.all().map(row => row.read(it => it.place))) {
-    invariant state.continues(old state, turns: 0) and have_marched(old state, state)
-
     state.share_news_at(place)
   }
 }

@@ -9,10 +9,19 @@ import ./words { Name }
 
 // ## Dispatches
 
-pub fn are_fates_final(before: State, after: State) -> Bool {
+// The next four rules in one pass, since a turn may change thousands of dispatches.
+pub fn are_dispatches_fair(before: State, after: State) -> Bool {
   after.dispatches.all_changes(before.dispatches, (_, was, now) => {
-    was is not some(earlier) or (earlier.fate is :on_the_road and now?.letter == earlier.letter)
+    is_fate_final(was, now)
+      and now is some(dispatch)
+      and is_fair_ride(before, after, was, dispatch)
+      and is_fair_hand_over(before, after, dispatch)
+      and is_fair_capture(before, was, dispatch)
   })
+}
+
+pub fn are_fates_final(before: State, after: State) -> Bool {
+  after.dispatches.all_changes(before.dispatches, (_, was, now) => is_fate_final(was, now))
 }
 
 pub fn are_rides_fair(before: State, after: State) -> Bool {
@@ -31,6 +40,10 @@ pub fn are_captures_fair(before: State, after: State) -> Bool {
   after.dispatches.all_changes(before.dispatches, (_, was, now) => {
     now is not some(dispatch) or is_fair_capture(before, was, dispatch)
   })
+}
+
+fn is_fate_final(was: Dispatch?, now: Dispatch?) -> Bool {
+  was is not some(earlier) or (earlier.fate is :on_the_road and now?.letter == earlier.letter)
 }
 
 fn is_fair_ride(before: State, after: State, was: Dispatch?, dispatch: Dispatch) -> Bool {

@@ -55,21 +55,24 @@ pub State is saved_state.Stored {
     clock = tx.keeps_rule("the clock moves one turn at a time", 0 <= after.now - before.now <= 1)
     proved require clock
 
-    are_fates_final = audit.are_fates_final(before, after)
+    // Only if this fails is it worth finding out which of the four rules was broken.
+    are_all_fair = audit.are_dispatches_fair(before, after)
+
+    are_fates_final = are_all_fair or audit.are_fates_final(before, after)
     fates = tx.keeps_rule("no dispatch vanishes, is rewritten or ends twice", are_fates_final)
     proved require fates
 
-    are_rides_fair = audit.are_rides_fair(before, after)
+    are_rides_fair = are_all_fair or audit.are_rides_fair(before, after)
     rides =
       tx.keeps_rule("a rider sets out from the sender, and rides a league a turn", are_rides_fair)
     proved require rides
 
-    are_hand_overs_fair = audit.are_hand_overs_fair(before, after)
+    are_hand_overs_fair = are_all_fair or audit.are_hand_overs_fair(before, after)
     hand_overs =
       tx.keeps_rule("a dispatch changes hands only where its rider is", are_hand_overs_fair)
     proved require hand_overs
 
-    are_captures_fair = audit.are_captures_fair(before, after)
+    are_captures_fair = are_all_fair or audit.are_captures_fair(before, after)
     captures = tx.keeps_rule(
       "a dispatch is captured only by riding into a rival's patrol",
       are_captures_fair,

@@ -44,7 +44,7 @@ spec fn has_ridden(state: State, turn: Turns, was: Dispatch, now: Dispatch) -> B
     and state.atlas.are_neighbors(was.place(), now.place())
     and now.as_of == turn
   is_held_by = match now.fate {
-    :on_the_road => true
+    :on_the_road => not is_stopped(state, now, has_moved)
     :delivered => is_with(state, turn, now.letter.to, now)
     :returned => is_with(state, turn, now.letter.from, now)
     :captured(captor) => has_moved
@@ -58,6 +58,18 @@ spec fn has_ridden(state: State, turn: Turns, was: Dispatch, now: Dispatch) -> B
     and now.letter == was.letter
     and (now.trail == was.trail or has_moved)
     and is_held_by
+}
+
+// A rider gets no further than the recipient, or a rival's patrol that the rider has ridden into.
+spec fn is_stopped(state: State, dispatch: Dispatch, has_moved: Bool) -> Bool {
+  any player: Name {
+    state.columns.row(player) is some(column)
+      and column.place == dispatch.place()
+      and (player == dispatch.letter.to
+        or (has_moved
+          and column.stance is :patrolling
+          and column.company != dispatch.letter.heading.company))
+  }
 }
 
 spec fn is_with(state: State, turn: Turns, holder: Name, dispatch: Dispatch) -> Bool {
@@ -92,9 +104,13 @@ pub fn move_riders(edit state: State) {
     var dispatch = copy before
 
     // The recipient may have come to the rider since the last turn.
-    dispatch.look_around(scene_at(state, edit scenes, dispatch.place()), state.now)
+    here = scene_at(state, edit scenes, dispatch.place())
+    proof scene_shows(old state, here)
+    dispatch.look_around(here, state.now)
     if dispatch.fate is :on_the_road and dispatch.ride(state.atlas, state.now) {
-      dispatch.arrive(scene_at(state, edit scenes, dispatch.place()), state.now)
+      there = scene_at(state, edit scenes, dispatch.place())
+      proof scene_shows(old state, there)
+      dispatch.arrive(there, state.now)
     }
 
     prove has_ridden(old state, state.now, before, dispatch)
@@ -138,6 +154,24 @@ fn patrols_among(state: State, players: [Name]) -> List<Patrol> {
 
 spec fn looks_the_same(state: State, other: State) -> Bool {
   state.now == other.now and identical(state.inns, other.inns) and state.has_columns_as(other)
+}
+
+// Says what `is_true_scene` means for each column, and for each patrol.
+proof fn scene_shows(state: State, scene: Scene) {
+  require is_true_scene(state, scene)
+
+  claim state.are_those_at(scene.present, scene.place)
+  claim every patrol in scene.patrols {
+    scene.present.has(patrol.leader) and is_on_patrol(state, patrol)
+  }
+
+  claim every leader: Name {
+    if state.columns.row(leader) is some(column)
+        and column.place == scene.place
+        and column.stance is :patrolling {
+      scene.patrols.has(Patrol { leader, company: column.company })
+    }
+  }
 }
 
 proof fn scene_stays_true(state: State, other: State, scene: Scene) {

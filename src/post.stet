@@ -105,7 +105,6 @@ pub fn move_riders(edit state: State) {
 
     // The recipient may have come to the rider since the last turn.
     here = scene_at(state, edit scenes, dispatch.place())
-    proof scene_shows(old state, here)
     dispatch.look_around(here, state.now)
     if dispatch.fate is :on_the_road and dispatch.ride(state.atlas, state.now) {
       there = scene_at(state, edit scenes, dispatch.place())

@@ -221,8 +221,6 @@ pub fn State.tell(edit self, players: [Name], news: News) {
   claim identical(self, State { ..old self, columns: @columns }) and @has_columns_as(old self)
 
   for player in players {
-    invariant @has_columns_as(old self)
-
     var column = @column(player)
     column.news.absorb(news)
     @columns.put(player, column)

@@ -20,6 +20,8 @@ pub fn give(edit state: State, player: Name, order: Order) {
     }
   }
 
+  claim if order is :send(to, _) { succeeds == may_send(old state, player, to) }
+
   match order {
     :march(town, is_secret) => {
       goal = state.atlas.town(town) else fail Refusal.no_such_town
@@ -52,6 +54,13 @@ fn take_stance(edit state: State, player: Name, stance: Stance) {
   state.share_news_at(column.place)
 }
 
+spec fn may_send(state: State, from: Name, to: Name) -> Bool {
+  state.phase is :running | :paused
+    and state.columns.row(to) is not none
+    and to != from
+    and state.dispatches.count_under(from) < max_dispatches
+}
+
 fn send(edit state: State, from: Name, to: Name, words: Words) {
   // The rider sets out from where the sender is now, with this letter and the sender's own news.
   claim if succeeds {
@@ -64,12 +73,7 @@ fn send(edit state: State, from: Name, to: Name, words: Words) {
 
   claim state.dispatches.differs_only_at(old state.dispatches, next_id(old state, from))
 
-  // Only these refuse it, so a refusal says nothing of where anyone is or what became of a rider.
-  claim succeeds
-    == (old state.phase is :running | :paused
-      and (old state).columns.row(to) is not none
-      and to != from
-      and (old state).dispatches.count_under(from) < max_dispatches)
+  claim succeeds == may_send(old state, from, to)
 
   check_in_play(state)
   if not state.columns.has(to) { fail Refusal.no_such_player }

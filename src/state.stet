@@ -219,6 +219,11 @@ pub spec fn State.has_columns_as(self, other: State) -> Bool {
 
 pub fn State.tell(edit self, players: [Name], news: News) {
   claim identical(self, State { ..old self, columns: @columns }) and @has_columns_as(old self)
+  claim every player: Name {
+    if (old self).columns.row(player) is some(was) {
+      @columns.row(player) is some(column) and column.news.covers(was.news)
+    }
+  }
 
   for player in players {
     var column = @column(player)

@@ -20,15 +20,22 @@ fn with_server(scenario: fn()) {
 // end of its reply.
 fn send(connection: Str, line: Str) -> Text {
   reply = scenarios.write_bytes_until(connection, "{line}\n", 10s, so_far => {
-    so_far.bytes().utf8_lossy().lines().any(it => it.starts_with("OK") or it.starts_with("ERR"))
+    status_line(so_far.bytes().utf8_lossy()) is not none
   })
 
   reply.bytes().utf8_lossy()
 }
 
+// The line that ends a reply. An event may come right after it.
+fn status_line(reply: Str) -> Str? {
+  reply.lines().first_where(line => line.starts_with("OK") or line.starts_with("ERR"))
+}
+
+expect status_line("* before\nOK you are the referee\n* after\n") == "OK you are the referee"
+
 // Sends a line, and returns its reply's "OK", or its "ERR" and code.
 fn status(connection: Str, line: Str) -> Text {
-  last = copy (send(connection, line).lines().last() else "")
+  last = copy (status_line(send(connection, line)) else "")
   if last.starts_with("OK") { "OK" } else { last.cut(':').0 }
 }
 
@@ -38,7 +45,7 @@ fn join(name: Str, company: Str = "blue") -> Text {
 }
 
 fn resume_line(reply: Str) -> Text {
-  reply.cut_text("come back with: ").1?.trim() else panic("no key was given")
+  (status_line(reply) else "").cut_text("come back with: ").1 else panic("no key was given")
 }
 
 // Signs in on the connection "ref", and gives each of these rulings.

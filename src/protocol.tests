@@ -20,6 +20,10 @@ test "a command with the wrong words is told apart from a line that isn't one" {
   expect parse("join ann* blue") fails :bad_name
 }
 
+test "a tab after the recipient's name doesn't cost the dispatch its first word" {
+  expect parse("send bob\tdon't attack") == :order(:send("bob", "don't attack"))
+}
+
 test "no line makes the parser panic" (line: List<u8>) {
   _ = parse(line) catch _ {}
 }

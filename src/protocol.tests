@@ -24,6 +24,41 @@ test "a tab after the recipient's name doesn't cost the dispatch its first word"
   expect parse("send bob\tdon't attack") == :order(:send("bob", "don't attack"))
 }
 
+table Blank       | text: Str {
+  space           | " "
+  tab             | "\t"
+  form_feed       | "\u{c}"
+  carriage_return | "\r"
+}
+
+fn typed(blanks: [Blank]) -> Text { blanks.map(it => it.text).join("") }
+
+test "a message is taken just as it was typed, whatever blanks are around it" (
+  before: List<Blank>,
+  gap: (Blank, List<Blank>),
+  after: List<Blank>,
+  words: Words,
+) {
+  message = Words.of("first {words} last") else return
+  cases: List<(Text, Order)> = [
+    ("send bob", :send("bob", message)),
+    ("say", :say(message)),
+    ("note", :note(message)),
+  ]
+  for (command, order) in cases {
+    line = "{typed(before)}{command}{gap.0.text}{typed(gap.1)}{message}{typed(after)}"
+    expect parse(line) == :order(order)
+  }
+}
+
+test "any blank may stand for a space in any command" {
+  blank = each(Blank.all)
+  for line in help.lines() {
+    usage = line.cut_text("  ").0.replace("[NAME]", "NAME")
+    expect parse(usage.replace(" ", blank.text)) == parse(usage)
+  }
+}
+
 test "no line makes the parser panic" (line: List<u8>) {
   _ = parse(line) catch _ {}
 }

@@ -64,8 +64,8 @@ pub fn parse(line: [u8]) -> Request {
 
 // Returns the first word, and what follows it.
 fn first_word(text: Str) -> (Str, Str) {
-  (word, rest) = text.trim().cut(' ')
-  (word, (rest else "").trim())
+  word = text.words().first() else ""
+  (word, text.trim().trim_prefix(word).trim())
 }
 
 fn parse_name(word: Str) -> Name { Name.of(word.lower_ascii()) else fail Refusal.bad_name }

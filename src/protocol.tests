@@ -59,6 +59,10 @@ test "any blank may stand for a space in any command" {
   }
 }
 
+test "a message in Latin-1 is told that it has to be UTF-8" {
+  expect parse(concat(["say caf", [0xe9]])) fails :bad_words
+}
+
 test "no line makes the parser panic" (line: List<u8>) {
   _ = parse(line) catch _ {}
 }

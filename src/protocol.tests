@@ -63,6 +63,25 @@ test "a message in Latin-1 is told that it has to be UTF-8" {
   expect parse(concat(["say caf", [0xe9]])) fails :bad_words
 }
 
+test "whatever bytes follow a command, it isn't called unknown, and no message is altered" (
+  rest: List<u8>,
+) {
+  for line in help.lines() {
+    command = line.cut(' ').0
+    for start in ["{command} ", "{command} bob "] {
+      sent = concat([start, rest])
+      request = parse(sent) catch refusal {
+        expect refusal != :unknown
+        continue
+      }
+
+      if request is :order(:say(words) | :note(words) | :send(_, words)) {
+        expect sent.trim().ends_with(words)
+      }
+    }
+  }
+}
+
 test "no line makes the parser panic" (line: List<u8>) {
   _ = parse(line) catch _ {}
 }

@@ -30,9 +30,9 @@ pub type Order =
 pub type Ruling = start | pause | step | dismiss(player: Name) | end
 
 pub fn parse(line: [u8]) -> Request {
-  text = line.utf8() else fail Refusal.unknown
-  (verb, rest) = first_word(text)
-  match (verb.lower_ascii()[..], rest.words().list()[..]) {
+  // A word that isn't UTF-8 is no command, name or key, so it's refused as any wrong one is.
+  (verb, rest) = first_word(line)
+  match (verb.utf8_lossy().lower_ascii()[..], rest.utf8_lossy().words().list()[..]) {
     ("join", [name, company]) => :sign_in(:join(parse_name(name), parse_name(company)))
     ("resume", [name, key]) => :sign_in(:resume(parse_name(name), key))
     ("referee", [key]) => :sign_in(:referee(key))
@@ -63,11 +63,14 @@ pub fn parse(line: [u8]) -> Request {
 }
 
 // Returns the first word, and what follows it.
-fn first_word(text: Str) -> (Str, Str) {
-  word = text.words().first() else ""
-  (word, text.trim().trim_prefix(word).trim())
+fn first_word(text: [u8]) -> ([u8], [u8]) {
+  word = text.words().first() else return ("", "")
+  (word, text.trim()[word.size..].trim())
 }
 
 fn parse_name(word: Str) -> Name { Name.of(word.lower_ascii()) else fail Refusal.bad_name }
 
-fn parse_words(text: Str) -> Words { Words.of(text) else fail Refusal.bad_words }
+fn parse_words(bytes: [u8]) -> Words {
+  text = bytes.utf8() else fail Refusal.bad_words
+  Words.of(text) else fail Refusal.bad_words
+}

@@ -225,6 +225,16 @@ test "a new key shuts out the old one, even on a connection that's open" {
   })
 }
 
+test "a player who types their new key on the old connection isn't told that they're signed in" {
+  with_server(() => {
+    _ = join("ann")
+    referee([])
+    new_resume = resume_line(send("ref", "rekey ann"))
+    expect status("ann", new_resume) == "ERR signed_out"
+    expect status("again", new_resume) == "OK"
+  })
+}
+
 test "whoever takes a dismissed player's name doesn't hear what they heard" {
   with_server(() => {
     _ = join("ann")

@@ -3,6 +3,7 @@ import tasks
 import server/scenarios {
   checkpoint, power_loss, send_sigterm, set_disk_fault, start, wait, write_bytes,
 }
+import ./help
 
 with scenarios
 
@@ -232,6 +233,20 @@ test "a player who types their new key on the old connection isn't told that the
     new_resume = resume_line(send("ref", "rekey ann"))
     expect status("ann", new_resume) == "ERR signed_out"
     expect status("again", new_resume) == "OK"
+  })
+}
+
+test "whatever is typed on a connection that has lost its seat, it's told so and closed" {
+  ruling = each("dismiss ann", "rekey ann")
+  lines = help.lines().map(line => copy line.cut_text("  ").0) + ["march", "HELO there"]
+  with_server(() => {
+    resume = join("ann")
+    for line in lines { expect status(line, resume) == "OK" }
+    referee([ruling])
+    for line in lines {
+      reply = write_bytes(line, "{line}\n", 1s)
+      expect reply.bytes().starts_with("ERR signed_out:") and reply.is_closed()
+    }
   })
 }
 

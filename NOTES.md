@@ -38,6 +38,6 @@
 **Connections and limits**
 - Signing in again repeats every event that the player has witnessed. A player may have several connections.
 - Before signing in, a wrong key, a line that isn't a command, or five minutes' silence closes the connection.
-- After `dismiss` or `rekey`, the old connections hear nothing more, and can't act as that player.
+- After `dismiss` or `rekey`, the old connections hear nothing more, beyond the end of a reply that has begun. Their next line is refused with `signed_out`, and closes them.
 - In one game, each player has 500 dispatches, 2,000 orders to their column, and 2,000 uses of `say` and `note` together.
 - A message is up to 500 bytes, with no control characters. A line of over 1,024 bytes closes the connection.

@@ -84,6 +84,7 @@ fn Session.respond(edit self, edit connection: listener.Connection, line: [u8]) 
   claim before seats.replace_key(_) { old @seat is :referee }
   claim before views.answer(_, seat, _) { seat == old @seat }
 
+  @seat.check_held(database.state())
   match protocol.parse(line) {
     :sign_in(request) => {
       if @seat is not :visitor { fail Refusal.signed_in }
@@ -103,7 +104,7 @@ fn Session.respond(edit self, edit connection: listener.Connection, line: [u8]) 
     :order(order) => {
       :player(name, _) = @seat else fail Refusal.not_player
       database.change(rules.no_caller(), (state, _) => {
-        @seat.check_held(state)
+        @seat.check_held(state)  // The referee's change may have come first.
         orders.give(edit state, name, order)
       })
 

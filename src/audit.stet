@@ -2,8 +2,9 @@
 // after, so they also cover commands that are added later.
 import ./atlas { Place }
 import ./chronicle { Entry }
-import ./column { Column, turns_per_league }
+import ./column { Column }
 import ./dispatch { Dispatch }
+import ./game_time { turns_per_hour }
 import ./state { State }
 import ./words { Name }
 
@@ -109,7 +110,7 @@ fn is_fair_march(before: State, after: State, earlier: Column, column: Column) -
 
   after.now > before.now
     and earlier.stance is :marching(_, _)
-    and after.now - earlier.since >= turns_per_league
+    and after.now - earlier.since >= turns_per_hour
     and column.since == after.now
     and after.atlas.are_neighbors(earlier.place, column.place)
 }

@@ -20,7 +20,30 @@ pub fn give(edit state: State, player: Name, order: Order) {
     }
   }
 
+  // Nor does one move the clock, start or end the game, or change the map.
+  claim state.continues(old state, turns: 0)
+
   claim if order is :send(to, _) { succeeds == may_send(old state, player, to) }
+
+  // An order to the column is accepted if it can be, and is then in force, with its hour starting
+  // now.
+  claim if stance_asked_for(old state, order) is some(stance) {
+    succeeds == may_take(old state, player, stance)
+      and if succeeds {
+        state.columns.row(player) is some(column)
+          and column.stance == stance
+          and column.since == state.now
+      }
+  }
+
+  // Everything but talk is saved for the replay, with what its player knew just before.
+  claim if succeeds and order is not :say(_) {
+    state.chronicle.size() == old state.chronicle.size() + 1
+      and state.chronicle.row(state.chronicle.size()) is some(entry)
+      and entry.event is :moved(move)
+      and move.player == player
+      and are_beliefs_of(old state, player, move.beliefs)
+  }
 
   match order {
     :march(town, is_secret) => {
@@ -34,6 +57,22 @@ pub fn give(edit state: State, player: Name, order: Order) {
     :send(to, words) => send(edit state, player, to, words)
     :note(words) => note(edit state, player, words)
   }
+}
+
+spec fn stance_asked_for(state: State, order: Order) -> Stance? {
+  match order {
+    :march(town, is_secret) => Stance.marching(try state.atlas.town(town), is_secret)
+    :halt => Stance.halted
+    :patrol => Stance.patrolling
+    :say(_) | :send(_, _) | :note(_) => none
+  }
+}
+
+spec fn may_take(state: State, player: Name, stance: Stance) -> Bool {
+  state.phase is :running | :paused
+    and state.columns.row(player) is some(column)
+    and column.orders_given < max_orders
+    and (stance is not :marching(goal, _) or goal != column.place)
 }
 
 fn check_in_play(state: State) {

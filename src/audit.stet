@@ -8,6 +8,19 @@ import ./game_time { turns_per_hour }
 import ./state { State }
 import ./words { Name }
 
+// ## The game as a whole
+
+// Newcomers may join while the game musters, and the replay gives everything away once it's over.
+pub fn is_phase_fair(before: State, after: State) -> Bool {
+  match before.phase {
+    :mustering => true
+    :running | :paused => after.phase is not :mustering
+    :over => after.phase is :over
+      and after.now == before.now
+      and after.chronicle.size() == before.chronicle.size()
+  }
+}
+
 // ## Dispatches
 
 // The next four rules in one pass, since a turn may change thousands of dispatches.

@@ -13,6 +13,7 @@ const riding: DispatchId = ("ann", 2)
 const delivered: DispatchId = ("ann", 1)
 
 const clock_rule = "the clock moves one turn at a time"
+const phase_rule = "a game begins once, and nothing happens after its end"
 const fate_rule = "no dispatch vanishes, is rewritten or ends twice"
 const ride_rule = "a rider sets out from the sender, and rides a league a turn"
 const hand_over_rule = "a dispatch changes hands only where its rider is"
@@ -39,6 +40,17 @@ test "a turn is allowed, but not two at once, or going back" {
   expect broken_by(state => turn.play(edit state)) is none
   expect broken_by(state => { state.now += 2 }) == clock_rule
   expect broken_by(state => { state.now -= 1 }) == clock_rule
+}
+
+test "a game can't muster again, or go on once it's over" {
+  expect broken_by(state => state.enter_phase(:mustering)) == phase_rule
+
+  var game = Game(["ann blue"])
+  game.order("referee", ["end"])
+  expect game.rule_broken_by(state => state.enter_phase(:running)) == phase_rule
+  expect game.rule_broken_by(state => turn.play(edit state)) == phase_rule
+  expect game.rule_broken_by(state => state.record(["ann"], :dismissed("ann"))) == phase_rule
+  expect game.rule_broken_by(state => state.replace_key("ann", [1; 32]) catch _ {}) is none
 }
 
 test "a dispatch can't be removed or swapped for another" {

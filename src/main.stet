@@ -23,6 +23,7 @@ import ./secrecy
 import ./state { database }
 import ./talk
 import ./ticker
+import ./turn
 
 // A rider gets news only from its sender and from the scenes on its way, and claims on these
 // functions say which news that is.
@@ -35,6 +36,12 @@ claim never uses column.Column.obey except [orders.give]
 claim never uses orders.give except [talk.Session.respond]
 claim never uses referee.rule except [talk.Session.respond]
 claim never uses seats.replace_key except [talk.Session.respond]
+
+// Nor can what those do be done behind their backs.
+claim never uses state.State.enter_phase except [referee.rule]
+claim never uses state.State.dismiss except [referee.rule]
+claim never uses state.State.replace_key except [seats.replace_key]
+claim never uses turn.play except [referee.rule, ticker.run]
 
 data Options is cli.Cli {
   listen: net.Address,  // where players connect
@@ -75,7 +82,7 @@ fn set_up_map(given: Atlas?) {
   saved = database.state().atlas
   if saved.place_count() == 0 {
     atlas = given else map_file.built_in()
-    database.change(rules.no_caller(), (state, _) => { state.atlas = Frozen.of(atlas) })
+    database.change(rules.no_caller(), (state, _) => state.set_map(atlas))
   } else if given is some(atlas) and atlas != saved.value {
     fail config.exit_error(2, "the saved game has another map, so use a new --data folder")
   }

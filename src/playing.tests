@@ -41,7 +41,7 @@ pub fn Game.new(players: [Str], map: Str = small_map) -> Game {
 
 pub fn Game.mustering(players: [Str], map: Str = small_map) -> Game {
   var state = State.new()
-  state.atlas = Frozen.of(map_file.parse(map) catch e { panic("a bad map") })
+  state.set_map(map_file.parse(map) catch e { panic("a bad map") })
   for player in players {
     [name, company] = player.words().list() else panic("a name and a company")
     state.join(name_of(name), name_of(company), [0; 32]) catch e { panic("can't join") }

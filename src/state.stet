@@ -33,7 +33,7 @@ pub DispatchIndexes is store.Indexes<DispatchId, Dispatch> {
 }
 
 pub type State {
-  pub atlas: Frozen<Atlas> = Frozen.of(Atlas.new()),  // This is set once, as the game is created.
+  pub readonly atlas: Frozen<Atlas> = Frozen.of(Atlas.new()),
   pub now: Turns = 0,
   pub readonly phase: Phase = :mustering,
   pub readonly chronicle: Chronicle = store.Table(),
@@ -54,6 +54,10 @@ pub State is saved_state.Stored {
   fn rules(before: State, after: State, edit tx: saved_state.Tx) {
     clock = tx.keeps_rule("the clock moves one turn at a time", 0 <= after.now - before.now <= 1)
     proved require clock
+
+    is_phase_fair = audit.is_phase_fair(before, after)
+    phases = tx.keeps_rule("a game begins once, and nothing happens after its end", is_phase_fair)
+    proved require phases
 
     // Only if this fails is it worth finding out which of the four rules was broken.
     are_all_fair = audit.are_dispatches_fair(before, after)
@@ -120,6 +124,13 @@ pub spec fn State.continues(self, earlier: State, turns: Int) -> Bool {
           and earlier.chronicle.size() < id <= @chronicle.size()
           and @chronicle.row(id)?.at == @now)
     }
+}
+
+// The map is set once, as the game is created.
+pub fn State.set_map(edit self, atlas: Atlas) {
+  require @atlas.place_count() == 0
+
+  @atlas = Frozen.of(atlas)
 }
 
 pub fn State.join(edit self, name: Name, company: Name, key: KeyHash) {

@@ -66,6 +66,8 @@ fn Session.next_line(edit self, edit connection: listener.Connection) -> List<u8
 }
 
 fn Session.send_events(edit self, edit connection: listener.Connection) {
+  claim before feed.page_after(_, seat, _) { seat == old @seat }
+
   loop {
     page = feed.page_after(database.state(), @seat, @told) else return
     connection.send(page.lines.map(line => "* {line}\n").join(""))
@@ -83,6 +85,7 @@ fn Session.respond(edit self, edit connection: listener.Connection, line: [u8]) 
   claim before referee.rule(_, _) { old @seat is :referee }
   claim before seats.replace_key(_) { old @seat is :referee }
   claim before views.answer(_, seat, _) { seat == old @seat }
+  claim before replay.open(_, seat, _) { seat == old @seat }
 
   @seat.check_held(database.state())
   match protocol.parse(line) {

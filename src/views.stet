@@ -1,16 +1,29 @@
 // The requests that only read.
 import ./atlas { Atlas }
 import ./column { Column }
-import ./game_time
+import ./dispatch { Dispatch, Letter }
+import ./game_time { Phase, Turns }
 import ./help
 import ./narration
+import ./news { Sighting }
 import ./protocol { Query }
 import ./refusal { Refusal }
 import ./seats { Seat }
-import ./state { State }
+import ./state { DispatchId, State }
 import ./words { Name }
 
 pub fn answer(state: State, seat: Seat, query: Query) -> List<Text> {
+  // `look` and `riders` show a player nothing of what's happening elsewhere.
+  claim if succeeds and seat is :player(name, _) {
+    every line in result {
+      match query {
+        :look => line == heading(state.now, state.phase) or is_known_to(state, name, line)
+        :riders => is_about_own_dispatch(state, name, line)
+        :help | :map | :who => true
+      }
+    }
+  }
+
   seat.check_held(state)
   match query {
     :help => help.lines()
@@ -18,8 +31,8 @@ pub fn answer(state: State, seat: Seat, query: Query) -> List<Text> {
     :who => who(state)
     :look => match seat {
       :visitor => fail Refusal.not_player
-      :player(name, _) => [heading(state)] + look_as_player(state, name)
-      :referee => [heading(state)] + look_as_referee(state)
+      :player(name, _) => [heading(state.now, state.phase)] + look_as_player(state, name)
+      :referee => [heading(state.now, state.phase)] + look_as_referee(state)
     }
     :riders => match seat {
       :visitor => fail Refusal.not_player
@@ -29,54 +42,91 @@ pub fn answer(state: State, seat: Seat, query: Query) -> List<Text> {
   }
 }
 
-fn heading(state: State) -> Text {
-  "{game_time.show(state.now)}. {narration.phase_text(state.phase)}"
+fn heading(now: Turns, phase: Phase) -> Text {
+  "{game_time.show(now)}. {narration.phase_text(phase)}"
+}
+
+// The line is about the player's own column, one that's in the same place, or the player's news.
+spec fn is_known_to(state: State, player: Name, line: Text) -> Bool {
+  state.columns.row(player) is some(column)
+    and (line == own_line(state.atlas, column) or any other: Name {
+      state.columns.row(other) is some(theirs)
+        and if theirs.place == column.place {
+          line == here_line(state.atlas, other, theirs.sighting(state.now))
+        } else {
+          column.news.sightings.get(other) is some(it) and line == news_line(state.atlas, other, it)
+        }
+    })
 }
 
 fn look_as_player(state: State, player: Name) -> List<Text> {
+  claim every line in result { is_known_to(state, player, line) }
+
   column = state.column(player)
   here = state.players_at(column.place)
-  var lines: List<Text> = ["You are {position_text(state.atlas, column)}."]
+  var lines: List<Text> = [own_line(state.atlas, column)]
   for other in here.filter(other => other != player) {
-    activity =
-      narration.activity_text(state.atlas, state.column(other).sighting(state.now).activity)
-    lines.push("{title(state, other)} is here, {activity}.")
+    lines.push(here_line(state.atlas, other, state.column(other).sighting(state.now)))
   }
 
   for other in state.players().filter(other => not here.has(other)) {
     sighting = column.news.about(other) else continue  // There's no news until the game begins.
-    lines.push("{title(state, other)} was {narration.sighting_text(state.atlas, sighting)}.")
+    lines.push(news_line(state.atlas, other, sighting))
   }
 
   lines
 }
 
+fn own_line(atlas: Atlas, column: Column) -> Text { "You are {position_text(atlas, column)}." }
+
+fn here_line(atlas: Atlas, other: Name, sighting: Sighting) -> Text {
+  "{other} ({sighting.company}) is here, {narration.activity_text(atlas, sighting.activity)}."
+}
+
+fn news_line(atlas: Atlas, other: Name, sighting: Sighting) -> Text {
+  "{other} ({sighting.company}) was {narration.sighting_text(atlas, sighting)}."
+}
+
 fn look_as_referee(state: State) -> List<Text> {
   state.players().map(player => {
-    "{title(state, player)} is {position_text(state.atlas, state.column(player))}."
+    column = state.column(player)
+    "{player} ({column.company}) is {position_text(state.atlas, column)}."
   })
 }
 
-// A sender learns a dispatch's fate only if its rider comes back.
-fn riders_of(state: State, player: Name) -> List<Text> {
-  state.dispatches.all().under(player).values().map(dispatch => {
-    fate = if dispatch.fate is :returned {
-      narration.fate_text(state.atlas, dispatch)
-    } else {
-      "no word"
-    }
+// The line has only the letter of one of the player's own dispatches, unless its rider came back.
+spec fn is_about_own_dispatch(state: State, player: Name, line: Text) -> Bool {
+  any id: DispatchId {
+    id.0 == player
+      and state.dispatches.row(id) is some(dispatch)
+      and (line == no_word_line(dispatch.letter)
+        or (dispatch.fate is :returned and line == fate_line(state.atlas, dispatch)))
+  }
+}
 
-    "{narration.address_text(dispatch.letter)}: {fate}"
+fn riders_of(state: State, player: Name) -> List<Text> {
+  claim every line in result { is_about_own_dispatch(state, player, line) }
+
+  state.dispatches.all().under(player).values().map(dispatch => {
+    if dispatch.fate is :returned {
+      fate_line(state.atlas, dispatch)
+    } else {
+      no_word_line(dispatch.letter)
+    }
   })
 }
 
 fn riders_on_the_road(state: State) -> List<Text> {
-  state.dispatches.all_by(it => it.on_the_road).map(row => row.read(dispatch => {
-    "{narration.address_text(dispatch.letter)}: {narration.fate_text(state.atlas, dispatch)}"
-  }))
+  state.dispatches
+    .all_by(it => it.on_the_road)
+    .map(row => row.read(it => fate_line(state.atlas, it)))
 }
 
-fn title(state: State, player: Name) -> Text { "{player} ({state.column(player).company})" }
+fn no_word_line(letter: Letter) -> Text { "{narration.address_text(letter)}: no word" }
+
+fn fate_line(atlas: Atlas, dispatch: Dispatch) -> Text {
+  "{narration.address_text(dispatch.letter)}: {narration.fate_text(atlas, dispatch)}"
+}
 
 fn position_text(atlas: Atlas, column: Column) -> Text {
   text = "at {atlas.name_of(column.place)}, {narration.stance_text(atlas, column.stance)}"

@@ -116,6 +116,44 @@ test "a request that can't be saved is refused, and works once there's room" {
   })
 }
 
+test "the clock waits while the disk is full, and goes on once there's room" {
+  with_server(() => {
+    for name in ["ann", "bob"] { _ = join(name) }
+    referee(["start"])
+    expect status("ann", "send bob hello") == "OK"
+    set_disk_fault(:full)
+    wait(1m)
+    expect not receive("bob").contains("hello")
+    set_disk_fault(:ok)
+    wait(1m)
+    expect receive("bob").starts_with("* Day 1 06:20  A rider brings bob a dispatch")
+  })
+}
+
+test "five minutes' silence closes a visitor's connection, but not a player's or the referee's" {
+  with_server(() => {
+    _ = join("ann")
+    referee([])
+    expect status("visitor", "who") == "OK"
+    wait(290s)
+    expect not write_bytes("visitor", "", 100ms).is_closed()
+    wait(20s)
+    expect write_bytes("visitor", "", 100ms).is_closed()
+    wait(1h)
+    for connection in ["ann", "ref"] { expect status(connection, "look") == "OK" }
+  })
+}
+
+test "a line may have 1,024 bytes, and no part of a longer one is carried out" {
+  with_server(() => {
+    for name in ["ann", "bob"] { _ = join(name) }
+    expect status("ann", "say first".pad_start(1_024)) == "OK"
+    reply = write_bytes("ann", "say second".pad_end(1_025) + "\nsay third\n", 1s)
+    expect reply.bytes().starts_with("ERR too_long:") and reply.is_closed()
+    expect receive("bob") == "* Day 1 06:00  ann says, in Westmark: first\n"
+  })
+}
+
 test "a shutdown doesn't wait for an idle player" {
   with_server(() => {
     _ = join("ann")

@@ -4,7 +4,9 @@
 - **Who wins?** SPEC.md describes a relay and gives no goal. The relay keeps no score and fights no battles, so the referee sets the goal and judges it.
 - **Who is a rival?** Players join companies, and anyone of another company is a rival.
 - **Does a patrol leave its column?** Here it doesn't: a column patrols the place where it stands. A distant patrol that reported at once would carry news faster than any rider.
-- **What did a player believe?** The replay shows the latest news that they had of each other column, and the dispatches that they had read. The relay doesn't interpret what people write.
+- **What did a player believe?** The replay shows the latest news that they had of each other column, and the dispatches that they had read. The relay doesn't interpret what people write. Talk isn't counted as a move, so the replay shows it with no beliefs.
+- **Who may join?** Anyone who can reach the relay, in any company and under any free name, even `referee`. So one person can take two seats and see from both, or take them all. The referee has to check `who`, and `dismiss` them, before starting. The alternative is a code for each seat, which the referee hands out.
+- **Can the network be trusted?** The relay assumes so, since nc and telnet can't encrypt. Someone who can read the traffic gets every key and dispatch. One machine can also hold thousands of connections, until each other address can open only one, and anyone who shares that machine's address, none. The alternatives are TLS, which needs another client, and a cap on each address, which would also limit a room behind one gateway.
 
 ## Rules that must always hold
 1. A message never arrives sooner than its rider could have traveled the roads.
@@ -40,4 +42,5 @@
 - Before signing in, a wrong key, a line that isn't a command, or five minutes' silence closes the connection.
 - After `dismiss` or `rekey`, the old connections hear nothing more, beyond the end of a reply that has begun. Their next line is refused with `signed_out`, and closes them.
 - In one game, each player has 500 dispatches, 2,000 orders to their column, and 2,000 uses of `say` and `note` together.
-- A message is up to 500 bytes, with no control characters. A line of over 1,024 bytes closes the connection.
+- A tab does for a space between a command's words, but not inside a message.
+- A message is up to 500 bytes of UTF-8, with no control characters. A line of over 1,024 bytes closes the connection.

@@ -80,9 +80,7 @@ fn screen(edit game: Game, player: Str) -> List<Text> {
 
 // Sal does different things in two games that are otherwise the same. Any leak of the true state
 // into a rider's choice, a view or a refusal would show as a difference between them.
-test "what Sal does changes no other rider's way or player's screen until their paths cross" (
-  seed: u32,
-) {
+fn compare_until_paths_cross(seed: u32) {
   // Far is as far from Alby by Gate as by Holt, so a rider who knew of Sal's march would show it.
   map = """
     {playing.small_map}
@@ -106,6 +104,8 @@ test "what Sal does changes no other rider's way or player's screen until their 
     (player, order) = (pick(edit rng, players[..4]), random_order(edit rng, "#{step}"))
     expect games[0].ask(player, order) == games[1].ask(player, order)
 
+    // Riders move first, so one of Sal's can reach a column at the place that it's about to leave.
+    starts = players[..4].map(it => place(games[0], it))
     for edit game in games {
       sals = pick(edit rng, [
         "march Gate", "sneak Holt", "march Holt", "patrol", "say hm", "send ann hm",
@@ -116,10 +116,20 @@ test "what Sal does changes no other rider's way or player's screen until their 
       touched.extend(sals_places(game))
     }
 
-    if games.any(game => others_places(game).any(it => touched.has(it))) { return }
+    if games.any(game => (starts + others_places(game)).any(it => touched.has(it))) { return }
     expect others_trails(games[0]) == others_trails(games[1])
     for other in players[..4] {
       expect screen(edit games[0], other) == screen(edit games[1], other)
     }
   }
+}
+
+test "what Sal does changes no other rider's way or player's screen until their paths cross" (
+  seed: u32,
+) {
+  compare_until_paths_cross(seed)
+}
+
+test "their paths cross if Sal's rider reaches a column in the turn that it moves on" {
+  compare_until_paths_cross(531095057)
 }

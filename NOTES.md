@@ -1,12 +1,7 @@
 # Notes
 
 ## Open questions about the spec
-- **Who wins?** SPEC.md describes a relay and gives no goal. The relay keeps no score and fights no battles, so the referee sets the goal and judges it.
-- **Who is a rival?** Players join companies, and anyone of another company is a rival.
-- **Does a patrol leave its column?** Here it doesn't: a column patrols the place where it stands. A distant patrol that reported at once would carry news faster than any rider.
-- **What did a player believe?** The replay shows the latest news that they had of each other column, and the dispatches that they had read. The relay doesn't interpret what people write. Talk isn't counted as a move, so the replay shows it with no beliefs.
-- **Who may join?** Anyone who can reach the relay, in any company and under any free name, even `referee`. So one person can take two seats and see from both, or take them all. The referee has to check `who`, and `dismiss` them, before starting. The alternative is a code for each seat, which the referee hands out.
-- **Can the network be trusted?** The relay assumes so, since nc and telnet can't encrypt. Someone who can read the traffic gets every key and dispatch. One machine can also hold thousands of connections, until each other address can open only one, and anyone who shares that machine's address, none. The alternatives are TLS, which needs another client, and a cap on each address, which would also limit a room behind one gateway.
+None.
 
 ## Rules that must always hold
 1. A message never arrives sooner than its rider could have traveled the roads.
@@ -15,8 +10,17 @@
 4. Until the game is over, I learn only what happens where my column is, and what riders and inns tell me. My talk is heard only in my town, and my dispatch is read only by its recipient or by the rival who captures it.
 5. The replay shows what I knew when I made each move, and not what I learned later.
 6. Only I can give orders to my column. An order that got `OK` is never lost, and nor is a message that arrives while I'm disconnected.
+7. My ask's rider is never back in fewer turns than the leagues of the whole journey, including those traveled with the recipient's column.
+8. Until the game is over, the relay tells me what became of my ask only through my own rider, and an answer is read only by the asker or the captor.
+9. Every rider who delivered an ask is back, captured or still out, and none ends twice. An answer that got `OK` is never lost, even across a restart.
 
 ## Other rules
+**The game**
+- The relay keeps no score and fights no battles. The referee sets the goal and judges it.
+- Anyone of another company is a rival.
+- Anyone who can reach the relay may join, in any company and under any free name, even `referee`, and may take several seats. The referee checks `who`, and can `dismiss` them, before starting.
+- The replay shows each move with its player's beliefs, which are the latest news that they had of each other column. Orders, dispatches, asks, answers and notes are moves. Talk isn't, so it has no beliefs.
+
 **Columns**
 - Players join only before the game begins, and all then know where everyone starts. Until then they can only talk.
 - Orders can be given while the clock is stopped. The clock also stands still while the relay is down, and runs again as soon as it's back.
@@ -31,16 +35,30 @@
 - At the end of the trail, a rider waits until two hours after arriving, or after the recipient was due if that's later. The rider then looks for the sender in the same way, but still delivers on meeting the recipient.
 - A rider who has lost the sender too waits where the trail ends, and is still on the road.
 - A dispatch tells its reader where the sender was and what they were doing. A rider who returns also tells the sender all the news from the road.
-- A sender is never told that a dispatch was delivered or captured.
+- A sender is never told that a dispatch was captured, and is told of a delivery only by an ask's rider who is back.
+
+**Asks and answers**
+- `ask` has `send`'s refusals. Until it's delivered, an ask is chased, captured or returned like any dispatch.
+- On delivery, the recipient alone is told that the rider will wait four hours. The rider goes wherever that column does, and never delays it.
+- A rider who is waiting for an answer can't be captured, and reports to nobody, even the asker. The rider looks around each turn, but is told none of the recipient's news.
+- `answer` works in a town or on the road, and its name and words are checked as `send`'s are. It takes that asker's unanswered rider who has waited longest, and then the first sent. With none, it gets `no_rider`.
+- An answer tells its reader where its writer was on writing it, and what they were doing.
+- The rider sets out in the turn after the answer, but always rests in the turn after delivery. Unanswered, the rider sets out in the turn that brings the clock to the deadline, and the recipient is told. The rider starts from where the column then is, and rides in that turn.
+- A homeward rider seeks the asker as one who has given up does, waits for good if that trail is lost, and never delivers the dispatch again. The asker gets the answer or hears that there's none, and learns all the rider's news.
+- Any rival of the asker can capture a homeward rider, even the recipient. The captor reads the answer, if any, but never the question. Nobody else is told.
+- The asker's `riders` says "no word" until the rider is back, and then gives the delivery. An answer isn't in its writer's `riders`. The referee's has the waiting and homeward riders, both as "still out".
+- The replay counts a delivered ask once, as delivered, and adds what became of the rider. Its "by way of" covers the whole journey.
 
 **Patrols**
-- A patrol captures every rival rider who rides into its place, unless the dispatch can be delivered or returned there. Riders who are already there, or set out from there, get away. If several could capture one, the first by name does.
+- A patrol stays with its column, and guards the place where that stands.
+- A patrol captures every rival rider who rides into its place, unless the dispatch can be delivered or returned there, or a homeward rider finds the asker there. Riders who are already there, or set out from there, get away. If several could capture one, the first by name does.
 - A rider goes around the rival patrols that it or its sender has heard of, if there's a way around them all. It skips a last known place that's patrolled, but not the end of the trail.
 
 **Connections and limits**
+- The network is trusted. Nothing is encrypted, and no cap stops one machine from holding nearly every connection.
 - Signing in again repeats every event that the player has witnessed. A player may have several connections.
 - Before signing in, a wrong key, a line that isn't a command, or five minutes' silence closes the connection.
 - After `dismiss` or `rekey`, the old connections hear nothing more, beyond the end of a reply that has begun. Their next line is refused with `signed_out`, and closes them.
-- In one game, each player has 500 dispatches, 2,000 orders to their column, and 2,000 uses of `say` and `note` together.
+- In one game, each player has 500 dispatches by `send` and `ask` together, 2,000 orders to their column, and 2,000 uses of `say` and `note` together. An answer uses none of these.
 - A tab does for a space between a command's words, but not inside a message.
 - A message is up to 500 bytes of UTF-8, with no control characters. A line of over 1,024 bytes closes the connection.

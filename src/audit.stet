@@ -1,9 +1,9 @@
 // The rules that `State.rules` checks after every change. They look only at the game before and
 // after, so they also cover commands that are added later.
 import ./atlas { Place }
-import ./chronicle { Entry }
+import ./chronicle { Entry, Event }
 import ./column { Column }
-import ./dispatch { Dispatch }
+import ./dispatch { Dispatch, Errand }
 import ./game_time { turns_per_hour }
 import ./state { State }
 import ./words { Name }
@@ -29,7 +29,7 @@ pub fn are_dispatches_fair(before: State, after: State) -> Bool {
     is_fate_final(was, now)
       and now is some(dispatch)
       and is_fair_ride(before, after, was, dispatch)
-      and is_fair_hand_over(before, after, dispatch)
+      and is_fair_hand_over(before, after, was, dispatch)
       and is_fair_capture(before, was, dispatch)
   })
 }
@@ -45,8 +45,8 @@ pub fn are_rides_fair(before: State, after: State) -> Bool {
 }
 
 pub fn are_hand_overs_fair(before: State, after: State) -> Bool {
-  after.dispatches.all_changes(before.dispatches, (_, _, now) => {
-    now is not some(dispatch) or is_fair_hand_over(before, after, dispatch)
+  after.dispatches.all_changes(before.dispatches, (_, was, now) => {
+    now is not some(dispatch) or is_fair_hand_over(before, after, was, dispatch)
   })
 }
 
@@ -57,7 +57,12 @@ pub fn are_captures_fair(before: State, after: State) -> Bool {
 }
 
 fn is_fate_final(was: Dispatch?, now: Dispatch?) -> Bool {
-  was is not some(earlier) or (earlier.fate is :on_the_road and now?.letter == earlier.letter)
+  earlier = was else return true
+  dispatch = now else return false
+  earlier.is_out()
+    and dispatch.letter == earlier.letter
+    and dispatch.is_ask == earlier.is_ask
+    and (earlier.errand is none or dispatch.errand == earlier.errand)
 }
 
 fn is_fair_ride(before: State, after: State, was: Dispatch?, dispatch: Dispatch) -> Bool {
@@ -66,6 +71,17 @@ fn is_fair_ride(before: State, after: State, was: Dispatch?, dispatch: Dispatch)
     or (after.now > before.now
       and dispatch.trail == earlier.trail + [dispatch.place()]
       and after.atlas.are_neighbors(earlier.place(), dispatch.place()))
+    or (after.now > before.now and has_ridden_in_and_gone_along(after, earlier, dispatch))
+}
+
+// A rider covers two leagues in one turn only by delivering an ask to a column that then moves.
+fn has_ridden_in_and_gone_along(after: State, earlier: Dispatch, dispatch: Dispatch) -> Bool {
+  errand = dispatch.errand else return false
+  earlier.errand is none
+    and dispatch.is_waiting()
+    and dispatch.trail == earlier.trail + [errand.place, dispatch.place()]
+    and after.atlas.are_neighbors(earlier.place(), errand.place)
+    and after.atlas.are_neighbors(errand.place, dispatch.place())
 }
 
 fn is_fair_start(after: State, dispatch: Dispatch) -> Bool {
@@ -76,7 +92,11 @@ fn is_fair_start(after: State, dispatch: Dispatch) -> Bool {
 }
 
 // Riders move before columns do, so it's a column's place before the turn that counts.
-fn is_fair_hand_over(before: State, after: State, dispatch: Dispatch) -> Bool {
+fn is_fair_hand_over(before: State, after: State, was: Dispatch?, dispatch: Dispatch) -> Bool {
+  if dispatch.errand is some(errand) {
+    return was?.errand is not none or is_fair_visit(before, after, dispatch, errand)
+  }
+
   holder = match dispatch.fate {
     :on_the_road => return true
     :delivered => dispatch.letter.to
@@ -87,6 +107,13 @@ fn is_fair_hand_over(before: State, after: State, dispatch: Dispatch) -> Bool {
   dispatch.as_of == after.now and before.column(holder).place == dispatch.place()
 }
 
+// An ask has just been delivered. Its rider may since have gone a league with the column.
+fn is_fair_visit(before: State, after: State, dispatch: Dispatch, errand: Errand) -> Bool {
+  errand.since == after.now
+    and before.column(dispatch.letter.to).place == errand.place
+    and dispatch.trail.last_items(2).has(errand.place)
+}
+
 fn is_fair_capture(before: State, was: Dispatch?, dispatch: Dispatch) -> Bool {
   :captured(captor) = dispatch.fate else return true
   patrol = before.column(captor)
@@ -94,6 +121,24 @@ fn is_fair_capture(before: State, was: Dispatch?, dispatch: Dispatch) -> Bool {
     and patrol.company != dispatch.letter.heading.company
     and was is some(earlier)
     and earlier.trail.size < dispatch.trail.size
+}
+
+// Either the rider or the column could be the one that has strayed.
+pub fn are_waits_fair(before: State, after: State) -> Bool {
+  after.dispatches.all_changes(before.dispatches, (_, _, now) => {
+    now is not some(dispatch) or is_fair_wait(after, dispatch)
+  })
+    and after.columns.all_changes(before.columns, (player, was, now) => {
+      was?.place == now?.place
+        or after.dispatches
+          .all_by(it => it.waiting)
+          .under(player)
+          .all(row => row.read(dispatch => is_fair_wait(after, dispatch)))
+    })
+}
+
+fn is_fair_wait(state: State, dispatch: Dispatch) -> Bool {
+  not dispatch.is_waiting() or is_at(state, dispatch.letter.to, dispatch.place())
 }
 
 // ## Columns
@@ -155,8 +200,24 @@ pub fn are_witnesses_fair(before: State, after: State) -> Bool {
 fn letters_read(before: State, after: State) -> Map<Entry, Int> {
   var counts = Map<Entry, Int>()
   _ = after.chronicle.all_changes(before.chronicle, (_, _, now) => {
-    if now is some(entry) and entry.event is :delivered(_) | :captured(_, _) | :returned(_) {
-      counts.increment(entry)
+    if now is some(entry) and is_about_a_rider(entry.event) { counts.increment(entry) }
+    true
+  })
+
+  counts
+}
+
+fn is_about_a_rider(event: Event) -> Bool {
+  event is :delivered(_) | :captured(_, _) | :returned(_) | :rider_waits(_, _)
+}
+
+// The entries that this change owes, for what it did to each dispatch.
+fn letters_handed_over(before: State, after: State) -> Map<Entry, Int> {
+  var counts = Map<Entry, Int>()
+  _ = after.dispatches.all_changes(before.dispatches, (_, was, now) => {
+    dispatch = now else return true
+    for (witness, event) in events_owed(was, dispatch) {
+      counts.increment(Entry { at: after.now, witnesses: [witness], event })
     }
 
     true
@@ -165,31 +226,26 @@ fn letters_read(before: State, after: State) -> Map<Entry, Int> {
   counts
 }
 
-// The entries that this change owes, for the dispatches that it ended.
-fn letters_handed_over(before: State, after: State) -> Map<Entry, Int> {
-  var counts = Map<Entry, Int>()
-  _ = after.dispatches.all_changes(before.dispatches, (_, _, now) => {
-    if now is some(dispatch) and entry_owed(dispatch) is some(entry) { counts.increment(entry) }
-    true
-  })
-
-  counts
-}
-
-fn entry_owed(dispatch: Dispatch) -> Entry? {
-  (letter, at) = (dispatch.letter, dispatch.as_of)
-  match dispatch.fate {
-    :on_the_road => none
-    :delivered => Entry { at, witnesses: [letter.to], event: :delivered(letter) }
-    :captured(captor) => Entry { at, witnesses: [captor], event: :captured(letter, captor) }
-    :returned => Entry { at, witnesses: [letter.from], event: :returned(letter) }
+fn events_owed(was: Dispatch?, dispatch: Dispatch) -> List<(Name, Event)> {
+  letter = dispatch.letter
+  if was?.errand is not none { return [] }
+  match (dispatch.fate, dispatch.errand) {
+    (:on_the_road, _) => []
+    (:delivered, none) => [(letter.to, :delivered(letter))]
+    (:delivered, some(errand)) => [
+      (letter.to, :delivered(letter)),
+      (letter.to, :rider_waits(letter.from, errand.deadline())),
+    ]
+    (:captured(captor), _) => [(captor, :captured(letter, captor))]
+    (:returned, _) => [(letter.from, :returned(letter))]
   }
 }
 
 fn has_fair_witnesses(before: State, after: State, entry: Entry) -> Bool {
   match entry.event {
     :joined(_, _) | :dismissed(_) | :phase_changed(_) => true  // These are outside the story.
-    :delivered(_) | :captured(_, _) | :returned(_) => true     // These have a rule of their own.
+    // These have a rule of their own.
+    :delivered(_) | :captured(_, _) | :returned(_) | :rider_waits(_, _) => true
     :moved(move) => entry.witnesses == [move.player]
     :heard_at_inn(player, _, sighting) =>
       entry.witnesses == [player] and were_at(before, after, [player], sighting.place)

@@ -20,6 +20,7 @@ const hand_over_rule = "a dispatch changes hands only where its rider is"
 const capture_rule = "a dispatch is captured only by riding into a rival's patrol"
 const roster_rule = "columns join at home and leave only while the game musters"
 const march_rule = "a column moves only by marching, a league of road an hour"
+const wait_rule = "a rider who waits for an answer stays with the recipient"
 const reading_rule = "a dispatch is read as it ends, once, by its holder alone"
 const witness_rule = "an event is seen only by those who are there"
 
@@ -278,4 +279,58 @@ test "nobody sees what happens somewhere else, or another player's move" {
 
   expect game.rule_broken_by(state => state.record(["ann"], :said("rex", alby, "hello")))
     == witness_rule
+}
+
+// ## Asks
+
+const asked: DispatchId = ("ann", 1)
+
+// Ann, at Alby, has asked Bob, at Cove, and this many turns have passed. He has it after four.
+fn game_with_ask(turns: Int) -> Game {
+  var game = Game(["ann blue", "bob red"])
+  game.order("ann", ["ask bob well?"])
+  game.wait(turns)
+  game
+}
+
+test "a waiting rider can't wander off, or be left behind" {
+  var game = game_with_ask(4)
+  expect wait_rule == game.rule_broken_by(state => {
+    var dispatch = state.dispatch(asked)
+    state.now += 1
+    dispatch.follow(state.atlas, dispatch.trail[3], state.now)
+    state.dispatches.put(asked, dispatch)
+  })
+
+  game.order("bob", ["march Edge"])
+  game.wait(2)
+  expect wait_rule == game.rule_broken_by(state => {
+    var column = state.column("bob")
+    state.now += 1
+    column.march(state.atlas, state.now)
+    state.columns.put("bob", column)
+  })
+}
+
+test "a waiting rider can't go two leagues in a turn" {
+  expect ride_rule == game_with_ask(4).rule_broken_by(state => {
+    var dispatch = state.dispatch(asked)
+    state.now += 1
+    for i in [3, 4] { dispatch.follow(state.atlas, dispatch.trail[i], state.now) }
+    state.dispatches.put(asked, dispatch)
+  })
+}
+
+test "an ask can't be handed to someone who is somewhere else, or become a plain dispatch" {
+  game = game_with_ask(0)
+  expect hand_over_rule == game.rule_broken_by(state => {
+    var dispatch = state.dispatch(asked)
+    scene = Scene { place: dispatch.place(), present: ["bob"], patrols: [], news: News.new() }
+    dispatch.look_around(scene, state.now)
+    state.dispatches.put(asked, dispatch)
+  })
+
+  expect fate_rule == game.rule_broken_by(state => {
+    state.dispatches.put(asked, Dispatch(state.dispatch(asked).letter, state.column("ann").news))
+  })
 }

@@ -19,11 +19,16 @@ pub type Event =
   | delivered(Letter)
   | captured(letter: Letter, captor: Name)
   | returned(Letter)
+  | rider_waits(asker: Name, until: Turns)
 
 // A player's decision, with what they believed of each other column as they made it.
 pub data Move { player: Name, place: Place, deed: Deed, beliefs: List<Belief> }
 
-pub type Deed = ordered(Stance) | sent(to: Name, words: Words) | noted(Words)
+pub type Deed =
+  | ordered(Stance)
+  | sent(to: Name, words: Words)
+  | noted(Words)
+  | asked(to: Name, words: Words)
 
 // `truth` is where that column really was, which only the replay may show.
 pub data Belief { about: Name, sighting: Sighting, truth: Place }

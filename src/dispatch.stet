@@ -1,15 +1,22 @@
 // A message, its rider's journey and its fate. Other modules can't write a dispatch's fields.
 import server/store
 import ./atlas { Atlas, Place }
-import ./game_time { Turns }
+import ./game_time { Turns, turns_per_hour }
 import ./news { News, Sighting }
 import ./rider { Rider }
 import ./words { Name, Words }
+
+const answer_wait = 4 * turns_per_hour
 
 // The heading says where and when the letter was written.
 pub data Letter { from: Name, to: Name, heading: Sighting, words: Words }
 
 pub type Fate = on_the_road | delivered | captured(by: Name) | returned
+
+// What an ask's rider does once it has been delivered, which was at this place and time.
+pub data Errand { place: Place, since: Turns }
+
+pub fn Errand.deadline(self) -> Turns { @since + answer_wait }
 
 // All that a rider finds at one place.
 pub data Scene { place: Place, present: List<Name>, patrols: List<Patrol>, news: News }
@@ -22,16 +29,19 @@ pub type Dispatch {
   pub readonly trail: List<Place>,  // Each place that the rider has been, in order.
   pub readonly as_of: Turns,        // When the rider last moved, or when the dispatch met its fate.
   pub readonly fate: Fate = :on_the_road,
+  pub readonly is_ask: Bool = false,
+  pub readonly errand: Errand? = none,
 }
   // The trail starts where the letter was written, and each league of it has taken a turn or more.
   claim @trail.size >= 1 and @trail[0] == @letter.heading.place
   claim @letter.heading.at <= @as_of and @trail.size - 1 <= @as_of - @letter.heading.at
-  claim every method { @letter == old @letter }
+  claim every method { @letter == old @letter and @is_ask == old @is_ask }
+  claim (@errand is not none) == (@is_ask and @fate is :delivered)
 
 pub Dispatch is store.Row
 
-pub fn Dispatch.new(letter: Letter, senders_news: News) -> Dispatch {
-  claim result.letter == letter and result.fate is :on_the_road
+pub fn Dispatch.new(letter: Letter, senders_news: News, is_ask: Bool = false) -> Dispatch {
+  claim result.letter == letter and result.is_ask == is_ask and result.fate is :on_the_road
   claim result.trail == [letter.heading.place]
   claim identical(result.rider.news, senders_news)
 
@@ -40,6 +50,7 @@ pub fn Dispatch.new(letter: Letter, senders_news: News) -> Dispatch {
     rider: Rider(letter.from, letter.heading.company, letter.to, senders_news),
     trail: [letter.heading.place],
     as_of: letter.heading.at,
+    is_ask,
   }
 }
 
@@ -49,9 +60,13 @@ pub fn Dispatch.place(self) -> Place {
   @trail[@trail.size - 1]
 }
 
+pub fn Dispatch.is_waiting(self) -> Bool { @errand is not none }
+
+pub fn Dispatch.is_out(self) -> Bool { @fate is :on_the_road or @is_waiting() }
+
 // The rider takes in the news at this place, and hands the letter over if that can be done here.
 pub fn Dispatch.look_around(edit self, scene: Scene, now: Turns) {
-  require @fate is :on_the_road, scene.place == @place(), now >= @as_of
+  require @is_out(), scene.place == @place(), now >= @as_of
 
   claim @trail == old @trail
   claim @rider.news.comes_from(old @rider.news, scene.news)
@@ -65,9 +80,16 @@ pub fn Dispatch.look_around(edit self, scene: Scene, now: Turns) {
   claim @fate is :on_the_road or now - @letter.heading.at >= @trail.size - 1
 
   @rider.hear(scene.news)
+  if @errand is none { @try_to_deliver(scene, now) }
+}
+
+fn Dispatch.try_to_deliver(edit self, scene: Scene, now: Turns) {
+  require @fate is :on_the_road, now >= @as_of
+
   @rider.give_up_if_overdue(now)
   if scene.present.has(@letter.to) {
     @fate = :delivered
+    if @is_ask { @errand = Errand { place: scene.place, since: now } }
   } else if @rider.has_given_up() and scene.present.has(@letter.from) {
     @fate = :returned
   }
@@ -112,4 +134,13 @@ pub fn Dispatch.ride(edit self, atlas: Atlas, now: Turns) -> Bool {
   @trail.push(next)
   @as_of = now
   true
+}
+
+// A waiting rider goes a league with the recipient's column. That may be in the turn in which the
+// rider rode in, and then the league is counted against the next turn.
+pub fn Dispatch.follow(edit self, atlas: Atlas, next: Place, now: Turns) {
+  require @is_waiting(), atlas.are_neighbors(@place(), next)
+
+  @trail.push(next)
+  @as_of = max(now, @as_of + 1)
 }

@@ -8,6 +8,7 @@ const commands = """
   look                where you are, and your latest news of everyone else
   say WORDS           talk to everyone in your town
   send NAME WORDS     give a dispatch to a rider, who covers three leagues an hour
+  ask NAME WORDS      send a rider who waits four hours for an answer, and then comes back to you
   riders              the dispatches that you have sent
   march TOWN          go a league an hour, leaving word at each inn for friend and rival alike
   sneak TOWN          go without leaving word, so that riders may lose you

@@ -132,6 +132,7 @@ fn Model.obey(edit self, player: Name, order: Order) -> Text {
     :patrol => :ordered(:patrolling)
     :note(words) => :noted(words)
     :send(to, words) => if to == player { return "to_yourself" } else { :sent(to, words) }
+    :ask(to, words) => if to == player { return "to_yourself" } else { :asked(to, words) }
     :say(words) => {
       if not @atlas.is_town(place) { return "not_in_town" }
       @show(@those_at(place), :said(player, place, words))
@@ -146,7 +147,7 @@ fn Model.obey(edit self, player: Name, order: Order) -> Text {
       @parties[player].turns_marched = 0
       @share_news(place)
     }
-    :sent(to, words) => {
+    :sent(to, words) | :asked(to, words) => {
       heading = @see(player)
       letter = Letter { from: player, to, heading: heading.sighting, words }
       knows = @parties[player].knows

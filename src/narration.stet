@@ -31,6 +31,8 @@ fn event_text(atlas: Atlas, event: Event) -> Text {
       "{captor}'s patrol captures a dispatch to {letter.to} {letter_text(atlas, letter)}"
     :returned(letter) =>
       "A rider who couldn't find {letter.to} brings back {letter.from}'s dispatch: {letter.words}"
+    :rider_waits(asker, until) =>
+      "{asker}'s rider will wait for an answer until {game_time.show(until)}."
   }
 }
 
@@ -40,6 +42,7 @@ fn move_text(atlas: Atlas, move: Move) -> Text {
     :ordered(stance) =>
       "{move.player}, at {atlas.name_of(move.place)}, is now {stance_text(atlas, stance)}."
     :sent(to, words) => "{move.player} sends a rider to {to}: {words}"
+    :asked(to, words) => "{move.player} sends a rider to {to}, to wait for an answer: {words}"
     :noted(words) => "{move.player} notes: {words}"
   }
 }
@@ -81,6 +84,11 @@ pub fn activity_text(atlas: Atlas, activity: Activity) -> Text {
 pub fn fate_text(atlas: Atlas, dispatch: Dispatch) -> Text {
   place = atlas.name_of(dispatch.place())
   when = game_time.show(dispatch.as_of)
+  if dispatch.errand is some(errand) {
+    delivery = "delivered at {atlas.name_of(errand.place)} on {game_time.show(errand.since)}"
+    return "{delivery}; rider still out, at {place}"
+  }
+
   match dispatch.fate {
     :on_the_road => "still on the road, at {place}"
     :delivered => "delivered at {place} on {when}"

@@ -23,7 +23,7 @@ pub fn give(edit state: State, player: Name, order: Order) {
   // Nor does one move the clock, start or end the game, or change the map.
   claim state.continues(old state, turns: 0)
 
-  claim if order is :send(to, _) { succeeds == may_send(old state, player, to) }
+  claim if order is :send(to, _) | :ask(to, _) { succeeds == may_send(old state, player, to) }
 
   // An order to the column is accepted if it can be, and is then in force, with its hour starting
   // now.
@@ -54,7 +54,8 @@ pub fn give(edit state: State, player: Name, order: Order) {
     :halt => take_stance(edit state, player, :halted)
     :patrol => take_stance(edit state, player, :patrolling)
     :say(words) => say(edit state, player, words)
-    :send(to, words) => send(edit state, player, to, words)
+    :send(to, words) => send(edit state, player, to, words, is_ask: false)
+    :ask(to, words) => send(edit state, player, to, words, is_ask: true)
     :note(words) => note(edit state, player, words)
   }
 }
@@ -64,7 +65,7 @@ spec fn stance_asked_for(state: State, order: Order) -> Stance? {
     :march(town, is_secret) => Stance.marching(try state.atlas.town(town), is_secret)
     :halt => Stance.halted
     :patrol => Stance.patrolling
-    :say(_) | :send(_, _) | :note(_) => none
+    :say(_) | :send(_, _) | :ask(_, _) | :note(_) => none
   }
 }
 
@@ -100,12 +101,13 @@ spec fn may_send(state: State, from: Name, to: Name) -> Bool {
     and state.dispatches.count_under(from) < max_dispatches
 }
 
-fn send(edit state: State, from: Name, to: Name, words: Words) {
+fn send(edit state: State, from: Name, to: Name, words: Words, is_ask: Bool) {
   // The rider sets out from where the sender is now, with this letter and the sender's own news.
   claim if succeeds {
     (old state).columns.row(from) is some(sender)
       and state.dispatches.row(next_id(old state, from)) is some(sent)
       and sent.letter == Letter { from, to, heading: sender.sighting(state.now), words }
+      and sent.is_ask == is_ask
       and sent.trail == [sender.place]
       and identical(sent.rider.news, sender.news)
   }
@@ -124,8 +126,8 @@ fn send(edit state: State, from: Name, to: Name, words: Words) {
 
   column = state.column(from)
   letter = Letter { from, to, heading: column.sighting(state.now), words }
-  state.dispatches.insert(id, Dispatch(letter, column.news))
-  record_move(edit state, from, :sent(to, words))
+  state.dispatches.insert(id, Dispatch(letter, column.news, is_ask))
+  record_move(edit state, from, if is_ask { :asked(to, words) } else { :sent(to, words) })
 }
 
 fn next_id(state: State, sender: Name) -> DispatchId {

@@ -95,7 +95,7 @@ pub fn move_riders(edit state: State) {
 
   // No column moves meanwhile, so every rider finds the same scene at a place.
   var scenes = Map<Place, Scene>()
-  for id in state.dispatches.all_by(it => it.on_the_road).keys() {
+  for id in state.dispatches.all_by(it => it.still_out).keys() {
     // A hand-over changes what a column knows, but nothing that a rider can see.
     invariant looks_the_same(state, old state) and are_true_scenes(state, scenes)
 
@@ -113,11 +113,22 @@ pub fn move_riders(edit state: State) {
     }
 
     prove has_ridden(old state, state.now, before, dispatch)
-    hand_over(edit state, dispatch)
+    if before.errand is none { hand_over(edit state, dispatch) }
     if dispatch != before { state.dispatches.put(id, dispatch) }
     prove every scene: Scene { is_true_scene(state, scene) == is_true_scene(earlier, scene) } by {
       scene_stays_true(state, earlier, scene)
     }
+  }
+}
+
+// Once the columns have moved, each rider who is waiting for an answer has gone along.
+pub fn follow_columns(edit state: State) {
+  for id in state.dispatches.all_by(it => it.waiting).keys() {
+    var dispatch = state.dispatches.get(id) else panic("an index lists only rows that exist")
+    place = state.column(dispatch.letter.to).place
+    if place == dispatch.place() { continue }
+    dispatch.follow(state.atlas, place, state.now)
+    state.dispatches.put(id, dispatch)
   }
 }
 
@@ -190,6 +201,9 @@ fn hand_over(edit state: State, dispatch: Dispatch) {
     :delivered => {
       state.tell([letter.to], news.of(letter.from, letter.heading))
       state.record([letter.to], :delivered(letter))
+      if dispatch.errand is some(errand) {
+        state.record([letter.to], :rider_waits(letter.from, errand.deadline()))
+      }
     }
     :captured(captor) => {
       state.tell([captor], news.of(letter.from, letter.heading))

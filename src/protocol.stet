@@ -26,6 +26,7 @@ pub type Order =
   | say(Words)
   | note(Words)
   | send(to: Name, words: Words)
+  | ask(to: Name, words: Words)
 
 pub type Ruling = start | pause | step | dismiss(player: Name) | end
 
@@ -53,6 +54,7 @@ pub fn parse(line: [u8]) -> Request {
     ("patrol", []) => :order(:patrol)
     ("say", _) => :order(:say(parse_words(rest)))
     ("send", [to, ..]) => :order(:send(parse_name(to), parse_words(first_word(rest).1)))
+    ("ask", [to, ..]) => :order(:ask(parse_name(to), parse_words(first_word(rest).1)))
     ("note", _) => :order(:note(parse_words(rest)))
     ("replay", []) => :replay(none)
     ("replay", [player]) => :replay(parse_name(player))

@@ -11,7 +11,7 @@ test "every command that help lists can be typed as it's shown, in either case" 
 }
 
 test "a command with the wrong words is told apart from a line that isn't one" {
-  for line in ["march", "march Long Town", "send", "join ann", "help me"] {
+  for line in ["march", "march Long Town", "send", "ask", "join ann", "help me"] {
     expect parse(line) fails :usage
   }
 
@@ -42,6 +42,7 @@ test "a message is taken just as it was typed, whatever blanks are around it" (
   message = Words.of("first {words} last") else return
   cases: List<(Text, Order)> = [
     ("send bob", :send("bob", message)),
+    ("ask bob", :ask("bob", message)),
     ("say", :say(message)),
     ("note", :note(message)),
   ]
@@ -75,7 +76,7 @@ test "whatever bytes follow a command, it isn't called unknown, and no message i
         continue
       }
 
-      if request is :order(:say(words) | :note(words) | :send(_, words)) {
+      if request is :order(:say(words) | :note(words) | :send(_, words) | :ask(_, words)) {
         expect sent.trim().ends_with(words)
       }
     }

@@ -23,12 +23,15 @@ pub data Account { key: KeyHash, joined: EntryId }
 // A dispatch is known by its sender, and its number among theirs, which counts from 1.
 pub type DispatchId = (Name, Size)
 
-// The dispatches that are on the road, by when they were sent.
-pub data DispatchIndexes { on_the_road: store.Index<Turns> }
+pub data DispatchIndexes {
+  still_out: store.Index<Turns>,       // By when they were sent.
+  waiting: store.Index<(Name, Name)>,  // By the recipient, and then the asker.
+}
 
 pub DispatchIndexes is store.Indexes<DispatchId, Dispatch> {
   fn add_keys(edit self, _id: DispatchId, dispatch: Dispatch) {
-    if dispatch.fate is :on_the_road { @on_the_road.add(dispatch.letter.heading.at) }
+    if dispatch.is_out() { @still_out.add(dispatch.letter.heading.at) }
+    if dispatch.is_waiting() { @waiting.add((dispatch.letter.to, dispatch.letter.from)) }
   }
 }
 
@@ -100,6 +103,9 @@ pub State is saved_state.Stored {
     are_entries_in_order = audit.are_entries_in_order(before, after)
     order = tx.keeps_rule("an event goes at the end, with the present time", are_entries_in_order)
     proved require order
+
+    are_waits_fair = audit.are_waits_fair(before, after)
+    tx.guard_rule("a rider who waits for an answer stays with the recipient", are_waits_fair)
 
     are_fates_told = audit.are_fates_told(before, after)
     tx.guard_rule("a dispatch is read as it ends, once, by its holder alone", are_fates_told)

@@ -30,6 +30,7 @@ pub fn play(edit state: State) {
   state.now += 1
   post.move_riders(edit state)
   move_columns(edit state)
+  post.follow_columns(edit state)
 }
 
 fn move_columns(edit state: State) {

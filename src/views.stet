@@ -37,7 +37,7 @@ pub fn answer(state: State, seat: Seat, query: Query) -> List<Text> {
     :riders => match seat {
       :visitor => fail Refusal.not_player
       :player(name, _) => riders_of(state, name)
-      :referee => riders_on_the_road(state)
+      :referee => riders_still_out(state)
     }
   }
 }
@@ -116,10 +116,8 @@ fn riders_of(state: State, player: Name) -> List<Text> {
   })
 }
 
-fn riders_on_the_road(state: State) -> List<Text> {
-  state.dispatches
-    .all_by(it => it.on_the_road)
-    .map(row => row.read(it => fate_line(state.atlas, it)))
+fn riders_still_out(state: State) -> List<Text> {
+  state.dispatches.all_by(it => it.still_out).map(row => row.read(it => fate_line(state.atlas, it)))
 }
 
 fn no_word_line(letter: Letter) -> Text { "{narration.address_text(letter)}: no word" }

@@ -108,3 +108,92 @@ test "asks and dispatches share a quota" {
   game.order("ann", ["ask bob Last?"])
   for command in ["ask", "send"] { expect game.ask("ann", "{command} bob More?") == "quota" }
 }
+
+test "an unanswered rider leaves at the deadline, and brings back news" {
+  var game = parley()
+  game.play_until("13:40")
+  _ = game.events("rex")
+  game.play_until("17:20")
+  expect game.events("rex") == ["14:00  ann's rider leaves with no answer."]
+  expect game.ask("ann", "riders") == "{parley_sent}: no word"
+
+  game.play_until("20:00")
+  expect game.events("ann")
+    == ["17:40  ann's rider, sent on Day 1 06:00, is back from rex with no answer."]
+  expect game.ask("ann", "look").contains("sal (red) was at Eastgate on Day 1 14:00, halted.")
+  expect game.ask("ann", "riders") == "{parley_delivered}; rider back on Day 1 17:40"
+  expect game.ask("referee", "riders") == ""
+  for other in ["bob", "rex", "sal"] { expect game.events(other) == [] }
+}
+
+test "a waiting rider reports to nobody, even in the asker's own town" {
+  var game = new_game()
+  game.order("ann", ["ask bob Well?"])
+  _ = game.events("ann")
+  game.play_until("10:00")
+  expect game.events("ann") == [] and game.ask("ann", "riders").ends_with("no word")
+  game.play_until("10:20")
+  expect game.events("bob").last() == "10:20  ann's rider leaves with no answer."
+  expect game.events("ann")
+    == ["10:20  ann's rider, sent on Day 1 06:00, is back from bob with no answer."]
+}
+
+test "a waiting rider is told none of the recipient's news" {
+  var game = parley()
+  game.order("sal", ["sneak Saltby"])
+  game.play_until("10:00")
+  game.order("sal", ["send rex I'm at Saltby"])
+  game.play_until("17:40")
+  expect game.dispatch("ann", 1).is_back()
+  expect game.ask("rex", "look").contains("sal (red) was at Saltby")
+  expect game.ask("ann", "look").contains("sal (red) was at Eastgate on Day 1 06:00, halted.")
+}
+
+// Sal patrols Thornbury from 09:20, which is just after Ann's rider has passed.
+fn parley_with_patrol() -> Game {
+  var game = parley()
+  game.order("sal", ["march Thornbury"])
+  game.play_until("09:20")
+  game.order("sal", ["patrol"])
+  game
+}
+
+test "a patrol that captures an unanswered rider learns nothing, and nobody else is told" {
+  var game = parley_with_patrol()
+  news = game.view("sal", :look)[1..].join("\n")
+  game.play_until("14:00")
+  for player in ["rex", "sal"] { _ = game.events(player) }
+  game.play_until("20:00")
+  expect game.events("sal") == ["14:40  sal's patrol captures ann's rider, who carries nothing."]
+  expect game.view("sal", :look)[1..].join("\n") == news
+  for other in ["ann", "bob", "rex"] { expect game.events(other) == [] }
+  expect game.ask("ann", "riders") == "{parley_sent}: no word"
+}
+
+test "a homeward rider never delivers again, and even the recipient's patrol can capture it" {
+  for is_on_patrol in [false, true] {
+    var game = Game(["ann blue", "rex red"], """
+      road A B 6
+      road A C 6
+      road B C 1
+      road C D 1
+      company blue A
+      company red B
+      """)
+
+    // The rider leaves Rex at 12:00, hears at A that Ann has gone to D, and finds him again at C.
+    game.order("ann", ["ask rex Parley?", "march D"])
+    game.play_until("12:00")
+    game.order("rex", ["march C"])
+    game.play_until("13:00")
+    if is_on_patrol { game.order("rex", ["patrol"]) }
+    for player in ["ann", "rex"] { _ = game.events(player) }
+    game.play_until("20:00")
+    expect (game.post("ann"), game.post("rex"))
+      == if is_on_patrol {
+        ([], ["15:40  rex's patrol captures ann's rider, who carries nothing."])
+      } else {
+        (["16:00  ann's rider, sent on Day 1 06:00, is back from rex with no answer."], [])
+      }
+  }
+}

@@ -3,7 +3,7 @@
 import ./atlas { Place }
 import ./chronicle { Entry, Event }
 import ./column { Column }
-import ./dispatch { Dispatch, Errand }
+import ./dispatch { Dispatch, Errand, Letter }
 import ./game_time { turns_per_hour }
 import ./state { State }
 import ./words { Name }
@@ -62,7 +62,14 @@ fn is_fate_final(was: Dispatch?, now: Dispatch?) -> Bool {
   earlier.is_out()
     and dispatch.letter == earlier.letter
     and dispatch.is_ask == earlier.is_ask
-    and (earlier.errand is none or dispatch.errand == earlier.errand)
+    and (earlier.errand is not some(errand) or is_errand_kept(errand, dispatch.errand))
+}
+
+fn is_errand_kept(earlier: Errand, now: Errand?) -> Bool {
+  errand = now else return false
+  errand.place == earlier.place
+    and errand.since == earlier.since
+    and (errand.stage is not :waiting or earlier.stage is :waiting)
 }
 
 fn is_fair_ride(before: State, after: State, was: Dispatch?, dispatch: Dispatch) -> Bool {
@@ -93,15 +100,15 @@ fn is_fair_start(after: State, dispatch: Dispatch) -> Bool {
 
 // Riders move before columns do, so it's a column's place before the turn that counts.
 fn is_fair_hand_over(before: State, after: State, was: Dispatch?, dispatch: Dispatch) -> Bool {
-  if dispatch.errand is some(errand) {
-    return was?.errand is not none or is_fair_visit(before, after, dispatch, errand)
+  if dispatch.errand is some(errand) and was?.errand is none {
+    return is_fair_visit(before, after, dispatch, errand)
   }
 
-  holder = match dispatch.fate {
-    :on_the_road => return true
-    :delivered => dispatch.letter.to
-    :captured(captor) => captor
-    :returned => dispatch.letter.from
+  holder = match (dispatch.fate, dispatch.errand?.stage) {
+    (:on_the_road, _) | (_, some(:waiting | :homeward)) => return true
+    (:captured(captor), _) | (_, some(:captured(captor))) => captor
+    (:returned, _) | (_, some(:back)) => dispatch.letter.from
+    (:delivered, none) => dispatch.letter.to
   }
 
   dispatch.as_of == after.now and before.column(holder).place == dispatch.place()
@@ -109,13 +116,18 @@ fn is_fair_hand_over(before: State, after: State, was: Dispatch?, dispatch: Disp
 
 // An ask has just been delivered. Its rider may since have gone a league with the column.
 fn is_fair_visit(before: State, after: State, dispatch: Dispatch, errand: Errand) -> Bool {
-  errand.since == after.now
+  errand.stage is :waiting
+    and errand.since == after.now
     and before.column(dispatch.letter.to).place == errand.place
     and dispatch.trail.last_items(2).has(errand.place)
 }
 
 fn is_fair_capture(before: State, was: Dispatch?, dispatch: Dispatch) -> Bool {
-  :captured(captor) = dispatch.fate else return true
+  captor = match (dispatch.fate, dispatch.errand?.stage) {
+    (:captured(name), _) | (_, some(:captured(name))) => name
+    else => return true
+  }
+
   patrol = before.column(captor)
   patrol.stance is :patrolling
     and patrol.company != dispatch.letter.heading.company
@@ -208,7 +220,9 @@ fn letters_read(before: State, after: State) -> Map<Entry, Int> {
 }
 
 fn is_about_a_rider(event: Event) -> Bool {
-  event is :delivered(_) | :captured(_, _) | :returned(_) | :rider_waits(_, _)
+  event is :delivered(_) | :captured(_, _) | :returned(_)
+    or event is :rider_waits(_, _) | :rider_left_unanswered(_)
+    or event is :rider_back(_, _, _) | :rider_captured(_, _)
 }
 
 // The entries that this change owes, for what it did to each dispatch.
@@ -228,7 +242,10 @@ fn letters_handed_over(before: State, after: State) -> Map<Entry, Int> {
 
 fn events_owed(was: Dispatch?, dispatch: Dispatch) -> List<(Name, Event)> {
   letter = dispatch.letter
-  if was?.errand is not none { return [] }
+  if was?.errand is some(earlier) and dispatch.errand is some(errand) {
+    return errand_events_owed(letter, earlier, errand)
+  }
+
   match (dispatch.fate, dispatch.errand) {
     (:on_the_road, _) => []
     (:delivered, none) => [(letter.to, :delivered(letter))]
@@ -241,11 +258,28 @@ fn events_owed(was: Dispatch?, dispatch: Dispatch) -> List<(Name, Event)> {
   }
 }
 
+fn errand_events_owed(ask: Letter, earlier: Errand, errand: Errand) -> List<(Name, Event)> {
+  var events = List<(Name, Event)>()
+  if earlier.stage is :waiting and errand.stage is not :waiting {
+    events.push((ask.to, :rider_left_unanswered(ask.from)))
+  }
+
+  match errand.stage {
+    :waiting | :homeward => {}
+    :back => events.push((ask.from, :rider_back(ask.from, ask.to, ask.heading.at)))
+    :captured(captor) => events.push((captor, :rider_captured(ask.from, captor)))
+  }
+
+  events
+}
+
 fn has_fair_witnesses(before: State, after: State, entry: Entry) -> Bool {
   match entry.event {
     :joined(_, _) | :dismissed(_) | :phase_changed(_) => true  // These are outside the story.
     // These have a rule of their own.
-    :delivered(_) | :captured(_, _) | :returned(_) | :rider_waits(_, _) => true
+    :delivered(_) | :captured(_, _) | :returned(_) => true
+    :rider_waits(_, _) | :rider_left_unanswered(_) => true
+    :rider_back(_, _, _) | :rider_captured(_, _) => true
     :moved(move) => entry.witnesses == [move.player]
     :heard_at_inn(player, _, sighting) =>
       entry.witnesses == [player] and were_at(before, after, [player], sighting.place)

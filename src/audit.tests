@@ -334,3 +334,46 @@ test "an ask can't be handed to someone who is somewhere else, or become a plain
     state.dispatches.put(asked, Dispatch(state.dispatch(asked).letter, state.column("ann").news))
   })
 }
+
+test "a rider who is back can't be sent out again, or come back twice" {
+  (waiting, homeward) = (game_with_ask(4).dispatch("ann", 1), game_with_ask(17).dispatch("ann", 1))
+  game = game_with_ask(19)
+  expect game.dispatch("ann", 1).is_back()
+  for earlier in [waiting, homeward] {
+    expect game.rule_broken_by(state => state.dispatches.put(asked, earlier)) == fate_rule
+  }
+
+  expect game_with_ask(17).rule_broken_by(state => state.dispatches.put(asked, waiting))
+    == fate_rule
+  expect reading_rule
+    == game.rule_broken_by(state => state.record(["ann"], :rider_back("ann", "bob", 0)))
+}
+
+test "a homeward rider can't report from afar, or be captured by a patrol that isn't there" {
+  for is_captured in [false, true] {
+    expect hand_over_rule == game_with_ask(16).rule_broken_by(state => {
+      var dispatch = state.dispatch(asked)
+      scene = Scene {
+        place: dispatch.place(),
+        present: if is_captured { [] } else { ["ann"] },
+        patrols: [Patrol { leader: "bob", company: "red" }],
+        news: News.new(),
+      }
+
+      dispatch.arrive(scene, state.now)
+      state.dispatches.put(asked, dispatch)
+    })
+  }
+}
+
+test "nobody is told of an ask's rider unless that has just happened" {
+  events: List<Event> = [
+    :rider_waits("ann", 16),
+    :rider_left_unanswered("ann"),
+    :rider_back("ann", "bob", 0),
+    :rider_captured("ann", "bob"),
+  ]
+  for event in events {
+    expect game_with_ask(5).rule_broken_by(state => state.record(["bob"], event)) == reading_rule
+  }
+}

@@ -20,6 +20,9 @@ pub type Event =
   | captured(letter: Letter, captor: Name)
   | returned(Letter)
   | rider_waits(asker: Name, until: Turns)
+  | rider_left_unanswered(asker: Name)
+  | rider_back(asker: Name, recipient: Name, sent: Turns)
+  | rider_captured(asker: Name, captor: Name)
 
 // A player's decision, with what they believed of each other column as they made it.
 pub data Move { player: Name, place: Place, deed: Deed, beliefs: List<Belief> }

@@ -14,7 +14,9 @@ pub data Letter { from: Name, to: Name, heading: Sighting, words: Words }
 pub type Fate = on_the_road | delivered | captured(by: Name) | returned
 
 // What an ask's rider does once it has been delivered, which was at this place and time.
-pub data Errand { place: Place, since: Turns }
+pub data Errand { place: Place, since: Turns, stage: Stage = :waiting }
+
+pub type Stage = waiting | homeward | back | captured(by: Name)
 
 pub fn Errand.deadline(self) -> Turns { @since + answer_wait }
 
@@ -27,7 +29,7 @@ pub type Dispatch {
   pub readonly letter: Letter,
   pub readonly rider: Rider,
   pub readonly trail: List<Place>,  // Each place that the rider has been, in order.
-  pub readonly as_of: Turns,        // When the rider last moved, or when the dispatch met its fate.
+  pub readonly as_of: Turns,        // When the rider last moved, or when the journey ended.
   pub readonly fate: Fate = :on_the_road,
   pub readonly is_ask: Bool = false,
   pub readonly errand: Errand? = none,
@@ -60,11 +62,18 @@ pub fn Dispatch.place(self) -> Place {
   @trail[@trail.size - 1]
 }
 
-pub fn Dispatch.is_waiting(self) -> Bool { @errand is not none }
+pub fn Dispatch.is_waiting(self) -> Bool { @errand?.stage is some(:waiting) }
 
-pub fn Dispatch.is_out(self) -> Bool { @fate is :on_the_road or @is_waiting() }
+pub fn Dispatch.is_back(self) -> Bool { @errand?.stage is some(:back) }
 
-// The rider takes in the news at this place, and hands the letter over if that can be done here.
+// The rider is looking for the recipient or the sender.
+pub fn Dispatch.is_riding(self) -> Bool {
+  @fate is :on_the_road or @errand?.stage is some(:homeward)
+}
+
+pub fn Dispatch.is_out(self) -> Bool { @is_riding() or @is_waiting() }
+
+// The rider takes in the news at this place, and does whatever can be done here.
 pub fn Dispatch.look_around(edit self, scene: Scene, now: Turns) {
   require @is_out(), scene.place == @place(), now >= @as_of
 
@@ -80,7 +89,7 @@ pub fn Dispatch.look_around(edit self, scene: Scene, now: Turns) {
   claim @fate is :on_the_road or now - @letter.heading.at >= @trail.size - 1
 
   @rider.hear(scene.news)
-  if @errand is none { @try_to_deliver(scene, now) }
+  if @errand is none { @try_to_deliver(scene, now) } else { @see_to_errand(scene, now) }
 }
 
 fn Dispatch.try_to_deliver(edit self, scene: Scene, now: Turns) {
@@ -97,9 +106,24 @@ fn Dispatch.try_to_deliver(edit self, scene: Scene, now: Turns) {
   if @fate is not :on_the_road { @as_of = now }
 }
 
+fn Dispatch.see_to_errand(edit self, scene: Scene, now: Turns) {
+  require now >= @as_of
+
+  edit errand = @errand else panic("the ask has been delivered")
+  if errand.stage is :waiting and now >= errand.deadline() {
+    errand.stage = :homeward
+    @rider.turn_back()
+  }
+
+  if errand.stage is :homeward and scene.present.has(@letter.from) {
+    errand.stage = :back
+    @as_of = now
+  }
+}
+
 // The rider has just ridden in. A letter that can be handed over here gets past any patrol.
 pub fn Dispatch.arrive(edit self, scene: Scene, now: Turns) {
-  require @fate is :on_the_road, scene.place == @place(), now == @as_of
+  require @is_riding(), scene.place == @place(), now == @as_of
 
   claim @trail == old @trail and @as_of == now
   claim @rider.news.comes_from(old @rider.news, scene.news)
@@ -118,14 +142,19 @@ pub fn Dispatch.arrive(edit self, scene: Scene, now: Turns) {
 
   @look_around(scene, now)
   rival = scene.patrols.first_where(it => it.company != @letter.heading.company) else return
-  if @fate is :on_the_road { @fate = :captured(rival.leader) }
+  if not @is_riding() { return }
+  if edit @errand is some(errand) {
+    errand.stage = :captured(rival.leader)
+  } else {
+    @fate = :captured(rival.leader)
+  }
 }
 
 // Rides one league, unless the rider chooses to stay. Returns whether the rider moved.
 pub fn Dispatch.ride(edit self, atlas: Atlas, now: Turns) -> Bool {
-  require @fate is :on_the_road, now > @as_of
+  require @is_riding(), now > @as_of
 
-  claim @fate is :on_the_road and identical(@rider.news, old @rider.news)
+  claim @fate == old @fate and @errand == old @errand and identical(@rider.news, old @rider.news)
   claim @trail == if result { old @trail + [@place()] } else { old @trail }
   claim if result { atlas.are_neighbors(old @place(), @place()) }
   claim @as_of == if result { now } else { old @as_of }

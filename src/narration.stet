@@ -33,6 +33,11 @@ fn event_text(atlas: Atlas, event: Event) -> Text {
       "A rider who couldn't find {letter.to} brings back {letter.from}'s dispatch: {letter.words}"
     :rider_waits(asker, until) =>
       "{asker}'s rider will wait for an answer until {game_time.show(until)}."
+    :rider_left_unanswered(asker) => "{asker}'s rider leaves with no answer."
+    :rider_back(asker, recipient, sent) =>
+      "{asker}'s rider, sent on {game_time.show(sent)}, is back from {recipient} with no answer."
+    :rider_captured(asker, captor) =>
+      "{captor}'s patrol captures {asker}'s rider, who carries nothing."
   }
 }
 
@@ -86,7 +91,11 @@ pub fn fate_text(atlas: Atlas, dispatch: Dispatch) -> Text {
   when = game_time.show(dispatch.as_of)
   if dispatch.errand is some(errand) {
     delivery = "delivered at {atlas.name_of(errand.place)} on {game_time.show(errand.since)}"
-    return "{delivery}; rider still out, at {place}"
+    return match errand.stage {
+      :waiting | :homeward => "{delivery}; rider still out, at {place}"
+      :back => "{delivery}; rider back on {when}"
+      :captured(captor) => "{delivery}; rider captured by {captor} at {place} on {when}"
+    }
   }
 
   match dispatch.fate {

@@ -106,14 +106,18 @@ pub fn move_riders(edit state: State) {
     // The recipient may have come to the rider since the last turn.
     here = scene_at(state, edit scenes, dispatch.place())
     dispatch.look_around(here, state.now)
-    if dispatch.fate is :on_the_road and dispatch.ride(state.atlas, state.now) {
+    if dispatch.is_riding() and dispatch.ride(state.atlas, state.now) {
       there = scene_at(state, edit scenes, dispatch.place())
       proof scene_shows(old state, there)
       dispatch.arrive(there, state.now)
     }
 
     prove has_ridden(old state, state.now, before, dispatch)
-    if before.errand is none { hand_over(edit state, dispatch) }
+    match before.errand {
+      none => hand_over(edit state, dispatch)
+      some(_) => report_errand(edit state, dispatch, was_waiting: before.is_waiting())
+    }
+
     if dispatch != before { state.dispatches.put(id, dispatch) }
     prove every scene: Scene { is_true_scene(state, scene) == is_true_scene(earlier, scene) } by {
       scene_stays_true(state, earlier, scene)
@@ -213,5 +217,26 @@ fn hand_over(edit state: State, dispatch: Dispatch) {
       state.tell([letter.from], dispatch.rider.news)
       state.record([letter.from], :returned(letter))
     }
+  }
+}
+
+// Tells whoever sees an ask's rider leave, come back or be captured. Nobody reads the ask again.
+fn report_errand(edit state: State, dispatch: Dispatch, was_waiting: Bool) {
+  claim looks_the_same(state, old state) and state.continues(old state, turns: 0)
+  claim identical(state.dispatches, old state.dispatches)
+
+  (asker, recipient) = (dispatch.letter.from, dispatch.letter.to)
+  errand = dispatch.errand else panic("the ask has been delivered")
+  if was_waiting and errand.stage is not :waiting {
+    state.record([recipient], :rider_left_unanswered(asker))
+  }
+
+  match errand.stage {
+    :waiting | :homeward => {}
+    :back => {
+      state.tell([asker], dispatch.rider.news)
+      state.record([asker], :rider_back(asker, recipient, dispatch.letter.heading.at))
+    }
+    :captured(captor) => state.record([captor], :rider_captured(asker, captor))
   }
 }

@@ -17,7 +17,7 @@ pub type Rider {
   pub readonly news: News,
   sender: Name,
   company: Name,
-  quarry: Name,  // The recipient, or the sender once the rider has given up.
+  quarry: Name,  // The recipient, or the sender once the rider has turned back.
   leg: Leg = :to_sighting,
 }
 
@@ -38,10 +38,12 @@ pub fn Rider.hear(edit self, news: News) {
 
 // A rider who has lost the sender too has nowhere better to go, and waits for good.
 pub fn Rider.give_up_if_overdue(edit self, now: Turns) {
-  if @leg is :waiting(until) and now >= until and not @has_given_up() {
-    @quarry = @sender
-    @leg = :to_sighting
-  }
+  if @leg is :waiting(until) and now >= until and not @has_given_up() { @turn_back() }
+}
+
+pub fn Rider.turn_back(edit self) {
+  @quarry = @sender
+  @leg = :to_sighting
 }
 
 // Returns the next place to ride to, or none to stay.

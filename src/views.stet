@@ -100,7 +100,8 @@ spec fn is_about_own_dispatch(state: State, player: Name, line: Text) -> Bool {
     id.0 == player
       and state.dispatches.row(id) is some(dispatch)
       and (line == no_word_line(dispatch.letter)
-        or (dispatch.fate is :returned and line == fate_line(state.atlas, dispatch)))
+        or ((dispatch.fate is :returned or dispatch.errand?.stage is some(:back))
+          and line == fate_line(state.atlas, dispatch)))
   }
 }
 
@@ -108,7 +109,7 @@ fn riders_of(state: State, player: Name) -> List<Text> {
   claim every line in result { is_about_own_dispatch(state, player, line) }
 
   state.dispatches.all().under(player).values().map(dispatch => {
-    if dispatch.fate is :returned {
+    if dispatch.fate is :returned or dispatch.is_back() {
       fate_line(state.atlas, dispatch)
     } else {
       no_word_line(dispatch.letter)

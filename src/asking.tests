@@ -86,8 +86,9 @@ test "an ask on its way out is captured like any dispatch" {
   expect game.post("rex") == [] and game.ask("referee", "riders") == ""
 }
 
-test "an ask has a dispatch's refusals" {
-  expect Game.mustering(["ann blue", "bob blue"]).ask("ann", "ask bob hello") == "not_begun"
+test "asks and answers have a dispatch's refusals" {
+  command = each("ask", "answer")
+  expect Game.mustering(["ann blue", "bob blue"]).ask("ann", "{command} bob hello") == "not_begun"
   var game = new_game()
   for (rest, refusal) in [
     ("cy hello", "no_such_player"),
@@ -95,18 +96,29 @@ test "an ask has a dispatch's refusals" {
     ("b*b hello", "bad_name"),
     ("bob", "bad_words"),
   ] {
-    expect game.ask("ann", "ask {rest}") == refusal
+    expect game.ask("ann", "{command} {rest}") == refusal
   }
 
   game.order("referee", ["end"])
-  expect game.ask("ann", "ask bob hello") == "over"
+  expect game.ask("ann", "{command} bob hello") == "over"
 }
 
-test "asks and dispatches share a quota" {
+test "asks and dispatches share a quota, and an answer needs none" {
   var game = new_game()
+  for _ in 0..orders.max_dispatches { game.order("bob", ["send ann hello"]) }
   for _ in 1..orders.max_dispatches { game.order("ann", ["send bob hello"]) }
   game.order("ann", ["ask bob Last?"])
   for command in ["ask", "send"] { expect game.ask("ann", "{command} bob More?") == "quota" }
+
+  game.play_until("06:20")
+  _ = game.events("ann")
+  game.order("bob", ["answer ann Yes"])
+  game.play_until("07:00")
+  expect game.events("ann") == [
+    "07:00  ann's rider, sent on Day 1 06:00, is back with an answer from bob, who was at Westmark on Day 1 06:20, halted: Yes",
+  ]
+  bob = game.state.column("bob")
+  expect bob.orders_given == 0 and bob.remarks_made == 0
 }
 
 test "an unanswered rider leaves at the deadline, and brings back news" {
@@ -195,5 +207,170 @@ test "a homeward rider never delivers again, and even the recipient's patrol can
       } else {
         (["16:00  ann's rider, sent on Day 1 06:00, is back from rex with no answer."], [])
       }
+  }
+}
+
+// ## Answers
+
+const agreed = "from rex, who was at Eastgate on Day 1 10:40, halted: Agreed"
+
+// Rex answers at 10:40, and nobody has any unread event.
+fn Game.agree(edit self) {
+  @play_until("10:40")
+  for player in @state.players() { _ = @events(player) }
+  @order("rex", ["answer ann Agreed"])
+  expect @events("rex") == ["10:40  rex answers ann: Agreed"]
+}
+
+test "the rider brings an answer back to the asker alone" {
+  var game = parley()
+  game.play_until("09:40")
+  expect game.ask("rex", "answer ann Early") == "no_rider"
+  game.play_until("10:00")
+  for (player, asker) in [("sal", "ann"), ("sal", "bob"), ("rex", "bob"), ("ann", "rex")] {
+    expect game.ask(player, "answer {asker} Hello") == "no_rider"
+  }
+
+  game.agree()
+  game.play_until("14:20")
+  expect game.ask("ann", "riders") == "{parley_sent}: no word"
+  game.play_until("14:40")
+  expect game.events("ann")
+    == ["14:40  ann's rider, sent on Day 1 06:00, is back with an answer {agreed}"]
+  for other in ["bob", "rex", "sal"] { expect game.events(other) == [] }
+  expect game.ask("ann", "look").contains("sal (red) was at Eastgate on Day 1 11:00, halted.")
+  expect game.ask("ann", "riders") == "{parley_delivered}; rider back on Day 1 14:40"
+  expect game.ask("rex", "riders") == ""
+}
+
+test "an answer is taken until the clock shows the deadline" {
+  var game = parley()
+  game.play_until("13:40")
+  var late = copy game
+  late.play_until("14:00")
+  expect late.ask("rex", "answer ann Late") == "no_rider"
+
+  game.order("rex", ["answer ann Just"])
+  game.play_until("20:00")
+  expect game.events("rex").last() == "13:40  rex answers ann: Just"
+  expect game.events("ann") == [
+    "17:40  ann's rider, sent on Day 1 06:00, is back with an answer from rex, who was at Eastgate on Day 1 13:40, halted: Just",
+  ]
+}
+
+test "a rider rests after delivering, and sets out from where the marching column then is" {
+  for (answered, back, heading) in [
+    ("09:00", "10:20", "Ashford on Day 1 09:00, marching for Kingsbridge"),
+    ("09:20", "10:20", "Ashford on Day 1 09:20, marching for Kingsbridge"),
+    (
+      "10:00",
+      "11:20",
+      "milestone 1 from Ashford to Kingsbridge on Day 1 10:00, marching for Kingsbridge",
+    ),
+    ("12:00", "14:00", "Kingsbridge on Day 1 12:00, halted"),
+  ] {
+    var game = new_game()
+    game.order("bob", ["march Kingsbridge"])
+    game.play_until("08:20")
+    game.order("ann", ["ask bob Where to?"])
+    game.play_until(answered)
+    game.order("bob", ["answer ann East"])
+    game.play_until("20:00")
+    expect game.events("ann").last()
+      == "{back}  ann's rider, sent on Day 1 08:20, is back with an answer from bob, who was at {heading}: East"
+    expect game.events("bob").has("12:00  bob reaches Kingsbridge.")
+  }
+}
+
+test "a captor reads the answer and its heading, but not the question" {
+  var game = parley_with_patrol()
+  game.agree()
+  game.play_until("20:00")
+  expect game.events("sal") == ["11:40  sal's patrol captures an answer to ann {agreed}"]
+  for other in ["ann", "bob", "rex"] { expect game.events(other) == [] }
+  expect game.view("sal", :look)[2..] == [
+    "ann (blue) was at Westmark on Day 1 06:00, halted.",
+    "bob (blue) was at Westmark on Day 1 06:00, halted.",
+    "rex (red) was at Eastgate on Day 1 10:40, halted.",
+  ]
+  expect game.ask("ann", "riders") == "{parley_sent}: no word"
+
+  game.order("referee", ["end"])
+  expect game.ask("ann", "replay ann").lines().last_items(3).join("\n") == """
+    ann's dispatches: 1 delivered, 0 captured, 0 returned, 0 still on the road
+        {parley_delivered}; rider captured by sal at Thornbury on Day 1 11:40
+            by way of Westmark, Ashford, Kingsbridge, Thornbury, Eastgate, Thornbury
+    """
+}
+
+test "a homeward rider follows the asker's word at the inn, or else waits for good" {
+  for order in ["march", "sneak"] {
+    var game = parley()
+    game.order("ann", ["{order} Marlow"])
+    game.agree()
+    game.play_until("20:00")
+    if order == "march" {
+      expect game.events("ann")
+        == ["16:00  ann's rider, sent on Day 1 06:00, is back with an answer {agreed}"]
+      continue
+    }
+
+    line = "{parley_delivered}; rider still out, at Westmark"
+    expect game.events("ann") == [] and game.ask("referee", "riders") == line
+    game.order("referee", ["end"])
+    expect game.ask("ann", "replay").contains("\n    {line}\n")
+  }
+}
+
+test "each answer takes one rider, in turn" {
+  var game = new_game()
+  game.order("ann", ["ask bob One?"])
+  game.play_until("06:20")
+  game.order("ann", ["ask bob Two?"])
+  game.play_until("07:00")
+  expect game.view("ann", :riders).map(line => line.ends_with("no word")) == [true, true]
+  _ = game.events("ann")
+  game.order("bob", ["answer ann Yes", "answer ann No"])
+  expect game.ask("bob", "answer ann More") == "no_rider"
+  game.play_until("07:20")
+  from_bob = "is back with an answer from bob, who was at Westmark on Day 1 07:00, halted"
+  expect game.events("ann") == [
+    "07:20  ann's rider, sent on Day 1 06:00, {from_bob}: Yes",
+    "07:20  ann's rider, sent on Day 1 06:20, {from_bob}: No",
+  ]
+}
+
+test "an answer takes the rider who has waited longest, and then the first sent" {
+  var game = Game(["ann blue", "bob red"])
+  game.order("bob", ["march Down"])
+  game.play_until("09:00")
+
+  // The first rider goes round by Cove, while Bob's dispatch tells Ann where to send two more.
+  game.order("ann", ["ask bob One?"])
+  game.order("bob", ["send ann I'm at Down"])
+  game.play_until("10:00")
+  game.order("ann", ["ask bob Two?", "ask bob Three?"])
+  game.play_until("11:20")
+  game.order("bob", ["answer ann A", "answer ann B", "answer ann C"])
+  expect [1, 2, 3].map(number => game.dispatch("ann", number).errand?.answer?.words else "")
+    == ["C", "A", "B"]
+}
+
+test "asks and answers are moves in the replay, whose way includes the column's" {
+  var game = Game(["ann blue", "bob red"])
+  game.order("ann", ["ask bob Where to?"])
+  game.order("bob", ["march Edge"])
+  game.play_until("09:00")
+  game.order("bob", ["answer ann Here"])
+  game.play_until("12:00")
+  game.order("referee", ["end"])
+  replay = game.ask("ann", "replay")
+  for part in [
+    "06:00  ann sends a rider to bob, to wait for an answer: Where to?\n    believed bob was at Cove",
+    "09:00  bob answers ann: Here\n    believed ann was at Alby on Day 1 06:00, halted [still there]",
+    "; rider back on Day 1 11:20\n        by way of Alby, Bury, Cove, Edge, Cove, Bury, Alby\n",
+    "bob's dispatches: 0 delivered, 0 captured, 0 returned, 0 still on the road",
+  ] {
+    expect replay.contains(part)
   }
 }

@@ -70,6 +70,7 @@ fn is_errand_kept(earlier: Errand, now: Errand?) -> Bool {
   errand.place == earlier.place
     and errand.since == earlier.since
     and (errand.stage is not :waiting or earlier.stage is :waiting)
+    and (errand.answer == earlier.answer or (earlier.answer is none and errand.stage is :waiting))
 }
 
 fn is_fair_ride(before: State, after: State, was: Dispatch?, dispatch: Dispatch) -> Bool {
@@ -117,6 +118,7 @@ fn is_fair_hand_over(before: State, after: State, was: Dispatch?, dispatch: Disp
 // An ask has just been delivered. Its rider may since have gone a league with the column.
 fn is_fair_visit(before: State, after: State, dispatch: Dispatch, errand: Errand) -> Bool {
   errand.stage is :waiting
+    and errand.answer is none
     and errand.since == after.now
     and before.column(dispatch.letter.to).place == errand.place
     and dispatch.trail.last_items(2).has(errand.place)
@@ -143,8 +145,7 @@ pub fn are_waits_fair(before: State, after: State) -> Bool {
     and after.columns.all_changes(before.columns, (player, was, now) => {
       was?.place == now?.place
         or after.dispatches
-          .all_by(it => it.waiting)
-          .under(player)
+          .all_with_key(it => it.waiting, player)
           .all(row => row.read(dispatch => is_fair_wait(after, dispatch)))
     })
 }
@@ -222,7 +223,7 @@ fn letters_read(before: State, after: State) -> Map<Entry, Int> {
 fn is_about_a_rider(event: Event) -> Bool {
   event is :delivered(_) | :captured(_, _) | :returned(_)
     or event is :rider_waits(_, _) | :rider_left_unanswered(_)
-    or event is :rider_back(_, _, _) | :rider_captured(_, _)
+    or event is :rider_back(_, _, _, _) | :rider_captured(_, _, _)
 }
 
 // The entries that this change owes, for what it did to each dispatch.
@@ -260,14 +261,14 @@ fn events_owed(was: Dispatch?, dispatch: Dispatch) -> List<(Name, Event)> {
 
 fn errand_events_owed(ask: Letter, earlier: Errand, errand: Errand) -> List<(Name, Event)> {
   var events = List<(Name, Event)>()
-  if earlier.stage is :waiting and errand.stage is not :waiting {
+  if earlier.stage is :waiting and errand.stage is not :waiting and errand.answer is none {
     events.push((ask.to, :rider_left_unanswered(ask.from)))
   }
 
   match errand.stage {
     :waiting | :homeward => {}
-    :back => events.push((ask.from, :rider_back(ask.from, ask.to, ask.heading.at)))
-    :captured(captor) => events.push((captor, :rider_captured(ask.from, captor)))
+    :back => events.push((ask.from, :rider_back(ask.from, ask.to, ask.heading.at, errand.answer)))
+    :captured(captor) => events.push((captor, :rider_captured(ask.from, captor, errand.answer)))
   }
 
   events
@@ -279,7 +280,7 @@ fn has_fair_witnesses(before: State, after: State, entry: Entry) -> Bool {
     // These have a rule of their own.
     :delivered(_) | :captured(_, _) | :returned(_) => true
     :rider_waits(_, _) | :rider_left_unanswered(_) => true
-    :rider_back(_, _, _) | :rider_captured(_, _) => true
+    :rider_back(_, _, _, _) | :rider_captured(_, _, _) => true
     :moved(move) => entry.witnesses == [move.player]
     :heard_at_inn(player, _, sighting) =>
       entry.witnesses == [player] and were_at(before, after, [player], sighting.place)

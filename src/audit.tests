@@ -346,7 +346,7 @@ test "a rider who is back can't be sent out again, or come back twice" {
   expect game_with_ask(17).rule_broken_by(state => state.dispatches.put(asked, waiting))
     == fate_rule
   expect reading_rule
-    == game.rule_broken_by(state => state.record(["ann"], :rider_back("ann", "bob", 0)))
+    == game.rule_broken_by(state => state.record(["ann"], :rider_back("ann", "bob", 0, none)))
 }
 
 test "a homeward rider can't report from afar, or be captured by a patrol that isn't there" {
@@ -370,10 +370,49 @@ test "nobody is told of an ask's rider unless that has just happened" {
   events: List<Event> = [
     :rider_waits("ann", 16),
     :rider_left_unanswered("ann"),
-    :rider_back("ann", "bob", 0),
-    :rider_captured("ann", "bob"),
+    :rider_back("ann", "bob", 0, none),
+    :rider_captured("ann", "bob", none),
   ]
   for event in events {
     expect game_with_ask(5).rule_broken_by(state => state.record(["bob"], event)) == reading_rule
+  }
+}
+
+fn game_with_answer(words: Str) -> Game {
+  var game = game_with_ask(4)
+  game.order("bob", ["answer ann {words}"])
+  game
+}
+
+test "an answer can't be dropped or rewritten" {
+  for other in [game_with_ask(4), game_with_answer("no")] {
+    expect fate_rule == game_with_answer("yes")
+      .rule_broken_by(state => { state.dispatches.put(asked, other.dispatch("ann", 1)) })
+  }
+}
+
+test "an answer is read as it was written, by the asker alone" {
+  var game = game_with_answer("yes")
+  game.wait(4)
+  answer = game.dispatch("ann", 1).errand?.answer else panic("no answer")
+  cases: List<(List<Name>, Letter?, Bool)> = [
+    (["ann"], answer, true),
+    (["ann"], none, false),
+    (["ann"], Letter { ..answer, words: "no" }, false),
+    (["bob"], answer, false),
+    (["ann", "bob"], answer, false),
+  ]
+  for (witnesses, read, is_fair) in cases {
+    broken = game.rule_broken_by(state => {
+      var dispatch = state.dispatch(asked)
+      state.now += 1
+      _ = dispatch.ride(state.atlas, state.now)
+      scene = Scene { place: dispatch.place(), present: ["ann"], patrols: [], news: News.new() }
+      dispatch.arrive(scene, state.now)
+      state.dispatches.put(asked, dispatch)
+      state.record(witnesses, :rider_back("ann", "bob", 0, read))
+    })
+
+    expect broken == if is_fair { none } else { some(reading_rule) }
   }
 }

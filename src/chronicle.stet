@@ -21,8 +21,8 @@ pub type Event =
   | returned(Letter)
   | rider_waits(asker: Name, until: Turns)
   | rider_left_unanswered(asker: Name)
-  | rider_back(asker: Name, recipient: Name, sent: Turns)
-  | rider_captured(asker: Name, captor: Name)
+  | rider_back(asker: Name, recipient: Name, sent: Turns, answer: Letter?)
+  | rider_captured(asker: Name, captor: Name, answer: Letter?)
 
 // A player's decision, with what they believed of each other column as they made it.
 pub data Move { player: Name, place: Place, deed: Deed, beliefs: List<Belief> }
@@ -32,6 +32,7 @@ pub type Deed =
   | sent(to: Name, words: Words)
   | noted(Words)
   | asked(to: Name, words: Words)
+  | answered(to: Name, words: Words)
 
 // `truth` is where that column really was, which only the replay may show.
 pub data Belief { about: Name, sighting: Sighting, truth: Place }

@@ -14,11 +14,16 @@ pub data Letter { from: Name, to: Name, heading: Sighting, words: Words }
 pub type Fate = on_the_road | delivered | captured(by: Name) | returned
 
 // What an ask's rider does once it has been delivered, which was at this place and time.
-pub data Errand { place: Place, since: Turns, stage: Stage = :waiting }
+pub data Errand { place: Place, since: Turns, stage: Stage = :waiting, answer: Letter? = none }
 
 pub type Stage = waiting | homeward | back | captured(by: Name)
 
 pub fn Errand.deadline(self) -> Turns { @since + answer_wait }
+
+// The turn after delivery is always spent resting.
+fn Errand.is_time_to_leave(self, now: Turns) -> Bool {
+  now >= @deadline() or (@answer is not none and now > @since + 1)
+}
 
 // All that a rider finds at one place.
 pub data Scene { place: Place, present: List<Name>, patrols: List<Patrol>, news: News }
@@ -63,6 +68,8 @@ pub fn Dispatch.place(self) -> Place {
 }
 
 pub fn Dispatch.is_waiting(self) -> Bool { @errand?.stage is some(:waiting) }
+
+pub fn Dispatch.wants_answer(self) -> Bool { @is_waiting() and @errand?.answer is none }
 
 pub fn Dispatch.is_back(self) -> Bool { @errand?.stage is some(:back) }
 
@@ -110,7 +117,7 @@ fn Dispatch.see_to_errand(edit self, scene: Scene, now: Turns) {
   require now >= @as_of
 
   edit errand = @errand else panic("the ask has been delivered")
-  if errand.stage is :waiting and now >= errand.deadline() {
+  if errand.stage is :waiting and errand.is_time_to_leave(now) {
     errand.stage = :homeward
     @rider.turn_back()
   }
@@ -166,10 +173,17 @@ pub fn Dispatch.ride(edit self, atlas: Atlas, now: Turns) -> Bool {
 }
 
 // A waiting rider goes a league with the recipient's column. That may be in the turn in which the
-// rider rode in, and then the league is counted against the next turn.
+// rider rode in, and then the league is counted against the next turn, in which the rider rests.
 pub fn Dispatch.follow(edit self, atlas: Atlas, next: Place, now: Turns) {
   require @is_waiting(), atlas.are_neighbors(@place(), next)
 
   @trail.push(next)
   @as_of = max(now, @as_of + 1)
+}
+
+pub fn Dispatch.take_answer(edit self, answer: Letter) {
+  require @wants_answer()
+
+  edit errand = @errand else panic("a waiting rider has delivered an ask")
+  errand.answer = answer
 }

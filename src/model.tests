@@ -133,6 +133,7 @@ fn Model.obey(edit self, player: Name, order: Order) -> Text {
     :note(words) => :noted(words)
     :send(to, words) => if to == player { return "to_yourself" } else { :sent(to, words) }
     :ask(to, words) => if to == player { return "to_yourself" } else { :asked(to, words) }
+    :answer(_, _) => return "no_rider"
     :say(words) => {
       if not @atlas.is_town(place) { return "not_in_town" }
       @show(@those_at(place), :said(player, place, words))
@@ -153,7 +154,7 @@ fn Model.obey(edit self, player: Name, order: Order) -> Text {
       knows = @parties[player].knows
       @couriers.push(Courier { letter, heading, knows, trail: [place], seeks: to })
     }
-    :noted(_) => {}
+    :answered(_, _) | :noted(_) => {}
   }
 
   "OK"

@@ -34,9 +34,12 @@ fn event_text(atlas: Atlas, event: Event) -> Text {
     :rider_waits(asker, until) =>
       "{asker}'s rider will wait for an answer until {game_time.show(until)}."
     :rider_left_unanswered(asker) => "{asker}'s rider leaves with no answer."
-    :rider_back(asker, recipient, sent) =>
+    :rider_back(asker, _, sent, some(answer)) => "{asker}'s rider, sent on {game_time.show(sent)}, is back with an answer {letter_text(atlas, answer)}"
+    :rider_back(asker, recipient, sent, none) =>
       "{asker}'s rider, sent on {game_time.show(sent)}, is back from {recipient} with no answer."
-    :rider_captured(asker, captor) =>
+    :rider_captured(asker, captor, some(answer)) =>
+      "{captor}'s patrol captures an answer to {asker} {letter_text(atlas, answer)}"
+    :rider_captured(asker, captor, none) =>
       "{captor}'s patrol captures {asker}'s rider, who carries nothing."
   }
 }
@@ -48,6 +51,7 @@ fn move_text(atlas: Atlas, move: Move) -> Text {
       "{move.player}, at {atlas.name_of(move.place)}, is now {stance_text(atlas, stance)}."
     :sent(to, words) => "{move.player} sends a rider to {to}: {words}"
     :asked(to, words) => "{move.player} sends a rider to {to}, to wait for an answer: {words}"
+    :answered(to, words) => "{move.player} answers {to}: {words}"
     :noted(words) => "{move.player} notes: {words}"
   }
 }

@@ -56,6 +56,7 @@ pub fn give(edit state: State, player: Name, order: Order) {
     :say(words) => say(edit state, player, words)
     :send(to, words) => send(edit state, player, to, words, is_ask: false)
     :ask(to, words) => send(edit state, player, to, words, is_ask: true)
+    :answer(to, words) => answer(edit state, player, to, words)
     :note(words) => note(edit state, player, words)
   }
 }
@@ -65,7 +66,7 @@ spec fn stance_asked_for(state: State, order: Order) -> Stance? {
     :march(town, is_secret) => Stance.marching(try state.atlas.town(town), is_secret)
     :halt => Stance.halted
     :patrol => Stance.patrolling
-    :say(_) | :send(_, _) | :ask(_, _) | :note(_) => none
+    :say(_) | :send(_, _) | :ask(_, _) | :answer(_, _) | :note(_) => none
   }
 }
 
@@ -116,9 +117,7 @@ fn send(edit state: State, from: Name, to: Name, words: Words, is_ask: Bool) {
 
   claim succeeds == may_send(old state, from, to)
 
-  check_in_play(state)
-  if not state.columns.has(to) { fail Refusal.no_such_player }
-  if to == from { fail Refusal.to_yourself }
+  check_address(state, from, to)
 
   // A limit on the riders who are still out would tell the sender when one had arrived.
   id = next_id(state, from)
@@ -130,8 +129,29 @@ fn send(edit state: State, from: Name, to: Name, words: Words, is_ask: Bool) {
   record_move(edit state, from, if is_ask { :asked(to, words) } else { :sent(to, words) })
 }
 
+fn check_address(state: State, from: Name, to: Name) {
+  check_in_play(state)
+  if not state.columns.has(to) { fail Refusal.no_such_player }
+  if to == from { fail Refusal.to_yourself }
+}
+
 fn next_id(state: State, sender: Name) -> DispatchId {
   (sender, state.dispatches.count_under(sender) + 1)
+}
+
+// Each answer takes a rider whom the asker's quota has paid for, so it needs no quota of its own.
+fn answer(edit state: State, from: Name, to: Name, words: Words) {
+  check_address(state, from, to)
+  id = longest_waiting(state, from, to) else fail Refusal.no_rider
+  var dispatch = state.dispatches.get(id) else panic("an index lists only rows that exist")
+  dispatch.take_answer(Letter { from, to, heading: state.column(from).sighting(state.now), words })
+  state.dispatches.put(id, dispatch)
+  record_move(edit state, from, :answered(to, words))
+}
+
+// Of the asker's unanswered riders, the first to have got here, and then the first sent.
+fn longest_waiting(state: State, recipient: Name, asker: Name) -> DispatchId? {
+  state.dispatches.all_by(it => it.unanswered).under((recipient, asker)).limit(1).keys().first()
 }
 
 // A company can make its plans while the game is mustering.

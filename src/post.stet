@@ -227,7 +227,7 @@ fn report_errand(edit state: State, dispatch: Dispatch, was_waiting: Bool) {
 
   (asker, recipient) = (dispatch.letter.from, dispatch.letter.to)
   errand = dispatch.errand else panic("the ask has been delivered")
-  if was_waiting and errand.stage is not :waiting {
+  if was_waiting and errand.stage is not :waiting and errand.answer is none {
     state.record([recipient], :rider_left_unanswered(asker))
   }
 
@@ -235,8 +235,14 @@ fn report_errand(edit state: State, dispatch: Dispatch, was_waiting: Bool) {
     :waiting | :homeward => {}
     :back => {
       state.tell([asker], dispatch.rider.news)
-      state.record([asker], :rider_back(asker, recipient, dispatch.letter.heading.at))
+      state.record(
+        [asker],
+        :rider_back(asker, recipient, dispatch.letter.heading.at, errand.answer),
+      )
     }
-    :captured(captor) => state.record([captor], :rider_captured(asker, captor))
+    :captured(captor) => {
+      if errand.answer is some(answer) { state.tell([captor], news.of(recipient, answer.heading)) }
+      state.record([captor], :rider_captured(asker, captor, errand.answer))
+    }
   }
 }

@@ -27,6 +27,7 @@ pub type Order =
   | note(Words)
   | send(to: Name, words: Words)
   | ask(to: Name, words: Words)
+  | answer(to: Name, words: Words)
 
 pub type Ruling = start | pause | step | dismiss(player: Name) | end
 
@@ -55,6 +56,7 @@ pub fn parse(line: [u8]) -> Request {
     ("say", _) => :order(:say(parse_words(rest)))
     ("send", [to, ..]) => :order(:send(parse_name(to), parse_words(first_word(rest).1)))
     ("ask", [to, ..]) => :order(:ask(parse_name(to), parse_words(first_word(rest).1)))
+    ("answer", [to, ..]) => :order(:answer(parse_name(to), parse_words(first_word(rest).1)))
     ("note", _) => :order(:note(parse_words(rest)))
     ("replay", []) => :replay(none)
     ("replay", [player]) => :replay(parse_name(player))

@@ -11,7 +11,7 @@ test "every command that help lists can be typed as it's shown, in either case" 
 }
 
 test "a command with the wrong words is told apart from a line that isn't one" {
-  for line in ["march", "march Long Town", "send", "ask", "join ann", "help me"] {
+  for line in ["march", "march Long Town", "send", "ask", "answer", "join ann", "help me"] {
     expect parse(line) fails :usage
   }
 
@@ -43,6 +43,7 @@ test "a message is taken just as it was typed, whatever blanks are around it" (
   cases: List<(Text, Order)> = [
     ("send bob", :send("bob", message)),
     ("ask bob", :ask("bob", message)),
+    ("answer bob", :answer("bob", message)),
     ("say", :say(message)),
     ("note", :note(message)),
   ]
@@ -76,7 +77,9 @@ test "whatever bytes follow a command, it isn't called unknown, and no message i
         continue
       }
 
-      if request is :order(:say(words) | :note(words) | :send(_, words) | :ask(_, words)) {
+      if request is :order(
+        :say(words) | :note(words) | :send(_, words) | :ask(_, words) | :answer(_, words)
+      ) {
         expect sent.trim().ends_with(words)
       }
     }

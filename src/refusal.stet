@@ -25,5 +25,6 @@ pub table Refusal | message: Str {
   not_in_town     | "you can only talk in a town, so send a rider"
   no_such_player  | "there's no such player, as `who` shows"
   to_yourself     | "you can't send a rider to yourself"
+  no_rider        | "no rider of theirs is waiting for your answer"
   not_over        | "the replay has to wait until the game is over"
 }

@@ -4,13 +4,13 @@ import random
 import ./atlas { Atlas, Place }
 import ./chronicle { Deed, Entry, Event, Move }
 import ./column { Stance }
-import ./dispatch { Fate, Letter }
-import ./drawn { pick, players, random_game, random_order }
+import ./dispatch { Fate, Letter, Stage }
+import ./drawn { players, random_game, random_move }
 import ./narration
 import ./news { Activity, Sighting }
 import ./playing { Game, name_of }
 import ./protocol { Order }
-import ./words { Name }
+import ./words { Name, Words }
 
 const hour = 3
 
@@ -38,6 +38,10 @@ data Courier {
   has_asked: Bool = false,  // Whether the rider has been to where the quarry was last seen.
   waits_until: Int? = none,
   fate: Fate = :on_the_road,
+  is_ask: Bool,
+  stage: Stage? = none,  // This and the rest are for an ask that has been delivered.
+  turns_waited: Int = 0,
+  answer: (Letter, Seen)? = none,
 }
 
 data Model {
@@ -133,7 +137,11 @@ fn Model.obey(edit self, player: Name, order: Order) -> Text {
     :note(words) => :noted(words)
     :send(to, words) => if to == player { return "to_yourself" } else { :sent(to, words) }
     :ask(to, words) => if to == player { return "to_yourself" } else { :asked(to, words) }
-    :answer(_, _) => return "no_rider"
+    :answer(to, words) => {
+      if to == player { return "to_yourself" }
+      if not @give_answer(player, to, words) { return "no_rider" }
+      :answered(to, words)
+    }
     :say(words) => {
       if not @atlas.is_town(place) { return "not_in_town" }
       @show(@those_at(place), :said(player, place, words))
@@ -152,12 +160,29 @@ fn Model.obey(edit self, player: Name, order: Order) -> Text {
       heading = @see(player)
       letter = Letter { from: player, to, heading: heading.sighting, words }
       knows = @parties[player].knows
-      @couriers.push(Courier { letter, heading, knows, trail: [place], seeks: to })
+      is_ask = order is :ask(_, _)
+      @couriers.push(Courier { letter, heading, knows, trail: [place], seeks: to, is_ask })
     }
     :answered(_, _) | :noted(_) => {}
   }
 
   "OK"
+}
+
+// An asker's couriers are listed in the order that they were sent.
+fn Model.give_answer(edit self, player: Name, asker: Name, words: Words) -> Bool {
+  var chosen: Int? = none
+  for i, it in @couriers {
+    if (it.letter.from, it.letter.to) != (asker, player) { continue }
+    if it.stage != Stage.waiting or it.answer is not none { continue }
+    if chosen is not some(best) or it.turns_waited > @couriers[best].turns_waited { chosen = i }
+  }
+
+  at = chosen else return false
+  heading = @see(player)
+  @couriers[at].answer =
+    (Letter { from: player, to: asker, heading: heading.sighting, words }, heading)
+  true
 }
 
 // ## A turn
@@ -166,10 +191,16 @@ fn Model.play_turn(edit self) {
   @now += 1
   @couriers = @couriers.sorted_by(it => (it.letter.heading.at, it.letter.from[..]))
   for i in 0..@couriers.size {
-    if @couriers[i].fate is not :on_the_road { continue }
     var courier = copy @couriers[i]
-    @ride(edit courier)
-    @hand_over(courier)
+    if courier.stage == Stage.waiting { @wait_for_answer(edit courier) }
+    if courier.stage == Stage.homeward {
+      @ride(edit courier)
+      @end_errand(courier)
+    } else if courier.fate is :on_the_road {
+      @ride(edit courier)
+      @hand_over(courier)
+    }
+
     @couriers[i] = courier
   }
 
@@ -183,9 +214,24 @@ fn Courier.seek(edit self, quarry: Name) {
   (@seeks, @has_asked, @waits_until) = (quarry, false, none)
 }
 
+fn Courier.is_seeking(self) -> Bool { @fate is :on_the_road or @stage == Stage.homeward }
+
+fn Model.wait_for_answer(edit self, edit courier: Courier) {
+  courier.turns_waited += 1
+  learn(edit courier.knows, @news_at(courier.place()))
+  if courier.turns_waited == 1 { return }
+  if courier.answer is none {
+    if courier.turns_waited < 4 * hour { return }
+    @show([courier.letter.to], :rider_left_unanswered(courier.letter.from))
+  }
+
+  courier.stage = :homeward
+  courier.seek(courier.letter.from)
+}
+
 fn Model.ride(edit self, edit courier: Courier) {
   @ask_around(edit courier)
-  if courier.fate is not :on_the_road { return }
+  if not courier.is_seeking() { return }
 
   (here, company) = (courier.place(), courier.letter.heading.company)
   patrolled = courier.knows.values()
@@ -205,6 +251,7 @@ fn Model.ride(edit self, edit courier: Courier) {
   for player in @those_at(courier.place()) {
     is_rival_patrol = @parties[player].stance is :patrolling and @parties[player].company != company
     if is_rival_patrol and courier.fate is :on_the_road { courier.fate = :captured(player) }
+    if is_rival_patrol and courier.stage == Stage.homeward { courier.stage = :captured(player) }
   }
 }
 
@@ -213,9 +260,15 @@ fn Model.ask_around(edit self, edit courier: Courier) {
   lead = copy courier.knows[courier.seeks]
   learn(edit courier.knows, @news_at(courier.place()))
   if courier.knows[courier.seeks] != lead { courier.seek(courier.seeks) }
+  if courier.stage == Stage.homeward {
+    if present.has(from) { courier.stage = :back }
+    return
+  }
+
   if courier.seeks == to and courier.waits_until == @now { courier.seek(from) }
   if courier.seeks == from and present.has(from) { courier.fate = :returned }
   if present.has(to) { courier.fate = :delivered }
+  if present.has(to) and courier.is_ask { courier.stage = :waiting }
 }
 
 fn Model.hand_over(edit self, courier: Courier) {
@@ -230,6 +283,21 @@ fn Model.hand_over(edit self, courier: Courier) {
 
   learn(edit @parties[holder].knows, news)
   @show([holder], event)
+  if courier.stage == Stage.waiting { @show([holder], :rider_waits(letter.from, @now + 4 * hour)) }
+}
+
+fn Model.end_errand(edit self, courier: Courier) {
+  (ask, answer) = (courier.letter, courier.answer.map(it => it.0))
+  var news: Knowledge = Map()
+  if courier.answer is some((_, heading)) { news[ask.to] = heading }
+  if courier.stage is some(:captured(captor)) {
+    learn(edit @parties[captor].knows, news)
+    @show([captor], :rider_captured(ask.from, captor, answer))
+  } else if courier.stage == Stage.back {
+    learn(edit @parties[ask.from].knows, news)
+    learn(edit @parties[ask.from].knows, courier.knows)
+    @show([ask.from], :rider_back(ask.from, ask.to, ask.heading.at, answer))
+  }
 }
 
 fn Model.march(edit self, player: Name) {
@@ -256,6 +324,10 @@ fn Model.march(edit self, player: Name) {
 
   @parties[player].gone_ahead.clear()
   @parties[player].place = place
+  for edit courier in @couriers {
+    if courier.stage == Stage.waiting and courier.letter.to == player { courier.trail.push(place) }
+  }
+
   if place == goal { @parties[player].stance = :halted }
   if @atlas.is_town(place) or not are_together {
     @show(found + [player], :arrived(player, place, found))
@@ -297,7 +369,10 @@ fn expect_same(edit game: Game, edit model: Model) {
 
     sent = game.state.dispatches.all().under(player).values()
     couriers = model.couriers.filter(it => it.letter.from == player)
-    expect sent.map(it => (it.trail, it.fate)) == couriers.map(it => (it.trail, it.fate))
+    expect sent.map(it => (it.trail, it.fate, it.errand?.stage))
+      == couriers.map(it => (it.trail, it.fate, it.stage))
+    expect game.view(player, :riders).map(line => not line.ends_with("no word"))
+      == couriers.map(it => it.fate is :returned or it.stage == Stage.back)
   }
 }
 
@@ -306,8 +381,8 @@ test "every screen and every rider's trail agree with a plain model" (seed: u32)
 
   // In a quiet game, marches end and riders give up.
   rest = 2 + rng.below(6)
-  for step in 0..40 {
-    (player, line) = (pick(edit rng, players), random_order(edit rng, "#{step}"))
+  for step in 0..60 {
+    (player, line) = random_move(edit rng, game, players, "#{step}")
     :order(order) = protocol.parse(line) else panic("not an order")
     expect game.ask(player, line) == model.obey(name_of(player), order)
     expect_same(edit game, edit model)

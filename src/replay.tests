@@ -1,5 +1,5 @@
 import random
-import ./drawn { pick, players, random_game, random_order }
+import ./drawn { players, random_game, random_move }
 import ./playing { Game }
 
 fn finished_game() -> Game {
@@ -96,11 +96,12 @@ test "the replay has each event that was shown, and under each move what `look` 
 
   // This is long enough for the whole replay to have several pages.
   for step in 0..100 {
-    (player, tag) = (pick(edit rng, players), "#{step}")
-    order = if rng.below(10) == 0 { "note {tag}" } else { random_order(edit rng, tag) }
+    tag = "#{step}"
+    (player, drawn) = random_move(edit rng, game, players, tag)
+    order = if rng.below(10) == 0 { "note {tag}" } else { drawn }
     beliefs = beliefs_now(game, player)
     is_move = game.ask(player, order) == "OK" and not order.starts_with("say")
-    if is_move and order.starts_with("send") { senders[tag] = player }
+    if is_move and order.cut(' ').0 is "send" | "ask" { senders[tag] = player }
     for who in viewers {
       edit lines = expected.get_or_insert(who, [])
       lines.append(game.events(who))

@@ -1,10 +1,10 @@
-// Rules 2 and 4, at any point in a game. A game that has had its meetings, deliveries and captures
-// splits in two, and one player, the spy, does different things in each. Until a sign of that
-// reaches a player or a rider, they have to see and do just the same in both.
+// Rules 2, 4 and 8, at any point in a game. A game that has had its meetings, deliveries and
+// captures splits in two, and one player, the spy, does different things in each. Until a sign of
+// that reaches a player or a rider, they have to see and do just the same in both.
 import random
 import ./atlas { Place }
-import ./dispatch { Dispatch, Fate }
-import ./drawn { pick, players, random_game, random_order }
+import ./dispatch { Dispatch, Fate, Stage }
+import ./drawn { pick, players, random_game, random_move }
 import ./news { Sighting }
 import ./playing { Game, name_of }
 import ./state { DispatchId }
@@ -17,7 +17,12 @@ data Split {
 }
 
 // How many screens were compared in each of the cases that this test is for.
-data Tally { with_the_spy: Int = 0, after_reading: Int = 0, with_other_fates: Int = 0 }
+data Tally {
+  with_the_spy: Int = 0,
+  after_reading: Int = 0,
+  with_other_fates: Int = 0,
+  with_other_answers: Int = 0,
+}
 
 // Nobody is shown a revision.
 fn visible(sighting: Sighting) -> Sighting { Sighting { ..sighting, revision: 0 } }
@@ -53,19 +58,28 @@ fn Split.both(self, id: DispatchId) -> List<Dispatch?> {
 
 fn Split.give_orders(edit self, edit rng: random.Rng, tag: Str) {
   earlier = @dispatch_ids()
-  player = pick(edit rng, players.filter(it => it != @spy))
-  order = random_order(edit rng, tag)
-  expect @games[0].ask(player, order) == @games[1].ask(player, order)
+  (player, order) = random_move(edit rng, @games[0], players.filter(it => it != @spy), tag)
+  replies = [@games[0].ask(player, order), @games[1].ask(player, order)]
+
+  // Someone who has had an ask in just one of the games can answer it in just that one.
+  expect replies[0] == replies[1] or (order.starts_with("answer") and @alerted.has(player))
 
   for i in 0..2 {
     if rng.below(3) != 0 { continue }
-    secret = random_order(edit rng, "{tag}-{i}")
+    (_, secret) = random_move(edit rng, @games[i], [@spy], "{tag}-{i}")
     is_done = @games[i].ask(@spy, secret) == "OK"
     if is_done and secret.starts_with("say") { @alert_players_at([place(@games[i], @spy)]) }
   }
 
   for id in @dispatch_ids().difference(earlier) {
     if @alerted.has(id.0) { @alerted_riders.add(id) }
+  }
+
+  for id in earlier {
+    answers = @both(id).filter_map(dispatch => dispatch?.errand?.answer)
+    if answers.any(it => it.words.starts_with(tag) and @alerted.has(it.from)) {
+      @alerted_riders.add(id)
+    }
   }
 
   @alert_players_at(@signs())
@@ -76,31 +90,44 @@ fn Split.play_turn(edit self) {
   for edit game in @games { game.wait(1) }
 
   // Riders move first, so they find the signs that were there before the turn.
-  signs = before.signs()
+  (signs, later_signs) = (before.signs(), @signs())
   for id in @dispatch_ids() {
     (was, now) = (before.both(id), @both(id))
     for i in 0..2 {
-      if was[i] is not some(earlier) or earlier.fate is not :on_the_road { continue }
+      if was[i] is not some(earlier) or not earlier.is_out() { continue }
       dispatch = now[i] else panic("a dispatch vanished")
-      if signs.has(earlier.place()) or signs.has(dispatch.place()) { @alerted_riders.add(id) }
+      if dispatch.trail[earlier.trail.size - 1..].any(it => signs.has(it)) {
+        @alerted_riders.add(id)
+      }
+
+      if dispatch.is_waiting() and later_signs.has(dispatch.place()) { @alerted_riders.add(id) }
     }
 
     for i in 0..2 {
-      if was[i]?.fate != Fate.on_the_road { continue }
+      if was[i] is none or progress(was[i]) == progress(now[i]) { continue }
       dispatch = now[i] else panic("a dispatch vanished")
       if @alerted_riders.has(id) and holder(dispatch) is some(reader) { @alerted.add(reader) }
     }
   }
 
   // A column sees both the place that it leaves and the one that it reaches.
-  all_signs = signs + @signs()
+  all_signs = signs + later_signs
   for player in players {
     places = [place(before.games[0], player), place(@games[0], player)]
     if places.any(it => all_signs.has(it)) { @alerted.add(player) }
   }
 }
 
+fn progress(dispatch: Dispatch?) -> (Fate?, Stage?) { (dispatch?.fate, dispatch?.errand?.stage) }
+
 fn holder(dispatch: Dispatch) -> Text? {
+  match dispatch.errand?.stage {
+    some(:back) => return dispatch.letter.from
+    some(:captured(captor)) => return captor
+    some(:homeward) => return none
+    some(:waiting) | none => {}
+  }
+
   match dispatch.fate {
     :on_the_road => none
     :delivered => dispatch.letter.to
@@ -118,7 +145,7 @@ fn screen(edit game: Game, player: Str) -> List<Text> {
 
 fn Split.compare(edit self, edit tally: Tally) {
   for id in @dispatch_ids().difference(@alerted_riders) {
-    journeys = @both(id).map(dispatch => dispatch.map(it => (it.trail, it.fate)))
+    journeys = @both(id).map(dispatch => dispatch.map(it => (it.trail, it.fate, it.errand?.stage)))
     expect journeys[0] == journeys[1]
   }
 
@@ -129,6 +156,8 @@ fn Split.compare(edit self, edit tally: Tally) {
 
     sent = @dispatch_ids().keys().filter(id => id.0 == player).map(id => @both(id))
     if sent.any(both => both[0]?.fate != both[1]?.fate) { tally.with_other_fates += 1 }
+    words = sent.map(both => both.map(it => it?.errand?.answer?.words))
+    if words.any(both => both[0] != both[1]) { tally.with_other_answers += 1 }
     if place(@games[0], player) == place(@games[0], @spy) { tally.with_the_spy += 1 }
     if screens[0].any(line => line.contains("a dispatch")) { tally.after_reading += 1 }
   }
@@ -159,4 +188,5 @@ test "those games do compare screens at meetings, at deliveries, and as a dispat
   var tally = Tally {}
   for seed in 0..8 { play_with_spies(u32(seed), edit tally) }
   expect tally.with_the_spy > 0 and tally.after_reading > 0 and tally.with_other_fates > 0
+  expect tally.with_other_answers > 0
 }

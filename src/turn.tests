@@ -1,7 +1,7 @@
 // These tests play random games, and judge them by what appears on the players' screens.
 import random
 import ./atlas { Place }
-import ./drawn { pick, players, random_order }
+import ./drawn { pick, players, random_move, random_order }
 import ./playing { Game, name_of }
 
 const roster: List<Text> = ["ann blue", "bob blue", "cy blue", "rex red", "sal red"]
@@ -10,7 +10,8 @@ fn place(game: Game, player: Str) -> Place { game.state.column(name_of(player)).
 
 fn company(game: Game, player: Str) -> Text { game.state.column(name_of(player)).company }
 
-data Sent { from: Text, to: Text, origin: Place, at: Int, times_read: Int = 0 }
+// The rider's `owner` is a dispatch's sender, or whoever asked for an answer.
+data Sent { owner: Text, to: Text, origin: Place, at: Int, times_read: Int = 0 }
 
 // Plays a turn, and checks each dispatch that someone reads in it.
 fn play_and_check(edit game: Game, edit post: Map<Text, Sent>) {
@@ -23,8 +24,8 @@ fn play_and_check(edit game: Game, edit post: Map<Text, Sent>) {
       expect game.state.now - sent.at >= leagues
 
       is_rival_patrol =
-        columns[i].stance is :patrolling and columns[i].company != company(game, sent.from)
-      expect reader == sent.to or reader == sent.from or is_rival_patrol
+        columns[i].stance is :patrolling and columns[i].company != company(game, sent.owner)
+      expect reader == sent.to or reader == sent.owner or is_rival_patrol
       sent.times_read += 1
     }
   }
@@ -33,11 +34,12 @@ fn play_and_check(edit game: Game, edit post: Map<Text, Sent>) {
 test "no message outruns a horse, reaches the wrong eyes, is read twice or is lost" (seed: u32) {
   var rng = random.new(seed), game = Game(roster.map(it => it[..])), post = Map<Text, Sent>()
   for step in 0..60 {
-    (player, tag) = (pick(edit rng, players), "#{step}")
-    order = random_order(edit rng, tag)
+    tag = "#{step}"
+    (player, order) = random_move(edit rng, game, players, tag)
     is_done = game.ask(player, order) == "OK"
-    if is_done and order.words().list() is ["send", to, _] {
-      post[tag] = Sent { from: player, to, origin: place(game, player), at: game.state.now }
+    if is_done and order.words().list() is [verb, to, _] {
+      owner = if verb == "answer" { to } else { player }
+      post[tag] = Sent { owner, to, origin: place(game, player), at: game.state.now }
     }
 
     for other in players {
@@ -52,11 +54,18 @@ test "no message outruns a horse, reaches the wrong eyes, is read twice or is lo
   // Once the columns are still, each rider finds someone or gives up.
   for _ in 0..80 { play_and_check(edit game, edit post) }
   dispatches = game.state.dispatches.all().values()
-  expect dispatches.size == post.size
+  expect dispatches.size + dispatches.count(it => it.errand?.answer is not none) == post.size
   for dispatch in dispatches {
     is_out = dispatch.fate is :on_the_road
     expect post[dispatch.letter.words].times_read == if is_out { 0 } else { 1 }
-    expect not is_out or dispatch.rider.has_given_up()
+    expect not dispatch.is_out() or (dispatch.rider.has_given_up() and not dispatch.is_waiting())
+    if dispatch.errand?.answer is some(answer) {
+      expect post[answer.words].times_read == if dispatch.is_out() { 0 } else { 1 }
+    }
+
+    if dispatch.is_back() {
+      expect dispatch.as_of - post[dispatch.letter.words].at >= dispatch.trail.size - 1
+    }
   }
 }
 
@@ -80,7 +89,7 @@ fn screen(edit game: Game, player: Str) -> List<Text> {
 
 // Sal does different things in two games that are otherwise the same. Any leak of the true state
 // into a rider's choice, a view or a refusal would show as a difference between them.
-fn compare_until_paths_cross(seed: u32) {
+fn compare_until_paths_cross(seed: u32, with_asks: Bool) {
   // Far is as far from Alby by Gate as by Holt, so a rider who knew of Sal's march would show it.
   map = """
     {playing.small_map}
@@ -101,7 +110,7 @@ fn compare_until_paths_cross(seed: u32) {
   }
 
   for step in 0..60 {
-    (player, order) = (pick(edit rng, players[..4]), random_order(edit rng, "#{step}"))
+    (player, order) = (pick(edit rng, players[..4]), random_order(edit rng, "#{step}", with_asks))
     expect games[0].ask(player, order) == games[1].ask(player, order)
 
     // Riders move first, so one of Sal's can reach a column at the place that it's about to leave.
@@ -127,9 +136,9 @@ fn compare_until_paths_cross(seed: u32) {
 test "what Sal does changes no other rider's way or player's screen until their paths cross" (
   seed: u32,
 ) {
-  compare_until_paths_cross(seed)
+  compare_until_paths_cross(seed, with_asks: true)
 }
 
 test "their paths cross if Sal's rider reaches a column in the turn that it moves on" {
-  compare_until_paths_cross(531095057)
+  compare_until_paths_cross(531095057, with_asks: false)  // That's how this seed's game was drawn.
 }

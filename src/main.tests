@@ -319,3 +319,86 @@ test "whatever fails, a confirmed dispatch is kept, and is delivered just once" 
     if reply == "OK" { expect was_sent == 1 }
   })
 }
+
+fn step(turns: Int) {
+  for _ in 0..turns { expect status("ref", "step") == "OK" }
+}
+
+// The power fails, and the referee signs in again.
+fn restart() {
+  power_loss()
+  start([])
+  scenarios.close("ref")
+  referee([])
+}
+
+test "a waiting rider and an answer both outlast a power failure" {
+  with_server(() => {
+    (ann, rex) = (join("ann"), join("rex", "red"))
+    _ = join("sal", "red")
+    referee(["start", "pause"])
+    expect status("ann", "ask rex Parley?") == "OK"
+    step(11)
+    expect status_line(send("rex", "answer ann Early"))
+      == status_line(send("sal", "answer rex Hello"))
+    step(2)
+    restart()
+    step(1)
+    expect send("rex-again", rex)
+      .contains("* Day 1 10:00  ann's rider will wait for an answer until Day 1 14:00.\n")
+    expect send("rex-again", "answer ann Agreed") == "* Day 1 10:40  rex answers ann: Agreed\nOK\n"
+    restart()
+
+    step(11)
+    expect status("ann-again", ann) == "OK"
+    expect send("ann-again", "riders").ends_with(": no word\nOK\n")
+    step(1)
+    expect receive("ann-again")
+      == "* Day 1 14:40  ann's rider, sent on Day 1 06:00, is back with an answer from rex, who was at Eastgate on Day 1 10:40, halted: Agreed\n"
+    expect send("ann-again", "look").contains("sal (red) was at Eastgate on Day 1 11:00, halted.")
+    expect send("ann-again", "riders")
+      == "  ann to rex, sent on Day 1 06:00: delivered at Eastgate on Day 1 10:00; rider back on Day 1 14:40\nOK\n"
+  })
+}
+
+test "when answers race each other and the deadline, just the one that got OK comes back" {
+  with_server(() => {
+    (_, bob) = (join("ann"), join("bob"))
+    for i in 0..2 { expect status("bob-{i}", bob) == "OK" }
+    referee(["start", "pause"])
+    expect status("ann", "ask bob Well?") == "OK"
+    step(12)
+    replies = simulate(only: [], () => tasks.map_index(3, i => {
+      if i == 2 { status("ref", "step") } else { status("bob-{i}", "answer ann number {i}") }
+    }))
+
+    expect replies[2] == "OK" and replies[..2].has("ERR no_rider")
+    ending = match replies[..2].find("OK") {
+      some(i) => "halted: number {i}"
+      none => "with no answer."
+    }
+
+    expect lines_with("is back", receive("ann")).map(line => line.ends_with(ending)) == [true]
+  })
+}
+
+test "whatever fails, a confirmed answer is kept, and its rider comes back just once" {
+  with_server(() => {
+    (ann, bob) = (join("ann"), join("bob"))
+    referee(["start", "pause"])
+    expect status("ann", "ask bob Well?") == "OK"
+    step(2)
+    reply = simulate(() => {
+      answered = status("bob", "answer ann Agreed")
+      _ = status("ref", "step")
+      answered
+    })
+
+    expect status("ref-again", "referee {referee_key}") == "OK"
+    for _ in 0..11 { expect status("ref-again", "step") == "OK" }
+    was_answered = lines_with("Agreed", send("bob-again", bob)).size
+    endings = lines_with("is back", send("ann-again", ann))
+    expect endings.size == 1 and endings.count(line => line.ends_with("Agreed")) == was_answered
+    if reply == "OK" { expect was_answered == 1 }
+  })
+}

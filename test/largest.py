@@ -12,18 +12,12 @@ from pathlib import Path
 sys.dont_write_bytecode = True
 sys.path.insert(0, str(Path(__file__).resolve().parent / "support"))
 import relay
+from relay import timed
 
 PLAYERS, DISPATCHES = 24, 500
 ORDERS, REMARKS, TURNS = (2000, 2000, 60) if "--quotas" in sys.argv else (10, 10, 5)
 NAMES = [f"p{i}".ljust(20, "x") for i in range(PLAYERS)]
 WORDS = "w" * 500
-
-
-def timed(what, work):
-    began = time.monotonic()
-    result = work()
-    print(f"{what}: {time.monotonic() - began:.2f} s", flush=True)
-    return result
 
 
 def fill(i, client):

@@ -2,9 +2,17 @@
 import os
 import socket
 import subprocess
+import time
 
 REFEREE_KEY = "0123456789abcdef"
 PORT = int(os.environ["PORT"])
+
+
+def timed(what, work):
+    began = time.monotonic()
+    result = work()
+    print(f"{what}: {time.monotonic() - began:.2f} s", flush=True)
+    return result
 
 
 def start(*options):

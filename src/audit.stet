@@ -277,6 +277,7 @@ fn errand_events_owed(ask: Letter, earlier: Errand, errand: Errand) -> List<(Nam
 fn has_fair_witnesses(before: State, after: State, entry: Entry) -> Bool {
   match entry.event {
     :joined(_, _) | :dismissed(_) | :phase_changed(_) => true  // These are outside the story.
+
     // These have a rule of their own.
     :delivered(_) | :captured(_, _) | :returned(_) => true
     :rider_waits(_, _) | :rider_left_unanswered(_) => true

@@ -34,7 +34,7 @@ pub type Dispatch {
   pub readonly letter: Letter,
   pub readonly rider: Rider,
   pub readonly trail: List<Place>,  // Each place that the rider has been, in order.
-  pub readonly as_of: Turns,        // When the rider last moved, or when the journey ended.
+  pub readonly as_of: Turns,        // The turn of the last league, or of the journey's end.
   pub readonly fate: Fate = :on_the_road,
   pub readonly is_ask: Bool = false,
   pub readonly errand: Errand? = none,
@@ -80,6 +80,34 @@ pub fn Dispatch.is_riding(self) -> Bool {
 
 pub fn Dispatch.is_out(self) -> Bool { @is_riding() or @is_waiting() }
 
+pub spec fn Dispatch.captor(self) -> Name? {
+  match (@fate, @errand?.stage) {
+    (:captured(name), _) | (_, some(:captured(name))) => name
+    else => none
+  }
+}
+
+// An ask is delivered once, and its rider then keeps any answer. The rider waits for four hours, or
+// if answered, until the turn after delivery is past.
+pub spec fn Dispatch.carries_on(self, earlier: Errand, now: Turns) -> Bool {
+  turns = now - earlier.since
+  @errand is some(errand)
+    and errand == Errand { ..earlier, stage: errand.stage }
+    and (errand.stage is :waiting)
+      == (earlier.stage is :waiting and turns < 12 and (earlier.answer is none or turns < 2))
+}
+
+// The rider has stopped if whoever is being sought is here, and has handed nothing to anyone else.
+spec fn Dispatch.has_met_those_at(self, earlier: Dispatch, scene: Scene, now: Turns) -> Bool {
+  match earlier.errand {
+    none => (@fate is :delivered) == scene.present.has(@letter.to)
+      and (@fate is not :returned or scene.present.has(@letter.from))
+      and (@errand is none or @errand == Errand { place: scene.place, since: now })
+    some(errand) => @carries_on(errand, now)
+      and @is_back() == (not @is_waiting() and scene.present.has(@letter.from))
+  }
+}
+
 // The rider takes in the news at this place, and does whatever can be done here.
 pub fn Dispatch.look_around(edit self, scene: Scene, now: Turns) {
   require @is_out(), scene.place == @place(), now >= @as_of
@@ -87,13 +115,12 @@ pub fn Dispatch.look_around(edit self, scene: Scene, now: Turns) {
   claim @trail == old @trail
   claim @rider.news.comes_from(old @rider.news, scene.news)
   claim @rider.news.covers(old @rider.news) and @rider.news.covers(scene.news)
-  claim (@fate is :delivered) == scene.present.has(@letter.to)
-  claim if @fate is :returned { scene.present.has(@letter.from) }
-  claim @fate is not :captured(_)
-  claim @as_of == if @fate is :on_the_road { old @as_of } else { now }
+  claim @has_met_those_at(old self, scene, now)
+  claim @captor() is none
+  claim @as_of == if @is_out() and @fate == old @fate { old @as_of } else { now }
 
-  // Nobody gets the letter sooner than a rider could have come this way.
-  claim @fate is :on_the_road or now - @letter.heading.at >= @trail.size - 1
+  // Nobody gets a letter, or their rider back, sooner than a rider could have come this way.
+  claim (@is_out() and @fate == old @fate) or now - @letter.heading.at >= @trail.size - 1
 
   @rider.hear(scene.news)
   if @errand is none { @try_to_deliver(scene, now) } else { @see_to_errand(scene, now) }
@@ -135,15 +162,14 @@ pub fn Dispatch.arrive(edit self, scene: Scene, now: Turns) {
   claim @trail == old @trail and @as_of == now
   claim @rider.news.comes_from(old @rider.news, scene.news)
   claim @rider.news.covers(old @rider.news) and @rider.news.covers(scene.news)
-  claim (@fate is :delivered) == scene.present.has(@letter.to)
-  claim if @fate is :returned { scene.present.has(@letter.from) }
-  claim @fate is :on_the_road or now - @letter.heading.at >= @trail.size - 1
+  claim @has_met_those_at(old self, scene, now)
+  claim now - @letter.heading.at >= @trail.size - 1
 
   // No rider slips past a rival's patrol, and nobody else captures one.
   spec company = (old @letter).heading.company
 
-  claim if @fate is :on_the_road { scene.patrols.all(it => it.company == company) }
-  claim if @fate is :captured(captor) {
+  claim if @is_riding() { scene.patrols.all(it => it.company == company) }
+  claim if @captor() is some(captor) {
     scene.patrols.any(it => it.leader == captor and it.company != company)
   }
 
@@ -177,12 +203,18 @@ pub fn Dispatch.ride(edit self, atlas: Atlas, now: Turns) -> Bool {
 pub fn Dispatch.follow(edit self, atlas: Atlas, next: Place, now: Turns) {
   require @is_waiting(), atlas.are_neighbors(@place(), next)
 
+  claim @trail == old @trail + [next] and @errand == old @errand
+  claim identical(@rider, old @rider)
+
   @trail.push(next)
   @as_of = max(now, @as_of + 1)
 }
 
 pub fn Dispatch.take_answer(edit self, answer: Letter) {
   require @wants_answer()
+
+  claim old @errand is some(errand) and @errand == Errand { ..errand, answer }
+  claim @trail == old @trail and identical(@rider, old @rider)
 
   edit errand = @errand else panic("a waiting rider has delivered an ask")
   errand.answer = answer

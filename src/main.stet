@@ -31,6 +31,9 @@ claim never uses dispatch.Dispatch.new except [orders.send]
 claim never uses dispatch.Dispatch.look_around except [post.move_riders]
 claim never uses rider.Rider.hear except [dispatch.Dispatch.look_around]
 
+// Only an order gives a rider an answer.
+claim never uses dispatch.Dispatch.take_answer except [orders.answer]
+
 // There's no other way to give an order or a ruling than the one that checks who is asking.
 claim never uses column.Column.obey except [orders.give]
 claim never uses orders.give except [talk.Session.respond]

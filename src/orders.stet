@@ -1,7 +1,8 @@
 // What a player can do. A refusal depends only on what that player knows, so it gives nothing away.
 import ./chronicle { Belief, Deed, Move }
 import ./column { Stance }
-import ./dispatch { Dispatch, Letter }
+import ./dispatch { Dispatch, Errand, Letter }
+import ./game_time { Turns }
 import ./protocol { Order }
 import ./refusal { Refusal }
 import ./state { DispatchId, State }
@@ -24,6 +25,8 @@ pub fn give(edit state: State, player: Name, order: Order) {
   claim state.continues(old state, turns: 0)
 
   claim if order is :send(to, _) | :ask(to, _) { succeeds == may_send(old state, player, to) }
+
+  claim if order is :answer(to, _) { succeeds == may_answer(old state, player, to) }
 
   // An order to the column is accepted if it can be, and is then in force, with its hour starting
   // now.
@@ -139,8 +142,51 @@ fn next_id(state: State, sender: Name) -> DispatchId {
   (sender, state.dispatches.count_under(sender) + 1)
 }
 
+spec fn awaits_answer(dispatch: Dispatch, from: Name, to: Name) -> Bool {
+  dispatch.letter.from == to
+    and dispatch.letter.to == from
+    and dispatch.errand is some(Errand { stage: :waiting, answer: none, .. })
+}
+
+spec fn is_answer_awaited(state: State, from: Name, to: Name) -> Bool {
+  any id: DispatchId {
+    state.dispatches.row(id) is some(dispatch) and awaits_answer(dispatch, from, to)
+  }
+}
+
+// Of the asker's unanswered riders, this one has waited longest, and then was the first sent.
+spec fn is_next_to_answer(state: State, id: DispatchId, from: Name, to: Name) -> Bool {
+  state.dispatches.row(id) is some(dispatch)
+    and awaits_answer(dispatch, from, to)
+    and dispatch.errand is some(errand)
+    and every other_id: DispatchId {
+      if state.dispatches.row(other_id) is some(other) and awaits_answer(other, from, to) {
+        other.errand is some(theirs) and (errand.since, id) <= (theirs.since, other_id)
+      }
+    }
+}
+
+pub spec fn may_answer(state: State, from: Name, to: Name) -> Bool {
+  state.phase is :running | :paused
+    and state.columns.row(to) is not none
+    and to != from
+    and is_answer_awaited(state, from, to)
+}
+
 // Each answer takes a rider whom the asker's quota has paid for, so it needs no quota of its own.
 fn answer(edit state: State, from: Name, to: Name, words: Words) {
+  // The rider whose turn it was now has these words, with a true heading.
+  claim if succeeds {
+    (old state).columns.row(from) is some(writer) and any id: DispatchId {
+      state.dispatches.differs_only_at(old state.dispatches, id)
+        and is_next_to_answer(old state, id, from, to)
+        and state.dispatches.row(id)?.errand?.answer
+          == Letter { from, to, heading: writer.sighting(state.now), words }
+    }
+  }
+
+  claim succeeds == may_answer(old state, from, to)
+
   check_address(state, from, to)
   id = longest_waiting(state, from, to) else fail Refusal.no_rider
   var dispatch = state.dispatches.get(id) else panic("an index lists only rows that exist")
@@ -149,9 +195,17 @@ fn answer(edit state: State, from: Name, to: Name, words: Words) {
   record_move(edit state, from, :answered(to, words))
 }
 
-// Of the asker's unanswered riders, the first to have got here, and then the first sent.
 fn longest_waiting(state: State, recipient: Name, asker: Name) -> DispatchId? {
-  state.dispatches.all_by(it => it.unanswered).under((recipient, asker)).limit(1).keys().first()
+  claim if result is some(id) { is_next_to_answer(state, id, recipient, asker) }
+  claim if result is none { not is_answer_awaited(state, recipient, asker) }
+
+  ids = state.dispatches.all_with_key(it => it.unanswered, (recipient, asker)).keys()
+  ids.min_by(id => (delivery_time(state, id), id))
+}
+
+fn delivery_time(state: State, id: DispatchId) -> Turns {
+  state.dispatches.read(id, dispatch => dispatch.errand?.since else panic("the ask was delivered"))
+    else panic("an index lists only rows that exist")
 }
 
 // A company can make its plans while the game is mustering.

@@ -1,6 +1,6 @@
 // The riders' part of a turn.
 import ./atlas { Place }
-import ./dispatch { Dispatch, Patrol, Scene }
+import ./dispatch { Dispatch, Errand, Patrol, Scene }
 import ./game_time { Turns }
 import ./news
 import ./state { DispatchId, State }
@@ -43,29 +43,39 @@ spec fn has_ridden(state: State, turn: Turns, was: Dispatch, now: Dispatch) -> B
   has_moved = now.trail == was.trail + [now.place()]
     and state.atlas.are_neighbors(was.place(), now.place())
     and now.as_of == turn
-  is_held_by = match now.fate {
-    :on_the_road => not is_stopped(state, now, has_moved)
-    :delivered => is_with(state, turn, now.letter.to, now)
-    :returned => is_with(state, turn, now.letter.from, now)
-    :captured(captor) => has_moved
+  is_held_by = match (now.fate, now.errand?.stage) {
+    (:on_the_road, _) | (_, some(:homeward)) => not is_stopped(state, now, has_moved)
+    (_, some(:waiting)) if was.is_waiting() => now.trail == was.trail
+    (:captured(captor), _) | (_, some(:captured(captor))) => has_moved
       and is_with(state, turn, captor, now)
       and state.columns.row(captor) is some(patrol)
       and patrol.stance is :patrolling
       and patrol.company != now.letter.heading.company
+    (:returned, _) | (_, some(:back)) => is_with(state, turn, now.letter.from, now)
+    (:delivered, _) => is_with(state, turn, now.letter.to, now)
   }
 
-  was.fate is :on_the_road
+  is_errand_kept = match was.errand {
+    none => now.errand is none or now.errand == Errand { place: now.place(), since: turn }
+    some(errand) => now.carries_on(errand, turn)
+  }
+
+  was.is_out()
     and now.letter == was.letter
+    and now.is_ask == was.is_ask
     and (now.trail == was.trail or has_moved)
     and is_held_by
+    and is_errand_kept
 }
 
-// A rider gets no further than the recipient, or a rival's patrol that the rider has ridden into.
+// A rider gets no further than the recipient, or on the way home the asker, or a rival's patrol
+// that the rider has ridden into.
 spec fn is_stopped(state: State, dispatch: Dispatch, has_moved: Bool) -> Bool {
+  sought = if dispatch.errand is none { dispatch.letter.to } else { dispatch.letter.from }
   any player: Name {
     state.columns.row(player) is some(column)
       and column.place == dispatch.place()
-      and (player == dispatch.letter.to
+      and (player == sought
         or (has_moved
           and column.stance is :patrolling
           and column.company != dispatch.letter.heading.company))
@@ -74,6 +84,19 @@ spec fn is_stopped(state: State, dispatch: Dispatch, has_moved: Bool) -> Bool {
 
 spec fn is_with(state: State, turn: Turns, holder: Name, dispatch: Dispatch) -> Bool {
   state.columns.row(holder)?.place == dispatch.place() and dispatch.as_of == turn
+}
+
+// Each dispatch has had at most one turn on the road, and then at most a league with a column.
+pub spec fn have_traveled(start: State, end: State) -> Bool {
+  every id: DispatchId {
+    match (start.dispatches.row(id), end.dispatches.row(id)) {
+      (some(was), some(now)) => any between: Dispatch {
+        (identical(was, between) or has_ridden(start, end.now, was, between))
+          and (identical(between, now) or has_followed(end, between, now))
+      }
+      (was, now) => was is none and now is none
+    }
+  }
 }
 
 pub fn move_riders(edit state: State) {
@@ -125,8 +148,29 @@ pub fn move_riders(edit state: State) {
   }
 }
 
+// Each dispatch is as it was, or its rider is waiting, and has gone a league with the recipient.
+pub spec fn have_followed(start: State, end: State) -> Bool {
+  every id: DispatchId {
+    match (start.dispatches.row(id), end.dispatches.row(id)) {
+      (some(was), some(now)) => identical(was, now) or has_followed(end, was, now)
+      (was, now) => was is none and now is none
+    }
+  }
+}
+
+spec fn has_followed(state: State, was: Dispatch, now: Dispatch) -> Bool {
+  was.is_waiting()
+    and (now.letter, now.is_ask, now.errand) == (was.letter, was.is_ask, was.errand)
+    and now.trail == was.trail + [now.place()]
+    and state.atlas.are_neighbors(was.place(), now.place())
+    and state.columns.row(now.letter.to)?.place == now.place()
+}
+
 // Once the columns have moved, each rider who is waiting for an answer has gone along.
 pub fn follow_columns(edit state: State) {
+  claim state.continues(old state, turns: 0) and identical(state.columns, old state.columns)
+  claim have_followed(old state, state)
+
   for id in state.dispatches.all_by(it => it.waiting).keys() {
     var dispatch = state.dispatches.get(id) else panic("an index lists only rows that exist")
     place = state.column(dispatch.letter.to).place

@@ -24,7 +24,8 @@ pub fn refusal_hides_column(
   refusal(state, player, order) == before
 }
 
-// A dispatch, even the player's own, is somewhere else or has met another fate.
+// A dispatch, even the player's own, is somewhere else or has met another fate. All that `answer`
+// may show is whether a rider is waiting for it, which the player has been told.
 pub fn refusal_hides_dispatch(
   edit state: State,
   player: Name,
@@ -34,10 +35,24 @@ pub fn refusal_hides_dispatch(
 ) -> Bool fails nothing {
   claim result
 
-  if not state.dispatches.has(id) { return true }
+  was = state.dispatches.get(id) else return true
+  if order is :answer(asker, _)
+      and is_waiting_for(was, player, asker) != is_waiting_for(dispatch, player, asker) {
+    return true
+  }
+
   before = refusal(state, player, order)
+  spec earlier = state
   state.dispatches.put(id, dispatch)
+  prove if order is :answer(asker, _) {
+    orders.may_answer(state, player, asker) == orders.may_answer(earlier, player, asker)
+  }
+
   refusal(state, player, order) == before
+}
+
+fn is_waiting_for(dispatch: Dispatch, player: Name, asker: Name) -> Bool {
+  dispatch.wants_answer() and dispatch.letter.to == player and dispatch.letter.from == asker
 }
 
 fn refusal(state: State, player: Name, order: Order) -> Refusal? {

@@ -24,18 +24,16 @@ pub data Account { key: KeyHash, joined: EntryId }
 pub type DispatchId = (Name, Size)
 
 pub data DispatchIndexes {
-  still_out: store.Index<Turns>,                 // By when they were sent.
-  waiting: store.Index<Name>,                    // By whose column the rider is with.
-  unanswered: store.Index<(Name, Name, Turns)>,  // By the recipient, the asker and the delivery.
+  still_out: store.Index<Turns>,          // By when they were sent.
+  waiting: store.Index<Name>,             // By whose column the rider is with.
+  unanswered: store.Index<(Name, Name)>,  // By the recipient and the asker.
 }
 
 pub DispatchIndexes is store.Indexes<DispatchId, Dispatch> {
   fn add_keys(edit self, _id: DispatchId, dispatch: Dispatch) {
     if dispatch.is_out() { @still_out.add(dispatch.letter.heading.at) }
     if dispatch.is_waiting() { @waiting.add(dispatch.letter.to) }
-    if dispatch.wants_answer() and dispatch.errand is some(errand) {
-      @unanswered.add((dispatch.letter.to, dispatch.letter.from, errand.since))
-    }
+    if dispatch.wants_answer() { @unanswered.add((dispatch.letter.to, dispatch.letter.from)) }
   }
 }
 

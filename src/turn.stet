@@ -25,7 +25,7 @@ spec fn has_marched(state: State, was: Column, now: Column) -> Bool {
 
 pub fn play(edit state: State) {
   claim state.continues(old state, turns: 1)
-  claim post.have_ridden(old state, state) and have_marched(old state, state)
+  claim post.have_traveled(old state, state) and have_marched(old state, state)
 
   state.now += 1
   post.move_riders(edit state)

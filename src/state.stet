@@ -260,11 +260,7 @@ pub fn State.leave_word(edit self, player: Name, sighting: Sighting) {
 pub fn State.enter_phase(edit self, phase: Phase) {
   // Everyone knows where each company starts.
   if @phase is :mustering {
-    for home in @atlas.homes.values() {
-      invariant @has_columns_as(old self)
-
-      @tell(@players(), @news_at(home))
-    }
+    for home in @atlas.homes.values() { @tell(@players(), @news_at(home)) }
   }
 
   @phase = phase

@@ -59,7 +59,7 @@ pub fn are_captures_fair(before: State, after: State) -> Bool {
 fn is_fate_final(was: Dispatch?, now: Dispatch?) -> Bool {
   earlier = was else return true
   dispatch = now else return false
-  earlier.is_out()
+  (earlier.fate is :on_the_road or earlier.errand?.stage is some(:waiting | :homeward))
     and dispatch.letter == earlier.letter
     and dispatch.is_ask == earlier.is_ask
     and (earlier.errand is not some(errand) or is_errand_kept(errand, dispatch.errand))

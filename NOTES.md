@@ -1,7 +1,7 @@
 # Notes
 
 ## Open questions about the spec
-None.
+- **Should a ride be measured to where the recipient really is?** The ticket "Say when a rider is due" measures it between the columns "as they stand". If the recipient has moved unseen, the due time would then tell the sender how far off that column is, even one that's sneaking, which breaks rule 4. So the relay measures to where the sender last knew the recipient to be. That's the ticket's answer whenever the recipient is still there, as in all seven of its cases. To use the true place, rule 4 would need an exception.
 
 ## Rules that must always hold
 1. A message never arrives sooner than its rider could have traveled the roads.
@@ -13,6 +13,7 @@ None.
 7. My ask's rider is never back in fewer turns than the leagues of the whole journey, including those traveled with the recipient's column.
 8. Until the game is over, the relay tells me what became of my ask only through my own rider, and an answer is read only by the asker or the captor.
 9. Every rider who delivered an ask is back, captured or still out, and none ends twice. An answer that got `OK` is never lost, even across a restart.
+10. A dispatch's times never change once I've sent it, even across a restart.
 
 ## Other rules
 **The game**
@@ -48,6 +49,12 @@ None.
 - Any rival of the asker can capture a homeward rider, even the recipient. The captor reads the answer, if any, but never the question. Nobody else is told.
 - The asker's `riders` says "no word" until the rider is back, and then gives the delivery. An answer isn't in its writer's `riders`. The referee's has the waiting and homeward riders, both as "still out".
 - The replay counts a delivered ask once, as delivered, and adds what became of the rider. Its "by way of" covers the whole journey.
+
+**When a rider is due**
+- A dispatch's ride is a turn for each league of the shortest road from the sender's column to where the sender last knew the recipient to be, and at least one turn. Patrols and marching orders make no difference, even those that the sender knows of.
+- A dispatch is due one ride after it's sent. An ask's rider should be back by one more ride and three hours forty minutes after that.
+- The sender's `riders` gives those times after "no word". Once the clock reaches an ask's second time, it says only that the rider is overdue since then. A `send` is never overdue, and becoming overdue is no event.
+- A dispatch that was sent before the relay gave times has only "no word", and is never overdue.
 
 **Patrols**
 - A patrol stays with its column, and guards the place where that stands.

@@ -29,6 +29,11 @@ fn Game.post(edit self, player: Str) -> List<Text> {
 }
 
 const parley_sent = "ann to rex, sent on Day 1 06:00"
+
+const parley_due =
+  "ann to rex, sent on Day 1 06:00: no word; due on Day 1 10:00, and back by Day 1 17:40"
+
+const parley_overdue = "ann to rex, sent on Day 1 06:00: no word; overdue since Day 1 17:40"
 const parley_delivered = "ann to rex, sent on Day 1 06:00: delivered at Eastgate on Day 1 10:00"
 
 test "only the recipient is told that the rider will wait" {
@@ -39,7 +44,7 @@ test "only the recipient is told that the rider will wait" {
     "10:00  ann's rider will wait for an answer until Day 1 14:00.",
   ]
   for other in ["ann", "bob", "sal"] { expect game.events(other) == [] }
-  expect game.ask("ann", "riders") == "{parley_sent}: no word"
+  expect game.ask("ann", "riders") == parley_due
   expect game.ask("referee", "riders") == "{parley_delivered}; rider still out, at Eastgate"
 }
 
@@ -127,7 +132,7 @@ test "an unanswered rider leaves at the deadline, and brings back news" {
   _ = game.events("rex")
   game.play_until("17:20")
   expect game.events("rex") == ["14:00  ann's rider leaves with no answer."]
-  expect game.ask("ann", "riders") == "{parley_sent}: no word"
+  expect game.ask("ann", "riders") == parley_due
 
   game.play_until("20:00")
   expect game.events("ann")
@@ -143,7 +148,8 @@ test "a waiting rider reports to nobody, even in the asker's own town" {
   game.order("ann", ["ask bob Well?"])
   _ = game.events("ann")
   game.play_until("10:00")
-  expect game.events("ann") == [] and game.ask("ann", "riders").ends_with("no word")
+  expect game.events("ann") == []
+  expect game.ask("ann", "riders").ends_with("no word; due on Day 1 06:20, and back by Day 1 10:20")
   game.play_until("10:20")
   expect game.events("bob").last() == "10:20  ann's rider leaves with no answer."
   expect game.events("ann")
@@ -179,7 +185,7 @@ test "a patrol that captures an unanswered rider learns nothing, and nobody else
   expect game.events("sal") == ["14:40  sal's patrol captures ann's rider, who carries nothing."]
   expect game.view("sal", :look)[1..].join("\n") == news
   for other in ["ann", "bob", "rex"] { expect game.events(other) == [] }
-  expect game.ask("ann", "riders") == "{parley_sent}: no word"
+  expect game.ask("ann", "riders") == parley_overdue
 }
 
 test "a homeward rider never delivers again, and even the recipient's patrol can capture it" {
@@ -233,7 +239,7 @@ test "the rider brings an answer back to the asker alone" {
 
   game.agree()
   game.play_until("14:20")
-  expect game.ask("ann", "riders") == "{parley_sent}: no word"
+  expect game.ask("ann", "riders") == parley_due
   game.play_until("14:40")
   expect game.events("ann")
     == ["14:40  ann's rider, sent on Day 1 06:00, is back with an answer {agreed}"]
@@ -293,7 +299,7 @@ test "a captor reads the answer and its heading, but not the question" {
     "bob (blue) was at Westmark on Day 1 06:00, halted.",
     "rex (red) was at Eastgate on Day 1 10:40, halted.",
   ]
-  expect game.ask("ann", "riders") == "{parley_sent}: no word"
+  expect game.ask("ann", "riders") == parley_overdue
 
   game.order("referee", ["end"])
   expect game.ask("ann", "replay ann").lines().last_items(3).join("\n") == """
@@ -328,7 +334,10 @@ test "each answer takes one rider, in turn" {
   game.play_until("06:20")
   game.order("ann", ["ask bob Two?"])
   game.play_until("07:00")
-  expect game.view("ann", :riders).map(line => line.ends_with("no word")) == [true, true]
+  expect game.view("ann", :riders) == [
+    "ann to bob, sent on Day 1 06:00: no word; due on Day 1 06:20, and back by Day 1 10:20",
+    "ann to bob, sent on Day 1 06:20: no word; due on Day 1 06:40, and back by Day 1 10:40",
+  ]
   _ = game.events("ann")
   game.order("bob", ["answer ann Yes", "answer ann No"])
   expect game.ask("bob", "answer ann More") == "no_rider"

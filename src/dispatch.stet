@@ -11,6 +11,21 @@ const answer_wait = 4 * turns_per_hour
 // The heading says where and when the letter was written.
 pub data Letter { from: Name, to: Name, heading: Sighting, words: Words }
 
+// When the sender expects a dispatch to arrive, and an ask's rider to be home.
+pub data Times { due: Turns, back_by: Turns? }
+
+// This goes by the sender's news. The recipient's true place would give away a column that has
+// moved unseen.
+pub fn reckon_times(atlas: Atlas, letter: Letter, senders_news: News, is_ask: Bool) -> Times {
+  recipient = senders_news.about(letter.to)
+    else panic("everyone has news of everyone once the game has begun")
+  ride = max(atlas.leagues_between(letter.heading.place, recipient.place), 1)
+  due = letter.heading.at + ride
+
+  // An unanswered rider rides the first league home in the last turn of the wait.
+  Times { due, back_by: if is_ask { some(due + answer_wait - 1 + ride) } else { none } }
+}
+
 pub type Fate = on_the_road | delivered | captured(by: Name) | returned
 
 // What an ask's rider does once it has been delivered, which was at this place and time.
@@ -38,6 +53,7 @@ pub type Dispatch {
   pub readonly fate: Fate = :on_the_road,
   pub readonly is_ask: Bool = false,
   pub readonly errand: Errand? = none,
+  pub readonly times: Times? = none,  // A dispatch that an earlier build saved has none.
 }
   // The trail starts where the letter was written, and each league of it has taken a turn or more.
   claim @trail.size >= 1 and @trail[0] == @letter.heading.place
@@ -47,7 +63,12 @@ pub type Dispatch {
 
 pub Dispatch is store.Row
 
-pub fn Dispatch.new(letter: Letter, senders_news: News, is_ask: Bool = false) -> Dispatch {
+pub fn Dispatch.new(
+  letter: Letter,
+  senders_news: News,
+  is_ask: Bool = false,
+  times: Times? = none,
+) -> Dispatch {
   claim result.letter == letter and result.is_ask == is_ask and result.fate is :on_the_road
   claim result.trail == [letter.heading.place]
   claim identical(result.rider.news, senders_news)
@@ -58,6 +79,7 @@ pub fn Dispatch.new(letter: Letter, senders_news: News, is_ask: Bool = false) ->
     trail: [letter.heading.place],
     as_of: letter.heading.at,
     is_ask,
+    times,
   }
 }
 

@@ -10,7 +10,7 @@ const commands = """
   send NAME WORDS     give a dispatch to a rider, who covers three leagues an hour
   ask NAME WORDS      send a rider who waits four hours for an answer, and then comes back to you
   answer NAME WORDS   give an answer to NAME's rider, who is waiting with your column
-  riders              the dispatches that you have sent
+  riders              your dispatches, when each is due, and when an ask's rider should be back
   march TOWN          go a league an hour, leaving word at each inn for friend and rival alike
   sneak TOWN          go without leaving word, so that riders may lose you
   halt                stop where you are

@@ -351,7 +351,8 @@ test "a waiting rider and an answer both outlast a power failure" {
 
     step(11)
     expect status("ann-again", ann) == "OK"
-    expect send("ann-again", "riders").ends_with(": no word\nOK\n")
+    expect send("ann-again", "riders")
+      .ends_with(": no word; due on Day 1 10:00, and back by Day 1 17:40\nOK\n")
     step(1)
     expect receive("ann-again")
       == "* Day 1 14:40  ann's rider, sent on Day 1 06:00, is back with an answer from rex, who was at Eastgate on Day 1 10:40, halted: Agreed\n"

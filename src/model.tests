@@ -6,6 +6,7 @@ import ./chronicle { Deed, Entry, Event, Move }
 import ./column { Stance }
 import ./dispatch { Fate, Letter, Stage }
 import ./drawn { players, random_game, random_move }
+import ./game_time
 import ./narration
 import ./news { Activity, Sighting }
 import ./playing { Game, name_of }
@@ -39,6 +40,7 @@ data Courier {
   waits_until: Int? = none,
   fate: Fate = :on_the_road,
   is_ask: Bool,
+  ride: Size,            // The turns that the sender expects the way out to take.
   stage: Stage? = none,  // This and the rest are for an ask that has been delivered.
   turns_waited: Int = 0,
   answer: (Letter, Seen)? = none,
@@ -161,7 +163,9 @@ fn Model.obey(edit self, player: Name, order: Order) -> Text {
       letter = Letter { from: player, to, heading: heading.sighting, words }
       knows = @parties[player].knows
       is_ask = order is :ask(_, _)
-      @couriers.push(Courier { letter, heading, knows, trail: [place], seeks: to, is_ask })
+      leagues = @atlas.leagues_between(place, knows[to].sighting.place)
+      ride = if leagues == 0 { 1 } else { leagues }
+      @couriers.push(Courier { letter, heading, knows, trail: [place], seeks: to, is_ask, ride })
     }
     :answered(_, _) | :noted(_) => {}
   }
@@ -357,6 +361,19 @@ fn Model.others(self, player: Name) -> List<Text> {
   })
 }
 
+// What `riders` says after "no word", or none if the rider has come back.
+fn Model.forecast(self, courier: Courier) -> Text? {
+  if courier.fate is :returned or courier.stage == Stage.back { return none }
+  due = courier.letter.heading.at + courier.ride
+  back = due + courier.ride + 3 * hour + 2
+  if not courier.is_ask { return "; due on {game_time.show(due)}" }
+  if @now < back {
+    return "; due on {game_time.show(due)}, and back by {game_time.show(back)}"
+  }
+
+  "; overdue since {game_time.show(back)}"
+}
+
 fn expect_same(edit game: Game, edit model: Model) {
   for player in model.parties.keys() {
     events = model.parties[player].unread.map(entry => narration.entry_line(model.atlas, entry))
@@ -371,8 +388,8 @@ fn expect_same(edit game: Game, edit model: Model) {
     couriers = model.couriers.filter(it => it.letter.from == player)
     expect sent.map(it => (it.trail, it.fate, it.errand?.stage))
       == couriers.map(it => (it.trail, it.fate, it.stage))
-    expect game.view(player, :riders).map(line => not line.ends_with("no word"))
-      == couriers.map(it => it.fate is :returned or it.stage == Stage.back)
+    expect game.view(player, :riders).map(line => line.cut_text(": no word").1.map(it => copy it))
+      == couriers.map(it => model.forecast(it))
   }
 }
 

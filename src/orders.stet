@@ -1,7 +1,7 @@
 // What a player can do. A refusal depends only on what that player knows, so it gives nothing away.
 import ./chronicle { Belief, Deed, Move }
 import ./column { Stance }
-import ./dispatch { Dispatch, Errand, Letter }
+import ./dispatch { Dispatch, Errand, Letter, reckon_times }
 import ./game_time { Turns }
 import ./protocol { Order }
 import ./refusal { Refusal }
@@ -128,7 +128,8 @@ fn send(edit state: State, from: Name, to: Name, words: Words, is_ask: Bool) {
 
   column = state.column(from)
   letter = Letter { from, to, heading: column.sighting(state.now), words }
-  state.dispatches.insert(id, Dispatch(letter, column.news, is_ask))
+  times = reckon_times(state.atlas, letter, column.news, is_ask)
+  state.dispatches.insert(id, Dispatch(letter, column.news, is_ask, times))
   record_move(edit state, from, if is_ask { :asked(to, words) } else { :sent(to, words) })
 }
 

@@ -119,7 +119,7 @@ test "a sender can't tell a delivered dispatch from one that's on the road" {
   before = game.ask("ann", "riders")
   game.wait(10)
   expect game.dispatch("ann", 1).fate == :delivered
-  expect game.ask("ann", "riders") == before and before.ends_with("no word")
+  expect game.ask("ann", "riders") == before and before.ends_with("no word; due on Day 1 07:20")
 }
 
 // Ann is at Alby and Bob is at Cove. A third column has marched to Bury, between them, and is on
@@ -143,7 +143,7 @@ test "a rival's patrol captures a dispatch, and neither sender nor recipient is 
     == "10:40  rex's patrol captures a dispatch to bob from ann, who was at Alby on Day 1 10:00, halted: attack at dawn"
   expect game.ask("rex", "look").contains("ann (blue) was at Alby on Day 1 10:00")
   expect next_event(edit game, "bob", "") is none and game.events("ann") == []
-  expect game.ask("ann", "riders").ends_with("no word")
+  expect game.ask("ann", "riders").ends_with("no word; due on Day 1 10:20")
 }
 
 test "a friend's patrol lets a rider by, and so does a rival who isn't patrolling" {

@@ -1,7 +1,7 @@
 // The requests that only read.
 import ./atlas { Atlas }
 import ./column { Column }
-import ./dispatch { Dispatch, Letter }
+import ./dispatch { Dispatch, Letter, Times }
 import ./game_time { Phase, Turns }
 import ./help
 import ./narration
@@ -94,12 +94,13 @@ fn look_as_referee(state: State) -> List<Text> {
   })
 }
 
-// The line has only the letter of one of the player's own dispatches, unless its rider came back.
+// The line has only the clock, and the letter and times of one of the player's own dispatches,
+// unless its rider came back.
 spec fn is_about_own_dispatch(state: State, player: Name, line: Text) -> Bool {
   any id: DispatchId {
     id.0 == player
       and state.dispatches.row(id) is some(dispatch)
-      and (line == no_word_line(dispatch.letter)
+      and (line == no_word_line(dispatch.letter, dispatch.times, state.now)
         or ((dispatch.fate is :returned or dispatch.errand?.stage is some(:back))
           and line == fate_line(state.atlas, dispatch)))
   }
@@ -112,7 +113,7 @@ fn riders_of(state: State, player: Name) -> List<Text> {
     if dispatch.fate is :returned or dispatch.is_back() {
       fate_line(state.atlas, dispatch)
     } else {
-      no_word_line(dispatch.letter)
+      no_word_line(dispatch.letter, dispatch.times, state.now)
     }
   })
 }
@@ -121,7 +122,15 @@ fn riders_still_out(state: State) -> List<Text> {
   state.dispatches.all_by(it => it.still_out).map(row => row.read(it => fate_line(state.atlas, it)))
 }
 
-fn no_word_line(letter: Letter) -> Text { "{narration.address_text(letter)}: no word" }
+fn no_word_line(letter: Letter, times: Times?, now: Turns) -> Text {
+  line = "{narration.address_text(letter)}: no word"
+  Times { due, back_by } = times else return line
+  match back_by {
+    none => "{line}; due on {game_time.show(due)}"
+    some(back) if now >= back => "{line}; overdue since {game_time.show(back)}"
+    some(back) => "{line}; due on {game_time.show(due)}, and back by {game_time.show(back)}"
+  }
+}
 
 fn fate_line(atlas: Atlas, dispatch: Dispatch) -> Text {
   "{narration.address_text(dispatch.letter)}: {narration.fate_text(atlas, dispatch)}"

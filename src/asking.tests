@@ -1,13 +1,6 @@
 // Asks and answers, on the built-in map. Ann and Bob are at Westmark, and Rex and Sal at Eastgate.
-import ./game_time
 import ./orders
-import ./playing { Game }
-
-const borderlands: Str = embed "borderlands.map"
-
-fn new_game() -> Game {
-  Game(["ann blue", "bob blue", "rex red", "sal red"], borderlands)
-}
+import ./playing { Game, new_game }
 
 // Ann asks Rex at 06:00.
 fn parley() -> Game {
@@ -15,12 +8,6 @@ fn parley() -> Game {
   game.order("ann", ["ask rex Parley?"])
   expect game.events("ann") == ["06:00  ann sends a rider to rex, to wait for an answer: Parley?"]
   game
-}
-
-// Plays until the clock shows this time on Day 1.
-fn Game.play_until(edit self, time: Str) {
-  while game_time.show(@state.now) < "Day 1 {time}" { @wait(1) }
-  expect game_time.show(@state.now) == "Day 1 {time}"
 }
 
 // The unread events that have to do with riders.

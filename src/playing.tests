@@ -2,6 +2,7 @@
 import server/saved_state
 import ./dispatch { Dispatch }
 import ./feed
+import ./game_time
 import ./map_file
 import ./orders
 import ./protocol
@@ -50,6 +51,13 @@ pub fn Game.mustering(players: [Str], map: Str = small_map) -> Game {
   Game { state }
 }
 
+const borderlands: Str = embed "borderlands.map"
+
+// A game on the built-in map, with Ann and Bob at Westmark, and Rex and Sal at Eastgate.
+pub fn new_game() -> Game {
+  Game(["ann blue", "bob blue", "rex red", "sal red"], borderlands)
+}
+
 pub fn name_of(text: Str) -> Name { Name.of(text) else panic("a bad name") }
 
 fn seat_of(who: Str) -> Seat {
@@ -96,6 +104,12 @@ pub fn Game.wait(edit self, turns: Int) {
     turn.play(edit @state)
     expect broken_rule(before, @state) is none
   }
+}
+
+// Plays until the clock shows this time on Day 1.
+pub fn Game.play_until(edit self, time: Str) {
+  while game_time.show(@state.now) < "Day 1 {time}" { @wait(1) }
+  expect game_time.show(@state.now) == "Day 1 {time}"
 }
 
 // Tries an edit as one change, which isn't kept.

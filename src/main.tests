@@ -362,6 +362,32 @@ test "a waiting rider and an answer both outlast a power failure" {
   })
 }
 
+test "a dispatch's times outlast a power failure, and its captured rider then becomes overdue" {
+  with_server(() => {
+    ann = join("ann")
+    for name in ["rex", "sal"] { _ = join(name, "red") }
+    referee(["start", "pause"])
+    expect status("ann", "ask rex Parley?") == "OK"
+    expect status("sal", "march Thornbury") == "OK"
+    step(10)
+    expect status("sal", "patrol") == "OK"
+    step(4)
+    expect status("rex", "answer ann Agreed") == "OK"
+    step(4)
+    restart()
+
+    step(16)
+    expect status("ann-again", ann) == "OK"
+    no_word = "  ann to rex, sent on Day 1 06:00: no word"
+    expect send("ann-again", "riders")
+      == "{no_word}; due on Day 1 10:00, and back by Day 1 17:40\nOK\n"
+    for turns in [1, 16] {
+      step(turns)
+      expect send("ann-again", "riders") == "{no_word}; overdue since Day 1 17:40\nOK\n"
+    }
+  })
+}
+
 test "when answers race each other and the deadline, just the one that got OK comes back" {
   with_server(() => {
     (_, bob) = (join("ann"), join("bob"))

@@ -50,13 +50,16 @@ try:
     megabytes = sum(file.stat().st_size for file in Path("data").iterdir()) >> 20
     print(f"on disk: {megabytes} MB")
     assert len(timed("riders", lambda: referee.ask("riders"))) == PLAYERS * DISPATCHES
-    assert len(clients[0].ask("riders")) == DISPATCHES
+    own_riders = timed("a player's riders", lambda: clients[0].ask("riders"))
+    assert len(own_riders) == DISPATCHES
+    assert all(line.endswith("no word; due on Day 8 04:40") for line in own_riders)  # 500 leagues
 
     server.kill()
     server.wait()
     server = timed("a restart", relay.start)
     relay.referee().ask("end")
     player = timed("a player resumes", lambda: relay.Client(clients[0].resume))
+    assert player.ask("riders") == own_riders
     replay = timed("the replay", lambda: player.ask("replay"))
     assert sum(line.endswith(f"{DISPATCHES} still on the road") for line in replay) == PLAYERS
 finally:

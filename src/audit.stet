@@ -62,6 +62,7 @@ fn is_fate_final(was: Dispatch?, now: Dispatch?) -> Bool {
   (earlier.fate is :on_the_road or earlier.errand?.stage is some(:waiting | :homeward))
     and dispatch.letter == earlier.letter
     and dispatch.is_ask == earlier.is_ask
+    and dispatch.times == earlier.times
     and (earlier.errand is not some(errand) or is_errand_kept(errand, dispatch.errand))
 }
 

@@ -2,7 +2,7 @@
 // expects to break, so that one rule can't cover for another. Only state.tests can rewrite the
 // chronicle, so the rules against that are broken there.
 import ./chronicle { Event, Move }
-import ./dispatch { Letter, Patrol, Scene }
+import ./dispatch { Letter, Patrol, Scene, Times }
 import ./map_file
 import ./news { News }
 import ./playing { Game, name_of }
@@ -59,15 +59,34 @@ test "a dispatch can't be removed or swapped for another" {
     expect broken_by(state => state.dispatches.remove(id)) == fate_rule
     expect fate_rule == broken_by(state => {
       letter = Letter { ..state.dispatch(id).letter, words: "forged" }
-      state.dispatches.put(id, Dispatch(letter, state.column("ann").news))
+      times = state.dispatch(id).times
+      state.dispatches.put(id, Dispatch(letter, state.column("ann").news, times: times))
     })
   }
 }
 
 test "a dispatch that has been delivered can't be put back on the road" {
   expect fate_rule == broken_by(state => {
-    state.dispatches.put(delivered, Dispatch(state.dispatch(delivered).letter, News.new()))
+    was = state.dispatch(delivered)
+    state.dispatches.put(delivered, Dispatch(was.letter, News.new(), times: was.times))
   })
+}
+
+test "a dispatch's times can't be changed or dropped" {
+  cases: List<(Times?, Bool)> = [
+    (Times { due: 8, back_by: none }, true),
+    (Times { due: 9, back_by: none }, false),
+    (Times { due: 8, back_by: 23 }, false),
+    (none, false),
+  ]
+  for (times, is_fair) in cases {
+    broken = broken_by(state => {
+      was = state.dispatch(riding)
+      state.dispatches.put(riding, Dispatch(was.letter, was.rider.news, times: times))
+    })
+
+    expect broken == if is_fair { none } else { some(fate_rule) }
+  }
 }
 
 test "a rider can't move between turns, or go two leagues in one" {
@@ -331,7 +350,8 @@ test "an ask can't be handed to someone who is somewhere else, or become a plain
   })
 
   expect fate_rule == game.rule_broken_by(state => {
-    state.dispatches.put(asked, Dispatch(state.dispatch(asked).letter, state.column("ann").news))
+    was = state.dispatch(asked)
+    state.dispatches.put(asked, Dispatch(was.letter, state.column("ann").news, times: was.times))
   })
 }
 

@@ -17,6 +17,17 @@ pub data Times { due: Turns, back_by: Turns? }
 // This goes by the sender's news. The recipient's true place would give away a column that has
 // moved unseen.
 pub fn reckon_times(atlas: Atlas, letter: Letter, senders_news: News, is_ask: Bool) -> Times {
+  // A ride is a turn for each league, and at least one. Three hours forty minutes is 11 turns.
+  spec turns = result.due - letter.heading.at
+
+  claim senders_news.about(letter.to) is some(seen)
+    and turns == max(1, atlas.leagues_between(letter.heading.place, seen.place))
+  claim result.back_by == if is_ask { some(result.due + turns + 11) } else { none }
+
+  // Nothing is due as it's sent, and no rider is overdue before the dispatch is due.
+  claim letter.heading.at < result.due
+  claim if result.back_by is some(back) { result.due < back }
+
   recipient = senders_news.about(letter.to)
     else panic("everyone has news of everyone once the game has begun")
   ride = max(atlas.leagues_between(letter.heading.place, recipient.place), 1)
@@ -58,7 +69,9 @@ pub type Dispatch {
   // The trail starts where the letter was written, and each league of it has taken a turn or more.
   claim @trail.size >= 1 and @trail[0] == @letter.heading.place
   claim @letter.heading.at <= @as_of and @trail.size - 1 <= @as_of - @letter.heading.at
-  claim every method { @letter == old @letter and @is_ask == old @is_ask }
+  claim every method {
+    @letter == old @letter and @is_ask == old @is_ask and @times == old @times
+  }
   claim (@errand is not none) == (@is_ask and @fate is :delivered)
 
 pub Dispatch is store.Row
@@ -70,7 +83,7 @@ pub fn Dispatch.new(
   times: Times? = none,
 ) -> Dispatch {
   claim result.letter == letter and result.is_ask == is_ask and result.fate is :on_the_road
-  claim result.trail == [letter.heading.place]
+  claim result.trail == [letter.heading.place] and result.times == times
   claim identical(result.rider.news, senders_news)
 
   Dispatch {

@@ -107,11 +107,13 @@ spec fn may_send(state: State, from: Name, to: Name) -> Bool {
 
 fn send(edit state: State, from: Name, to: Name, words: Words, is_ask: Bool) {
   // The rider sets out from where the sender is now, with this letter and the sender's own news.
+  // The dispatch's times come from that news too.
   claim if succeeds {
     (old state).columns.row(from) is some(sender)
       and state.dispatches.row(next_id(old state, from)) is some(sent)
       and sent.letter == Letter { from, to, heading: sender.sighting(state.now), words }
       and sent.is_ask == is_ask
+      and sent.times == reckon_times(state.atlas, sent.letter, sender.news, is_ask)
       and sent.trail == [sender.place]
       and identical(sent.rider.news, sender.news)
   }

@@ -63,6 +63,7 @@ spec fn has_ridden(state: State, turn: Turns, was: Dispatch, now: Dispatch) -> B
   was.is_out()
     and now.letter == was.letter
     and now.is_ask == was.is_ask
+    and now.times == was.times
     and (now.trail == was.trail or has_moved)
     and is_held_by
     and is_errand_kept
@@ -161,6 +162,7 @@ pub spec fn have_followed(start: State, end: State) -> Bool {
 spec fn has_followed(state: State, was: Dispatch, now: Dispatch) -> Bool {
   was.is_waiting()
     and (now.letter, now.is_ask, now.errand) == (was.letter, was.is_ask, was.errand)
+    and now.times == was.times
     and now.trail == was.trail + [now.place()]
     and state.atlas.are_neighbors(was.place(), now.place())
     and state.columns.row(now.letter.to)?.place == now.place()

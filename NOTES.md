@@ -1,7 +1,7 @@
 # Notes
 
 ## Open questions about the spec
-- **Should a ride be measured to where the recipient really is?** The ticket "Say when a rider is due" measures it between the columns "as they stand". If the recipient has moved unseen, the due time would then tell the sender how far off that column is, even one that's sneaking, which breaks rule 4. So the relay measures to where the sender last knew the recipient to be. That's the ticket's answer whenever the recipient is still there, as in all seven of its cases. To use the true place, rule 4 would need an exception.
+None.
 
 ## Rules that must always hold
 1. A message never arrives sooner than its rider could have traveled the roads.
@@ -33,7 +33,7 @@
 **Riders**
 - A rider can be sent from anywhere, and takes at least a turn. In each turn, riders move before columns.
 - A rider goes to the recipient's last known place, and then to where they were bound. Later word starts that again. The dispatch is handed over wherever the two meet.
-- At the end of the trail, a rider waits until two hours after arriving, or after the recipient was due if that's later. The rider then looks for the sender in the same way, but still delivers on meeting the recipient.
+- At the end of the trail, a rider waits until two hours after arriving, or after the recipient was due if that's later, reckoning from the time of the rider's latest word, such as an inn's. The rider then looks for the sender in the same way, but still delivers on meeting the recipient.
 - A rider who has lost the sender too waits where the trail ends, and is still on the road.
 - A dispatch tells its reader where the sender was and what they were doing. A rider who returns also tells the sender all the news from the road.
 - A sender is never told that a dispatch was captured, and is told of a delivery only by an ask's rider who is back.
@@ -68,4 +68,4 @@
 - After `dismiss` or `rekey`, the old connections hear nothing more, beyond the end of a reply that has begun. Their next line is refused with `signed_out`, and closes them.
 - In one game, each player has 500 dispatches by `send` and `ask` together, 2,000 orders to their column, and 2,000 uses of `say` and `note` together. An answer uses none of these.
 - A tab does for a space between a command's words, but not inside a message.
-- A message is up to 500 bytes of UTF-8, with no control characters. A line of over 1,024 bytes closes the connection.
+- A message is up to 500 bytes of UTF-8, with no control characters, and the spaces inside it stay as typed. A line of over 1,024 bytes closes the connection.

@@ -12,6 +12,7 @@ import server/rules
 import server/saved_state
 import ./atlas { Atlas }
 import ./column
+import ./compaction { Compactor, Save }
 import ./dispatch
 import ./map_file
 import ./orders
@@ -66,7 +67,7 @@ fn main() {
   // A turn is one change, which writes every moving rider's trail. If that were ever refused as too
   // large, the clock would stop for good. The players' quotas limit it instead.
   store_options = saved_state.Options { max_change_bytes: system.no_limit }
-  with saved_state.Store = database.open_in(data, store_options) {
+  with saved_state.Store = database.open_in(data, store_options), Compactor = Save(data) {
     set_up_map(given_map)
     database.upkeep().run(() => serve(options.listen, options.pace, referee_key))
   }
@@ -99,7 +100,7 @@ fn serve(address: net.Address, pace: Duration, referee_key: config.Tokens) {
     port => Console.line("listening on {address.line_with_port(port)}"),
     connection => talk.handle_connection(edit connection, referee_key),
     talk.send_goodbye,
-    background: () => ticker.run(pace),
+    background: () => { _ = tasks.all(() => ticker.run(pace), compaction.run) },
   )
   if not has_listened { tasks.quit(1) }
 }

@@ -429,3 +429,38 @@ test "whatever fails, a confirmed answer is kept, and its rider comes back just 
     if reply == "OK" { expect was_answered == 1 }
   })
 }
+
+// A file that counts as part of the save makes it large enough to be compacted after the next turn.
+fn swell_the_save() {
+  scenarios.write_file("data/state.padding", List.filled(9 << 20, u8(0)))
+}
+
+test "whatever fails as the save is compacted, a confirmed dispatch is kept, and turns go on" {
+  with_server(() => {
+    (ann, bob) = (join("ann"), join("bob"))
+    referee(["start", "pause"])
+    swell_the_save()
+    replies = simulate(() => tasks.map_index(2, i => {
+      if i == 0 { status("ref", "step") } else { status("ann", "send bob hello") }
+    }))
+
+    for line in ["referee {referee_key}", "step"] { expect status("ref-again", line) == "OK" }
+    was_sent = lines_with("hello", send("ann-again", ann)).size
+    expect lines_with("hello", send("bob-again", bob)).size == was_sent and was_sent <= 1
+    if replies[1] == "OK" { expect was_sent == 1 }
+  })
+}
+
+test "a save that can't be compacted holds up no turn once there's room" {
+  with_server(() => {
+    referee(["start", "pause"])
+    swell_the_save()
+    since = checkpoint()
+    set_disk_fault(:full)
+    expect status("ref", "step") == "ERR not_saved"
+    expect since.was_logged("can't compact the save")
+    set_disk_fault(:ok)
+    step(1)
+    expect send("ref", "look").starts_with("  Day 1 06:20.")
+  })
+}

@@ -1,13 +1,15 @@
 // Handles one connection. A client hears of a change only once it's on disk.
 import error
 import net
+import tasks
 import server/config
 import server/listener
 import server/rules
 import ./chronicle { EntryId }
+import ./compaction
 import ./feed
 import ./orders
-import ./protocol
+import ./protocol { Ruling }
 import ./referee
 import ./refusal { Refusal }
 import ./replay
@@ -44,6 +46,7 @@ pub fn handle_connection(edit connection: listener.Connection, referee_key: conf
         Refusal(refusal) => session.refuse(refusal)
         error.Error(failure) => describe_failure(failure)
         listener.EndReason(reason) => fail reason
+        tasks.CancelReason(_) => fail listener.EndReason.aborted
       }
     }
 
@@ -101,7 +104,12 @@ fn Session.respond(edit self, edit connection: listener.Connection, line: [u8]) 
     }
     :ruling(ruling) => {
       if @seat is not :referee { fail Refusal.not_referee }
-      database.change(rules.no_caller(), (state, _) => referee.rule(edit state, ruling))
+      if ruling is :step {
+        compaction.then_play(() => save_ruling(ruling))
+      } else {
+        save_ruling(ruling)
+      }
+
       "OK"
     }
     :order(order) => {
@@ -131,6 +139,10 @@ fn Session.respond(edit self, edit connection: listener.Connection, line: [u8]) 
       "OK farewell"
     }
   }
+}
+
+fn save_ruling(ruling: Ruling) {
+  database.change(rules.no_caller(), (state, _) => referee.rule(edit state, ruling))
 }
 
 fn Session.refuse(edit self, refusal: Refusal) -> Text {

@@ -1,6 +1,7 @@
 // Plays a turn every so often while the game is running.
 import tasks
 import server/rules
+import ./compaction
 import ./state { database }
 import ./turn
 
@@ -8,7 +9,9 @@ import ./turn
 pub fn run(pace: Duration) {
   while tasks.sleep(pace) is :woke {
     if database.state().phase is not :running { continue }
-    tasks.isolated(play_turn) catch e { Log.line("can't play a turn: {e}") }
+    tasks.isolated(() => compaction.then_play(play_turn)) catch e {
+      Log.line("can't play a turn: {e}")
+    }
   }
 }
 

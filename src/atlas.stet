@@ -88,15 +88,16 @@ pub fn Atlas.step_toward(self, from: Place, goal: Place, shunned: [Place] = []) 
 
   claim @are_neighbors(from, result)
 
-  var leagues = @leagues_to(goal, shunned.filter(place => place != from))
-  if leagues[Int(from)] is none { leagues = @leagues_to(goal) }
+  var leagues = @leagues_to(goal, shunned.filter(place => place != from), until: from)
+  if leagues[Int(from)] is none { leagues = @leagues_to(goal, until: from) }
   here = leagues[Int(from)] else panic("a map's towns are all connected")
   @spots[Int(from)].neighbors.first_where(next => leagues[Int(next)] == here - 1)
     else panic("some neighbor is nearer to the goal")
 }
 
-// Each place's distance from the goal, or none if every way passes a shunned place.
-fn Atlas.leagues_to(self, goal: Place, shunned: [Place] = []) -> List<Size?> {
+// Each place's distance from the goal, or none if every way passes a shunned place. The search
+// stops on reaching `until`, by when it has found every place that's nearer.
+fn Atlas.leagues_to(self, goal: Place, shunned: [Place] = [], until: Place? = none) -> List<Size?> {
   var leagues = List<Size?>.filled(@spots.size, none), frontier = Deque<(Place, Size)>()
   leagues[Int(goal)] = 0
   frontier.push_back((goal, 0))
@@ -104,6 +105,7 @@ fn Atlas.leagues_to(self, goal: Place, shunned: [Place] = []) -> List<Size?> {
     for next in @spots[Int(place)].neighbors {
       if leagues[Int(next)] is not none or shunned.has(next) { continue }
       leagues[Int(next)] = so_far + 1
+      if next == until { return leagues }
       frontier.push_back((next, so_far + 1))
     }
   }

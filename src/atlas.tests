@@ -75,3 +75,25 @@ test "a way around the shunned towns is the shortest that passes none, if there 
     }
   }
 }
+
+test "stopping the search early changes no step, even between ways that tie" (
+  more: List<(Town, Town, Length)>,
+  shunned: List<Town>,
+) {
+  var roads: List<(Town, Town, Length)> = [(0, 1, 2), (1, 2, 2), (0, 3, 1), (3, 2, 3), (3, 4, 2)]
+  roads.extend(more.filter(((a, b, _)) => a != b).first_items(4))
+  var atlas = Atlas.new()
+  for (a, b, leagues) in roads { atlas.add_road(Road { from: "t{a}", to: "t{b}", leagues }) }
+
+  closed = shunned.map(a => atlas.town("t{a}") else panic("no town"))
+  places = List.filled_by(atlas.place_count(), i => Place(i))
+  for from in places {
+    for goal in places.filter(place => place != from) {
+      var leagues = atlas.leagues_to(goal, closed.filter(place => place != from))
+      if leagues[Int(from)] is none { leagues = atlas.leagues_to(goal) }
+      open_ways = atlas.spots[Int(from)].neighbors.filter(next => leagues[Int(next)] is not none)
+      expect open_ways.min_by(next => leagues[Int(next)] else panic("it's open"))
+        == atlas.step_toward(from, goal, closed)
+    }
+  }
+}

@@ -464,3 +464,51 @@ test "a save that can't be compacted holds up no turn once there's room" {
     expect send("ref", "look").starts_with("  Day 1 06:20.")
   })
 }
+
+fn with_pace(pace: Duration, scenario: fn()) {
+  scenarios.run(
+    main,
+    settings: ["REFEREE_KEY={referee_key}", "--listen", "127.0.0.1:8090", "--pace", "{pace}"],
+    scenario,
+  )
+}
+
+// Waits until this many milliseconds after the scene's clock showed `since`.
+fn wait_until(since: Int, ms: Int) { wait(Duration.from_ms(since + ms - checkpoint().at)) }
+
+fn game_clock() -> Text { send("ref", "look").trim().cut('.').0 }
+
+// Returns the scene's time as the referee types `start`.
+fn start_clock() -> Int {
+  at = checkpoint().at
+  expect status("ref", "start") == "OK"
+  at
+}
+
+test "the turn after each start takes a whole pace, and a refused start changes nothing" {
+  with_pace(2s, () => {
+    up = checkpoint().at
+    referee([])
+    wait_until(up, 1_500)
+    first = start_clock()
+    wait_until(first, 1_990)
+    expect game_clock() == "Day 1 06:00" and game_clock() == "Day 1 06:20"
+
+    expect status("ref", "pause") == "OK"
+    wait(1.5s)
+    second = start_clock()
+    wait_until(second, 1_990)
+    expect game_clock() == "Day 1 06:20" and game_clock() == "Day 1 06:40"
+
+    wait_until(second, 3_500)
+    expect status("ref", "pause") == "OK"
+    third = start_clock()
+    wait_until(third, 1_990)
+    expect game_clock() == "Day 1 06:40" and game_clock() == "Day 1 07:00"
+
+    wait_until(third, 3_000)
+    expect status("ref", "start") == "ERR running"
+    wait_until(third, 3_990)
+    expect game_clock() == "Day 1 07:00" and game_clock() == "Day 1 07:20"
+  })
+}

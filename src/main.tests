@@ -512,3 +512,44 @@ test "the turn after each start takes a whole pace, and a refused start changes 
     expect game_clock() == "Day 1 07:00" and game_clock() == "Day 1 07:20"
   })
 }
+
+type Interruption = start | pause | step | restart | talk
+type Tenths = Int where 0 <= it <= 50
+
+// This takes none of the scene's time, as `look` would.
+fn turns_played() -> Int {
+  row = scenarios.stored_rows("now").first() else return 0
+  row.value.to_int() else panic("the clock is a number")
+}
+
+test "whatever interrupts it, the clock plays a turn for each whole pace that it has run" (
+  script: [(Interruption, Tenths); 10],
+) {
+  with_pace(2s, () => {
+    var resume = join("ann"), turns_before = 0, running_since: Int? = none
+    referee([])
+    for (interruption, rest) in script {
+      (at, turns) = (checkpoint().at, turns_played())
+      match interruption {
+        :start => if status("ref", "start") == "OK" { running_since = at }
+        :pause => if status("ref", "pause") == "OK" {
+          (turns_before, running_since) = (turns, none)
+        }
+        :step => if status("ref", "step") == "OK" { turns_before += 1 }
+        :restart => {
+          restart()
+          turns_before = turns
+          if running_since is not none { running_since = at }
+        }
+        :talk => {
+          scenarios.close("ann")
+          for line in [resume[..], "say hello"] { expect status("ann", line) == "OK" }
+        }
+      }
+
+      wait(100ms * rest)
+      ms = if running_since is some(since) { checkpoint().at - since } else { 0 }
+      expect max(ms - 200, 0) / 2_000 <= turns_played() - turns_before <= ms / 2_000
+    }
+  })
+}

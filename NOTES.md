@@ -14,6 +14,7 @@ None.
 8. Until the game is over, the relay tells me what became of my ask only through my own rider, and an answer is read only by the asker or the captor.
 9. Every rider who delivered an ask is back, captured or still out, and none ends twice. An answer that got `OK` is never lost, even across a restart.
 10. A dispatch's times never change once I've sent it, even across a restart.
+11. Unless the referee steps the clock, I have a whole pace of unbroken running time before each turn.
 
 ## Other rules
 **The game**
@@ -25,6 +26,7 @@ None.
 **Columns**
 - Players join only before the game begins, and all then know where everyone starts. Until then they can only talk.
 - Orders can be given while the clock is stopped. The clock also stands still while the relay is down, and runs again as soon as it's back.
+- After each `start` that gets `OK`, and after a restart with the clock running, the next turn comes one whole pace later. So a paused turn begins afresh.
 - A column takes the shortest way. Any new order starts its current league afresh.
 - A marching column leaves word of its goal as it leaves each town. Any column or rider who comes there learns it, rivals too.
 - Columns see each other at the same town or milestone, but can't talk at a milestone. They don't see riders pass.

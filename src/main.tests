@@ -553,3 +553,26 @@ test "whatever interrupts it, the clock plays a turn for each whole pace that it
     }
   })
 }
+
+test "a pause and a start that are still being saved as a turn falls due put that turn off" {
+  with_pace(2s, () => {
+    referee([])
+    expect status("other-ref", "referee {referee_key}") == "OK"
+    wait_until(start_clock(), 1_700)
+    set_disk_fault(:slow(500ms))
+    replies = tasks.all(
+      () => status("ref", "pause"),
+      () => {
+        wait(100ms)
+        status("other-ref", "start")
+      },
+    )
+
+    set_disk_fault(:ok)
+    expect replies == ("OK", "OK")
+    wait(1.5s)
+    expect turns_played() == 0
+    wait(500ms)
+    expect turns_played() == 1
+  })
+}

@@ -41,6 +41,7 @@ pub type State {
   pub readonly atlas: Frozen<Atlas> = Frozen.of(Atlas.new()),
   pub now: Turns = 0,
   pub readonly phase: Phase = :mustering,
+  pub readonly starts: Size = 0,  // This changes each time that the clock is started.
   pub readonly chronicle: Chronicle = store.Table(),
   pub readonly accounts: store.Table<Name, Account> = store.Table(),
   pub columns: store.Table<Name, Column> = store.Table(),
@@ -263,6 +264,7 @@ pub fn State.enter_phase(edit self, phase: Phase) {
     for home in @atlas.homes.values() { @tell(@players(), @news_at(home)) }
   }
 
+  if phase is :running { @starts += 1 }
   @phase = phase
   @announce(:phase_changed(phase))
 }

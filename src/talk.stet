@@ -15,6 +15,7 @@ import ./refusal { Refusal }
 import ./replay
 import ./seats { Seat }
 import ./state { database }
+import ./ticker
 import ./views
 
 const max_line_size = 1_024
@@ -143,6 +144,7 @@ fn Session.respond(edit self, edit connection: listener.Connection, line: [u8]) 
 
 fn save_ruling(ruling: Ruling) {
   database.change(rules.no_caller(), (state, _) => referee.rule(edit state, ruling))
+  ticker.ruled.wake_all()
 }
 
 fn Session.refuse(edit self, refusal: Refusal) -> Text {

@@ -576,3 +576,25 @@ test "a pause and a start that are still being saved as a turn falls due put tha
     expect turns_played() == 1
   })
 }
+
+// What a telnet client sends as it connects.
+const negotiation: [u8] = [
+  0xff, 0xfb, 0x1f, 0xff, 0xfb, 0x20, 0xff, 0xfb, 0x18, 0xff, 0xfb, 0x27,
+  0xff, 0xfd, 0x01, 0xff, 0xfb, 0x03, 0xff, 0xfd, 0x03,
+]
+
+fn reply_to(connection: Str, bytes: [u8]) -> Text {
+  write_bytes(connection, bytes, 1s).bytes().utf8() else panic("the reply has a byte such as FF")
+}
+
+test "a telnet client that negotiates options can join, talk and resume" {
+  with_server(() => {
+    welcome = reply_to("ann", concat([negotiation, "join ann blue\r\n"]))
+    expect welcome.contains("\nOK welcome")
+    expect reply_to("ann", concat(["say Good ", [0xff, 0xfd, 0x03], "day\r\n"]))
+      == "* Day 1 06:00  ann says, in Westmark: Good day\nOK\n"
+    expect reply_to("ann", concat(["say a", [0xff], "b\r\n"])).starts_with("ERR bad_words:")
+    expect reply_to("again", concat([negotiation, resume_line(welcome), "\r\n"]))
+      .ends_with("OK welcome back\n")
+  })
+}

@@ -598,3 +598,80 @@ test "a telnet client that negotiates options can join, talk and resume" {
       .ends_with("OK welcome back\n")
   })
 }
+
+test "an option request at any point of any kind of line makes no difference to the reply" {
+  ending = each("\n", "\r\n")
+  with_server(() => {
+    resume = join("ann")
+    for line in [
+      resume[..],
+      "referee {referee_key}",
+      "",
+      "who",
+      "join Ann red",
+      "say café au lait",
+    ] {
+      plain = concat([line, ending])
+      for at in 0..plain.size {
+        requests =
+          concat([plain[..at], [0xff, u8(0xfb + at % 4), 0x18], negotiation[..3 * (at % 2)]])
+        replies = [plain[..], concat([requests, plain[at..]])[..]].map(bytes => {
+          if line.starts_with("say") { return reply_to("ann", bytes) }
+          reply = reply_to("visitor", bytes)
+          scenarios.close("visitor")
+          reply
+        })
+
+        expect replies[1] == replies[0]
+      }
+    }
+  })
+}
+
+test "FF begins an option request just when FB to FE and any byte but a line feed follow it" {
+  with_server(() => {
+    _ = join("ann")
+    heard = "* Day 1 06:00  ann says, in Westmark: ab\nOK\n"
+    for byte in List.filled_by(256, i => u8(i)).filter(byte => byte != '\n') {
+      for rest in ["b\n", "b\r\n"] {
+        expect reply_to("ann", concat(["say a", [0xff, 0xfc, byte], rest])) == heard
+      }
+
+      expect reply_to("ann", concat(["say ab", [0xff, 0xfe, byte], "\n"])) == heard
+      reply = reply_to("ann", concat(["say a", [0xff, byte], "?b\n"]))
+      expect if byte is 0xfb..=0xfe { reply == heard } else { reply.starts_with("ERR bad_words:") }
+    }
+
+    // Nor does taking one out make another of the bytes on either side of it.
+    leftovers: List<List<u8>> = [[0xff], [0xff, 0xfb], [0xff, 0xff, 0xfb, 0x01, 0xfb, 0x01]]
+    for bytes in leftovers {
+      expect reply_to("ann", concat(["say ab", bytes, "\n"])).starts_with("ERR bad_words:")
+    }
+  })
+}
+
+test "an option request counts toward a line's limit, but not a message's" {
+  last = each(u8(0x01), u8('\r'))
+  with_server(() => {
+    _ = join("ann")
+    line = concat(["say {"w".repeat(500)}".pad_end(1_021), [0xff, 0xfb, last], "\n"])
+    expect reply_to("ann", line).ends_with("\nOK\n")
+    expect reply_to("ann", concat([" ", line])).starts_with("ERR too_long:")
+  })
+}
+
+test "a player's option request gets no reply, and isn't an unfinished line that times out" {
+  with_server(() => {
+    for name in ["ann", "bob", "cy"] { _ = join(name) }
+    for name in ["ann", "bob"] { _ = receive(name) }
+    expect reply_to("ann", negotiation) == "" and reply_to("bob", "loo") == ""
+    wait(1h)
+    expect write_bytes("bob", "", 100ms).is_closed()
+    expect status("cy", "say hello") == "OK" and receive("ann").contains("hello")
+    expect status("ann", "look") == "OK"
+
+    expect reply_to("ann", concat([negotiation, "loo"])) == ""
+    wait(6m)
+    expect write_bytes("ann", "", 100ms).is_closed()
+  })
+}

@@ -70,5 +70,7 @@ None.
 - After `dismiss` or `rekey`, the old connections hear nothing more, beyond the end of a reply that has begun. Their next line is refused with `signed_out`, and closes them.
 - In one game, each player has 500 dispatches by `send` and `ask` together, 2,000 orders to their column, and 2,000 uses of `say` and `note` together. An answer uses none of these.
 - At any pace, the save stays within a few times the size of the game that it holds. The relay compacts it between turns, and a turn waits for that if it has to.
+- A telnet option request is ignored anywhere in a line, and gets no reply. That's the byte `FF`, then `FB` to `FE`, and then any byte but a line feed. It counts toward the line's limit, but is no part of a message. Any other `FF` is refused.
+- Five minutes' silence partway through a line closes any connection. Option requests alone don't begin a line.
 - A tab does for a space between a command's words, but not inside a message.
 - A message is up to 500 bytes of UTF-8, with no control characters, and the spaces inside it stay as typed. A line of over 1,024 bytes closes the connection.

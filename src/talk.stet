@@ -15,6 +15,7 @@ import ./refusal { Refusal }
 import ./replay
 import ./seats { Seat }
 import ./state { database }
+import ./telnet
 import ./ticker
 import ./views
 
@@ -58,6 +59,7 @@ pub fn handle_connection(edit connection: listener.Connection, referee_key: conf
 
 // Waits for a request, and meanwhile sends events as they happen.
 fn Session.next_line(edit self, edit connection: listener.Connection) -> List<u8> {
+  var room = max_line_size
   loop {
     @send_events(edit connection)
     news = database.watch(state => feed.page_after(state, @seat, @told) is not none) catch _ {
@@ -65,8 +67,29 @@ fn Session.next_line(edit self, edit connection: listener.Connection) -> List<u8
     }
 
     connection.mark_idle()  // A shutdown doesn't wait for a connection that is between requests.
-    return connection.read_line_or(max_line_size, news.key, () => news.is_due()) else continue
+    line = connection.read_line_or(room, news.key, () => news.is_due()) catch :idle {
+      // Option requests alone aren't a line that has stalled, but they count toward the next.
+      is_stalled = not telnet.without_requests(connection.buffered()).is_empty()
+      if is_stalled or @seat is :visitor { fail listener.EndReason.idle }
+      room -= connection.buffered_size()
+      connection.skip(connection.buffered_size())
+      continue
+    }
+
+    return as_typed(line else continue, connection.had_crlf, room)
   }
+}
+
+// Takes out a line's option requests. The CR of what looked like its ending may be an option.
+fn as_typed(line: [u8], had_crlf: Bool, room: Int) -> List<u8> {
+  var typed = telnet.without_requests(concat([line, if had_crlf { "\r" } else { "" }]))
+  if typed.last() == '\r' {
+    _ = typed.pop()
+  } else if had_crlf and line.size == room {
+    fail listener.EndReason.too_long
+  }
+
+  typed
 }
 
 fn Session.send_events(edit self, edit connection: listener.Connection) {

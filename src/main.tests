@@ -675,3 +675,34 @@ test "a player's option request gets no reply, and isn't an unfinished line that
     expect write_bytes("ann", "", 100ms).is_closed()
   })
 }
+
+// Starts the relay, and tells the scenario whether it took this key or refused it as a bad setting.
+fn with_key(key: Str, scenario: fn(Bool)) {
+  scenarios.run(main, autostart: false, () => {
+    since = checkpoint()
+    start(["REFEREE_KEY={key}", "--listen", "127.0.0.1:8090"])
+    has_started = since.exit_codes().is_empty()
+    expect has_started == since.output().contains("listening")
+    expect has_started or (since.exit_codes() == [2] and since.was_logged("REFEREE_KEY"))
+    scenario(has_started)
+  })
+}
+
+test "a referee's key may have spaces, and has to match exactly" {
+  with_key("correct horse battery staple", _ => {
+    expect status("ref", "referee correct horse battery staple") == "OK"
+    expect status("short", "referee correct horse") == "ERR wrong_key"
+    expect status("spaced", "referee correct  horse battery staple") == "ERR wrong_key"
+  })
+}
+
+test "the relay starts with a key of 1,000 bytes, which signs in, but not with a longer one" {
+  (letter, count) = each(("k", 1_000), ("k", 1_001), ("é", 500), ("é", 501))
+  key = letter.repeat(count)
+  with_key(key, has_started => {
+    expect has_started == (key.size <= 1_000)
+    if has_started {
+      expect status("ref", "referee {key}") == "OK" and status("crlf", "referee {key}\r") == "OK"
+    }
+  })
+}

@@ -15,6 +15,7 @@ None.
 9. Every rider who delivered an ask is back, captured or still out, and none ends twice. An answer that got `OK` is never lost, even across a restart.
 10. A dispatch's times never change once I've sent it, even across a restart.
 11. Unless the referee steps the clock, I have a whole pace of unbroken running time before each turn.
+12. Any key that the relay starts with signs the referee in, and no other key does.
 
 ## Other rules
 **The game**
@@ -66,6 +67,7 @@ None.
 **Connections and limits**
 - The network is trusted. Nothing is encrypted, and no cap stops one machine from holding nearly every connection.
 - Signing in again repeats every event that the player has witnessed. A player may have several connections.
+- The referee's key is all of the line after `referee`, less the spaces and tabs at each end, and has to match exactly.
 - Before signing in, a wrong key, a line that isn't a command, or five minutes' silence closes the connection.
 - After `dismiss` or `rekey`, the old connections hear nothing more, beyond the end of a reply that has begun. Their next line is refused with `signed_out`, and closes them.
 - In one game, each player has 500 dispatches by `send` and `ask` together, 2,000 orders to their column, and 2,000 uses of `say` and `note` together. An answer uses none of these.

@@ -4,6 +4,7 @@
 import cli
 import io
 import net
+import settings
 import system
 import tasks
 import server/config
@@ -47,6 +48,9 @@ claim never uses state.State.dismiss except [referee.rule]
 claim never uses state.State.replace_key except [seats.replace_key]
 claim never uses turn.play except [referee.rule, ticker.run]
 
+// This leaves room for the rest of the line that signs the referee in.
+const max_key_size = 1_000
+
 data Options is cli.Cli {
   listen: net.Address,  // where players connect
   data: cli.File?,      // the folder that holds the game (data by default)
@@ -60,7 +64,7 @@ fn main() {
   system.private_file_modes()  // so that this machine's other users can't read the dispatches
   options = cli.read<Options>("horseback")
   if options.pace < 10ms { fail config.exit_error(2, "--pace has to be at least 10ms") }
-  referee_key = config.token_from_env("REFEREE_KEY", "referee")
+  referee_key = read_referee_key()
   data: Path = options.data?.path() else "data"
   given_map = if options.map is some(file) { some(read_map(file.path())) } else { none }
 
@@ -71,6 +75,17 @@ fn main() {
     set_up_map(given_map)
     database.upkeep().run(() => serve(options.listen, options.pace, referee_key))
   }
+}
+
+// The library refuses the other keys that couldn't be typed, such as one that ends with a space.
+fn read_referee_key() -> config.Tokens {
+  tokens = config.token_from_env("REFEREE_KEY", "referee")
+  key = settings.secret("REFEREE_KEY") else panic("the key has just been read")
+  if key.expose().size > max_key_size {
+    fail config.exit_error(2, "REFEREE_KEY can't be longer than {max_key_size} bytes")
+  }
+
+  tokens
 }
 
 fn read_map(file: Path) -> Atlas {

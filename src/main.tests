@@ -680,7 +680,7 @@ test "a player's option request gets no reply, and isn't an unfinished line that
 fn with_key(key: Str, scenario: fn(Bool)) {
   scenarios.run(main, autostart: false, () => {
     since = checkpoint()
-    start(["REFEREE_KEY={key}", "--listen", "127.0.0.1:8090"])
+    start(["REFEREE_KEY=\"{key}\"", "--listen", "127.0.0.1:8090"])  // It takes off the quotes.
     has_started = since.exit_codes().is_empty()
     expect has_started == since.output().contains("listening")
     expect has_started or (since.exit_codes() == [2] and since.was_logged("REFEREE_KEY"))

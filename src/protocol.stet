@@ -3,6 +3,8 @@ import ./help
 import ./refusal { Refusal }
 import ./words { Name, Words }
 
+const space_or_tab = ascii_set(" \t")
+
 pub type Request =
   | sign_in(SignIn)
   | query(Query)
@@ -15,7 +17,7 @@ pub type Request =
 pub type SignIn =
   | join(name: Name, company: Name)
   | resume(name: Name, key: Text)
-  | referee(key: Text)
+  | referee(key: List<u8>)
 
 pub type Query = help | map | who | look | riders
 
@@ -32,12 +34,18 @@ pub type Order =
 pub type Ruling = start | pause | step | dismiss(player: Name) | end
 
 pub fn parse(line: [u8]) -> Request {
-  // A word that isn't UTF-8 is no command, name or key, so it's refused as any wrong one is.
   (verb, rest) = first_word(line)
+
+  // The referee's key is compared exactly, so it isn't read as words.
+  if verb.equals_no_case_ascii("referee") {
+    key = line.trim_start()[verb.size..].trim_chars(space_or_tab)
+    if not key.is_empty() { return :sign_in(:referee(key)) }
+  }
+
+  // A word that isn't UTF-8 is no command, name or key, so it's refused as any wrong one is.
   match (verb.utf8_lossy().lower_ascii()[..], rest.utf8_lossy().words().list()[..]) {
     ("join", [name, company]) => :sign_in(:join(parse_name(name), parse_name(company)))
     ("resume", [name, key]) => :sign_in(:resume(parse_name(name), key))
-    ("referee", [key]) => :sign_in(:referee(key))
     ("start", []) => :ruling(:start)
     ("pause", []) => :ruling(:pause)
     ("step", []) => :ruling(:step)

@@ -11,7 +11,9 @@ test "every command that help lists can be typed as it's shown, in either case" 
 }
 
 test "a command with the wrong words is told apart from a line that isn't one" {
-  for line in ["march", "march Long Town", "send", "ask", "answer", "join ann", "help me"] {
+  for line in [
+    "march", "march Long Town", "send", "ask", "answer", "join ann", "help me", "referee \t",
+  ] {
     expect parse(line) fails :usage
   }
 
@@ -53,11 +55,18 @@ test "a message is taken just as it was typed, whatever blanks are around it" (
   }
 }
 
-test "any blank may stand for a space in any command" {
+test "any blank may stand for a space in any command, but only a tab may before the referee's key" {
   blank = each(Blank.all)
   for line in help.lines() {
     usage = line.cut_text("  ").0.replace("[NAME]", "NAME")
-    expect parse(usage.replace(" ", blank.text)) == parse(usage)
+    is_in_key = usage == "referee KEY" and blank is :form_feed | :carriage_return
+    expected: Request = if is_in_key {
+      :sign_in(:referee(concat([blank.text, "KEY"])))
+    } else {
+      parse(usage)
+    }
+
+    expect parse(usage.replace(" ", blank.text)) == expected
   }
 }
 

@@ -41,7 +41,8 @@ pub fn sign_in(socket: net.Conn, request: SignIn, referee_key: config.Tokens) ->
       (:player(name, hash), "welcome back")
     }
     :referee(key) => {
-      check_outcome(auth_throttle.verify_token_text(socket, key, referee_key))
+      text = key.utf8() else fail Refusal.wrong_key
+      check_outcome(auth_throttle.verify_token_text(socket, text, referee_key))
       (:referee, "you are the referee")
     }
   }

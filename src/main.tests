@@ -758,3 +758,14 @@ test "any key that the relay starts with signs the referee in, and none that's o
     }
   })
 }
+
+test "nobody and referee are reserved names, in any capitals" {
+  with_server(() => {
+    for line in ["join nobody red", "join referee blue", "join Referee red"] {
+      expect status_line(send("guest", line)) == "ERR taken: that name is reserved"
+    }
+
+    expect status("guest", "join referee2 red") == "OK"
+    expect send("guest", "who") == "  blue: nobody\n  red: referee2\nOK\n"
+  })
+}

@@ -769,3 +769,23 @@ test "nobody and referee are reserved names, in any capitals" {
     expect send("guest", "who") == "  blue: nobody\n  red: referee2\nOK\n"
   })
 }
+
+fn words_in(text: Str) -> List<Text> {
+  text.split_in(ascii_set_where(c => not c.is_letter())).filter(it => it != "").map(it => copy it)
+}
+
+test "no word of the relay's own, taken as a name, hides a player or passes for the referee" {
+  with_server(() => {
+    title = words_in(send("ref", "referee {referee_key}")).last() else panic("no welcome")
+    unmanned = send("ref", "who")
+    for word in Set.of(words_in(unmanned + send("ref", "help") + send("ref", "look"))) {
+      if status("guest", "join {word} red") == "OK" {
+        expect lines_with(":", send("ref", "who")).last() != lines_with(":", unmanned).last()
+        expect not send("guest", "say hello").contains("  {title} says")
+        expect status("ref", "dismiss {word}") == "OK"
+      }
+
+      scenarios.close("guest")
+    }
+  })
+}

@@ -21,7 +21,8 @@ None.
 **The game**
 - The relay keeps no score and fights no battles. The referee sets the goal and judges it.
 - Anyone of another company is a rival.
-- Anyone who can reach the relay may join, in any company and under any free name, even `referee`, and may take several seats. The referee checks `who`, and can `dismiss` them, before starting.
+- Anyone who can reach the relay may join, in any company and under any free name, and may take several seats. The referee checks `who`, and can `dismiss` them, before starting.
+- `join` refuses the names `nobody` and `referee`, in any capitals, with `taken`. A player who has either in an older save carries on as before.
 - The replay shows each move with its player's beliefs, which are the latest news that they had of each other column. Orders, dispatches, asks, answers and notes are moves. Talk isn't, so it has no beliefs.
 
 **Columns**

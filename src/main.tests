@@ -789,3 +789,24 @@ test "no word of the relay's own, taken as a name, hides a player or passes for 
     }
   })
 }
+
+// A build from before any name was reserved wrote this. nobody joined red, ann and referee joined
+// blue, and the game was started and paused.
+const older_save = embed "../test/older_save/"
+
+test "players with reserved names carry on from an older save, and so does its clock" {
+  scenarios.run(main, autostart: false, () => {
+    for (name, bytes) in older_save { scenarios.write_file("data/{name}", bytes) }
+    start(["REFEREE_KEY={referee_key}", "--listen", "127.0.0.1:8090"])
+    expect status("nobody", "resume nobody aea4b46c85de7498571379de5aa9020d") == "OK"
+    expect status("ann", "resume ann e5d9661992773ce29d96dca66faa1790") == "OK"
+    expect status("player", "resume referee 0c50563887699085fc3277cbb84cde71") == "OK"
+    expect status("player", "start") == "ERR not_referee"
+    expect status("ann", "send nobody Hello") == "OK"
+    referee(["start"])
+    wait(61s)
+    expect lines_with("Hello", receive("nobody")) == [
+      "* Day 1 10:00  A rider brings nobody a dispatch from ann, who was at Westmark on Day 1 06:00, halted: Hello",
+    ]
+  })
+}

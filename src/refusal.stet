@@ -1,9 +1,10 @@
-// Why a request was refused. The client gets "ERR", the case's name and its message.
+// Why a request was refused. The client gets "ERR", its code and its message.
 pub table Refusal | message: Str {
   unknown         | "there's no such command, as `help` shows"
   usage           | "that isn't how the command goes, as `help` shows"
   bad_name        | "a name is 1 to 20 letters, digits and hyphens"
   taken           | "another player has that name"
+  reserved        | "that name is reserved"
   full            | "every seat is taken"
   wrong_key       | "that isn't the right key"
   try_later       | "too many wrong keys, so wait a little"
@@ -27,4 +28,8 @@ pub table Refusal | message: Str {
   to_yourself     | "you can't send a rider to yourself"
   no_rider        | "no rider of theirs is waiting for your answer"
   not_over        | "the replay has to wait until the game is over"
+}
+
+pub fn Refusal.code(self) -> Str {
+  if self is :reserved { Refusal.taken.name } else { @name }
 }

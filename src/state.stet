@@ -14,6 +14,9 @@ import ./words { Name }
 // The spec's twenty, and a few to spare.
 pub const max_players = 24
 
+// `who` calls an empty company "nobody". These are still Names, since an older save may have them.
+const reserved_names: List<Text> = ["nobody", "referee"]
+
 // The SHA-256 hash of the key with which a player signs in.
 pub type KeyHash = [u8; 32]
 
@@ -144,6 +147,7 @@ pub fn State.set_map(edit self, atlas: Atlas) {
 
 pub fn State.join(edit self, name: Name, company: Name, key: KeyHash) {
   if @phase is not :mustering { fail Refusal.begun }
+  if reserved_names.has(name) { fail Refusal.reserved }
   if @accounts.has(name) { fail Refusal.taken }
   if @accounts.size() >= max_players { fail Refusal.full }
   home = @atlas.homes.get(company) else fail Refusal.no_such_company

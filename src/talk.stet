@@ -174,7 +174,7 @@ fn Session.refuse(edit self, refusal: Refusal) -> Text {
   // A visitor may be guessing keys or speaking another protocol, so their later lines mustn't run.
   if @seat is :visitor and refusal is :unknown | :wrong_key | :try_later { @is_over = true }
   if refusal is :signed_out { @is_over = true }
-  "ERR {refusal.name}: {refusal.message}"
+  "ERR {refusal.code()}: {refusal.message}"
 }
 
 // The lines of a reply are indented, so that none can pass for its end or for news.

@@ -263,6 +263,8 @@ pub fn State.leave_word(edit self, player: Name, sighting: Sighting) {
 }
 
 pub fn State.enter_phase(edit self, phase: Phase) {
+  claim @has_columns_as(old self)
+
   // Everyone knows where each company starts.
   if @phase is :mustering {
     for home in @atlas.homes.values() { @tell(@players(), @news_at(home)) }

@@ -9,7 +9,7 @@ import ./chronicle { EntryId }
 import ./compaction
 import ./feed
 import ./orders
-import ./protocol { Ruling }
+import ./protocol
 import ./referee
 import ./refusal { Refusal }
 import ./replay
@@ -129,9 +129,12 @@ fn Session.respond(edit self, edit connection: listener.Connection, line: [u8]) 
     :ruling(ruling) => {
       if @seat is not :referee { fail Refusal.not_referee }
       if ruling is :step {
-        compaction.then_play(() => save_ruling(ruling))
+        compaction.then_play(() => {
+          database.change(rules.no_caller(), (state, _) => referee.rule(edit state, :step))
+        })
       } else {
-        save_ruling(ruling)
+        database.change(rules.no_caller(), (state, _) => referee.rule(edit state, ruling))
+        ticker.ruled.wake_all()
       }
 
       "OK"
@@ -163,11 +166,6 @@ fn Session.respond(edit self, edit connection: listener.Connection, line: [u8]) 
       "OK farewell"
     }
   }
-}
-
-fn save_ruling(ruling: Ruling) {
-  database.change(rules.no_caller(), (state, _) => referee.rule(edit state, ruling))
-  ticker.ruled.wake_all()
 }
 
 fn Session.refuse(edit self, refusal: Refusal) -> Text {

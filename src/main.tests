@@ -522,6 +522,12 @@ fn turns_played() -> Int {
   row.value.to_int() else panic("the clock is a number")
 }
 
+// At a pace of two seconds, a turn may be a little late, but never early.
+fn expect_turns(turns_before: Int, running_since: Int?, until: Int) {
+  ms = if running_since is some(since) { until - since } else { 0 }
+  expect max(ms - 200, 0) / 2_000 <= turns_played() - turns_before <= ms / 2_000
+}
+
 test "whatever interrupts it, the clock plays a turn for each whole pace that it has run" (
   script: [(Interruption, Tenths); 10],
 ) {
@@ -529,16 +535,18 @@ test "whatever interrupts it, the clock plays a turn for each whole pace that it
     var resume = join("ann"), turns_before = 0, running_since: Int? = none
     referee([])
     for (interruption, rest) in script {
-      (at, turns) = (checkpoint().at, turns_played())
+      at = checkpoint().at
       match interruption {
         :start => if status("ref", "start") == "OK" { running_since = at }
         :pause => if status("ref", "pause") == "OK" {
-          (turns_before, running_since) = (turns, none)
+          expect_turns(turns_before, running_since, at)
+          (turns_before, running_since) = (turns_played(), none)
         }
         :step => if status("ref", "step") == "OK" { turns_before += 1 }
         :restart => {
+          power_loss()
+          turns_before = turns_played()  // A turn that was still being saved is gone.
           restart()
-          turns_before = turns
           if running_since is not none { running_since = at }
         }
         :talk => {
@@ -548,8 +556,7 @@ test "whatever interrupts it, the clock plays a turn for each whole pace that it
       }
 
       wait(100ms * rest)
-      ms = if running_since is some(since) { checkpoint().at - since } else { 0 }
-      expect max(ms - 200, 0) / 2_000 <= turns_played() - turns_before <= ms / 2_000
+      expect_turns(turns_before, running_since, checkpoint().at)
     }
   })
 }

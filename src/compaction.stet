@@ -13,10 +13,21 @@ const slack = 8 << 20
 
 const turn_played = tasks.Notify.new()
 
-pub shared port Compactor = Save { folder, limit, set_limit, handle_lock }
+pub shared port Compactor = Save {
+  folder,
+  limit,
+  set_limit,
+  note_turn,
+  take_turn_note,
+  handle_lock,
+}
 
-// The store may not have compacted as it opened, so at first the game's own size isn't known.
-pub type Save { path: Path, max_size: Int = slack, lock: semaphore.Semaphore }
+pub type Save {
+  path: Path,
+  max_size: Int = slack,  // The store may not compact as it opens, so the size then is no guide.
+  has_new_turn: Bool = false,  // There's been a turn since the save was last measured.
+  lock: semaphore.Semaphore,
+}
 
 pub fn Save.new(path: Path) -> Save { Save { path, lock: semaphore.Semaphore.new(1) } }
 
@@ -26,14 +37,19 @@ fn Save.limit(self) -> Int { @max_size }
 
 fn Save.set_limit(edit self, size: Int) { @max_size = size }
 
+fn Save.note_turn(edit self) { @has_new_turn = true }
+
+fn Save.take_turn_note(edit self) -> Bool { replace(edit @has_new_turn, false) }
+
 fn Save.handle_lock(edit self, request: semaphore.Request) -> semaphore.Response {
   @lock.handle(request)
 }
 
-// Plays a turn, once any earlier one is over and the save is small enough. Orders never wait here.
+// Plays a turn, once any earlier one is over and has been cleared up after. Orders never wait here.
 pub fn then_play<E>(play: fn() fails E) {
   with_lock(() => {
     compact_if_large()
+    Compactor.note_turn()
     play()
   })
 
@@ -42,9 +58,8 @@ pub fn then_play<E>(play: fn() fails E) {
 
 // Compacts in the rest after each turn, so that the next seldom has to wait.
 pub fn run() {
-  loop {
+  while turn_played.wait() is :woke {
     with_lock(compact_if_large) catch tasks.CancelReason(_) { return }
-    if turn_played.wait() is not :woke { return }
   }
 }
 
@@ -55,7 +70,7 @@ fn with_lock<E>(work: fn() fails E | tasks.CancelReason) {
 // A failure here doesn't stop the game, which may still have room for its turn.
 fn compact_if_large() {
   {
-    if save_size() <= Compactor.limit() { return }
+    if not Compactor.take_turn_note() or save_size() <= Compactor.limit() { return }
     database.erase_removed_data()
     Compactor.set_limit(2 * save_size() + slack)
   } catch e {

@@ -457,7 +457,7 @@ test "a save that can't be compacted holds up no turn once there's room" {
     swell_the_save()
     since = checkpoint()
     set_disk_fault(:full)
-    expect status("ref", "step") == "ERR not_saved"
+    for _ in 0..2 { expect status("ref", "step") == "ERR not_saved" }
     expect since.was_logged("can't compact the save")
     set_disk_fault(:ok)
     step(1)

@@ -45,7 +45,7 @@ try:
     referee = timed("the referee signs in", relay.referee)
     for _ in range(TURNS - 1):
         referee.ask("step")
-        time.sleep(1)  # The store compacts its log between turns.
+        time.sleep(1)  # The relay compacts its save between turns.
     timed("the last turn", lambda: referee.ask("step"))
     megabytes = sum(file.stat().st_size for file in Path("data").iterdir()) >> 20
     print(f"on disk: {megabytes} MB")

@@ -20,15 +20,15 @@ DISPATCHES = 500
 
 def begin():
     referee = relay.referee()
-    referee.ask("start")
-    referee.ask("pause")
+    referee.request("start")
+    referee.request("pause")
     return referee
 
 
 def fill(clients, lines):
     def repeat(client, line):
         for _ in range(DISPATCHES):
-            client.ask(line)
+            client.request(line)
 
     with ThreadPoolExecutor(len(clients)) as pool:
         list(pool.map(repeat, clients, lines))
@@ -39,7 +39,7 @@ def step(referee, turns, rest):
     with folder.Watch() as watch:
         for turn in range(1, turns + 1):
             began = time.monotonic()
-            referee.ask("step")
+            referee.request("step")
             seconds.append(time.monotonic() - began)
             time.sleep(rest)
             assert watch.peak <= 2000, f"the save is {watch.peak:.0f} MB at turn {turn}"
@@ -65,7 +65,7 @@ def no_rest():
     fill([a, b], ["ask z hi"] * 2)
     step(referee, 1500, rest=0)
     fate = "sent on Day 1 06:00: delivered at t998 on Day 15 02:40; rider still out, at t507"
-    assert referee.ask("riders") == [f"{n} to z, {fate}" for n in "ab" for _ in range(DISPATCHES)]
+    assert referee.request("riders") == [f"{n} to z, {fate}" for n in "ab" for _ in range(DISPATCHES)]
     return referee
 
 
@@ -74,12 +74,12 @@ def play(game, red_home, roads):
     Path("map").write_text("\n".join(["company blue t0", f"company red {red_home}", *roads]))
     server = relay.start("--map", "map", "--pace", "1h")
     try:
-        riders = game().ask("riders")
+        riders = game().request("riders")
         server.kill()
         server.wait()
         server = timed("a restart", relay.start)
         print(f"on disk: {folder.megabytes():.0f} MB after it")
-        assert relay.referee().ask("riders") == riders
+        assert relay.referee().request("riders") == riders
     finally:
         server.kill()
         server.wait()

@@ -31,8 +31,8 @@ test "only the recipient is told that the rider will wait" {
     "10:00  ann's rider will wait for an answer until Day 1 14:00.",
   ]
   for other in ["ann", "bob", "sal"] { expect game.events(other) == [] }
-  expect game.ask("ann", "riders") == parley_due
-  expect game.ask("referee", "riders") == "{parley_delivered}; rider still out, at Eastgate"
+  expect game.request("ann", "riders") == parley_due
+  expect game.request("referee", "riders") == "{parley_delivered}; rider still out, at Eastgate"
 }
 
 test "a waiting rider goes with the column, even in the turn of delivery and past a patrol" {
@@ -43,7 +43,7 @@ test "a waiting rider goes with the column, even in the turn of delivery and pas
   game.order("ann", ["ask bob Where to?"])
   delivery = "ann to bob, sent on Day 1 08:20: delivered at milestone 2 from Westmark to Ashford on Day 1 09:00"
   game.play_until("09:00")
-  expect game.ask("referee", "riders") == "{delivery}; rider still out, at Ashford"
+  expect game.request("referee", "riders") == "{delivery}; rider still out, at Ashford"
 
   // A new order holds Bob back, so that Rex is on patrol before he gets there.
   game.play_until("11:20")
@@ -51,7 +51,7 @@ test "a waiting rider goes with the column, even in the turn of delivery and pas
   game.play_until("12:00")
   game.order("rex", ["patrol"])
   game.play_until("12:40")
-  expect game.ask("referee", "riders") == "{delivery}; rider still out, at Kingsbridge"
+  expect game.request("referee", "riders") == "{delivery}; rider still out, at Kingsbridge"
   expect game.post("rex") == []
 }
 
@@ -61,8 +61,8 @@ test "an ask that's never delivered is returned like any dispatch" {
   game.play_until("20:00")
   expect game.events("ann")
     == ["16:00  A rider who couldn't find rex brings back ann's dispatch: Parley?"]
-  expect game.ask("ann", "riders") == "{parley_sent}: returned at Westmark on Day 1 16:00"
-  expect game.ask("referee", "riders") == ""
+  expect game.request("ann", "riders") == "{parley_sent}: returned at Westmark on Day 1 16:00"
+  expect game.request("referee", "riders") == ""
 }
 
 test "an ask on its way out is captured like any dispatch" {
@@ -75,12 +75,13 @@ test "an ask on its way out is captured like any dispatch" {
   expect game.post("sal") == [
     "12:00  sal's patrol captures a dispatch to rex from ann, who was at Westmark on Day 1 09:00, halted: Parley?",
   ]
-  expect game.post("rex") == [] and game.ask("referee", "riders") == ""
+  expect game.post("rex") == [] and game.request("referee", "riders") == ""
 }
 
 test "asks and answers have a dispatch's refusals" {
   command = each("ask", "answer")
-  expect Game.mustering(["ann blue", "bob blue"]).ask("ann", "{command} bob hello") == "not_begun"
+  expect Game.mustering(["ann blue", "bob blue"]).request("ann", "{command} bob hello")
+    == "not_begun"
   var game = new_game()
   for (rest, refusal) in [
     ("cy hello", "no_such_player"),
@@ -88,11 +89,11 @@ test "asks and answers have a dispatch's refusals" {
     ("b*b hello", "bad_name"),
     ("bob", "bad_words"),
   ] {
-    expect game.ask("ann", "{command} {rest}") == refusal
+    expect game.request("ann", "{command} {rest}") == refusal
   }
 
   game.order("referee", ["end"])
-  expect game.ask("ann", "{command} bob hello") == "over"
+  expect game.request("ann", "{command} bob hello") == "over"
 }
 
 test "asks and dispatches share a quota, and an answer needs none" {
@@ -100,7 +101,7 @@ test "asks and dispatches share a quota, and an answer needs none" {
   for _ in 0..orders.max_dispatches { game.order("bob", ["send ann hello"]) }
   for _ in 1..orders.max_dispatches { game.order("ann", ["send bob hello"]) }
   game.order("ann", ["ask bob Last?"])
-  for command in ["ask", "send"] { expect game.ask("ann", "{command} bob More?") == "quota" }
+  for command in ["ask", "send"] { expect game.request("ann", "{command} bob More?") == "quota" }
 
   game.play_until("06:20")
   _ = game.events("ann")
@@ -119,14 +120,14 @@ test "an unanswered rider leaves at the deadline, and brings back news" {
   _ = game.events("rex")
   game.play_until("17:20")
   expect game.events("rex") == ["14:00  ann's rider leaves with no answer."]
-  expect game.ask("ann", "riders") == parley_due
+  expect game.request("ann", "riders") == parley_due
 
   game.play_until("20:00")
   expect game.events("ann")
     == ["17:40  ann's rider, sent on Day 1 06:00, is back from rex with no answer."]
-  expect game.ask("ann", "look").contains("sal (red) was at Eastgate on Day 1 14:00, halted.")
-  expect game.ask("ann", "riders") == "{parley_delivered}; rider back on Day 1 17:40"
-  expect game.ask("referee", "riders") == ""
+  expect game.request("ann", "look").contains("sal (red) was at Eastgate on Day 1 14:00, halted.")
+  expect game.request("ann", "riders") == "{parley_delivered}; rider back on Day 1 17:40"
+  expect game.request("referee", "riders") == ""
   for other in ["bob", "rex", "sal"] { expect game.events(other) == [] }
 }
 
@@ -136,7 +137,8 @@ test "a waiting rider reports to nobody, even in the asker's own town" {
   _ = game.events("ann")
   game.play_until("10:00")
   expect game.events("ann") == []
-  expect game.ask("ann", "riders").ends_with("no word; due on Day 1 06:20, and back by Day 1 10:20")
+  expect game.request("ann", "riders")
+    .ends_with("no word; due on Day 1 06:20, and back by Day 1 10:20")
   game.play_until("10:20")
   expect game.events("bob").last() == "10:20  ann's rider leaves with no answer."
   expect game.events("ann")
@@ -150,8 +152,8 @@ test "a waiting rider is told none of the recipient's news" {
   game.order("sal", ["send rex I'm at Saltby"])
   game.play_until("17:40")
   expect game.dispatch("ann", 1).is_back()
-  expect game.ask("rex", "look").contains("sal (red) was at Saltby")
-  expect game.ask("ann", "look").contains("sal (red) was at Eastgate on Day 1 06:00, halted.")
+  expect game.request("rex", "look").contains("sal (red) was at Saltby")
+  expect game.request("ann", "look").contains("sal (red) was at Eastgate on Day 1 06:00, halted.")
 }
 
 // Sal patrols Thornbury from 09:20, which is just after Ann's rider has passed.
@@ -172,7 +174,7 @@ test "a patrol that captures an unanswered rider learns nothing, and nobody else
   expect game.events("sal") == ["14:40  sal's patrol captures ann's rider, who carries nothing."]
   expect game.view("sal", :look)[1..].join("\n") == news
   for other in ["ann", "bob", "rex"] { expect game.events(other) == [] }
-  expect game.ask("ann", "riders") == parley_overdue
+  expect game.request("ann", "riders") == parley_overdue
 }
 
 test "a homeward rider never delivers again, and even the recipient's patrol can capture it" {
@@ -218,22 +220,22 @@ fn Game.agree(edit self) {
 test "the rider brings an answer back to the asker alone" {
   var game = parley()
   game.play_until("09:40")
-  expect game.ask("rex", "answer ann Early") == "no_rider"
+  expect game.request("rex", "answer ann Early") == "no_rider"
   game.play_until("10:00")
   for (player, asker) in [("sal", "ann"), ("sal", "bob"), ("rex", "bob"), ("ann", "rex")] {
-    expect game.ask(player, "answer {asker} Hello") == "no_rider"
+    expect game.request(player, "answer {asker} Hello") == "no_rider"
   }
 
   game.agree()
   game.play_until("14:20")
-  expect game.ask("ann", "riders") == parley_due
+  expect game.request("ann", "riders") == parley_due
   game.play_until("14:40")
   expect game.events("ann")
     == ["14:40  ann's rider, sent on Day 1 06:00, is back with an answer {agreed}"]
   for other in ["bob", "rex", "sal"] { expect game.events(other) == [] }
-  expect game.ask("ann", "look").contains("sal (red) was at Eastgate on Day 1 11:00, halted.")
-  expect game.ask("ann", "riders") == "{parley_delivered}; rider back on Day 1 14:40"
-  expect game.ask("rex", "riders") == ""
+  expect game.request("ann", "look").contains("sal (red) was at Eastgate on Day 1 11:00, halted.")
+  expect game.request("ann", "riders") == "{parley_delivered}; rider back on Day 1 14:40"
+  expect game.request("rex", "riders") == ""
 }
 
 test "an answer is taken until the clock shows the deadline" {
@@ -241,7 +243,7 @@ test "an answer is taken until the clock shows the deadline" {
   game.play_until("13:40")
   var late = copy game
   late.play_until("14:00")
-  expect late.ask("rex", "answer ann Late") == "no_rider"
+  expect late.request("rex", "answer ann Late") == "no_rider"
 
   game.order("rex", ["answer ann Just"])
   game.play_until("20:00")
@@ -286,10 +288,10 @@ test "a captor reads the answer and its heading, but not the question" {
     "bob (blue) was at Westmark on Day 1 06:00, halted.",
     "rex (red) was at Eastgate on Day 1 10:40, halted.",
   ]
-  expect game.ask("ann", "riders") == parley_overdue
+  expect game.request("ann", "riders") == parley_overdue
 
   game.order("referee", ["end"])
-  expect game.ask("ann", "replay ann").lines().last_items(3).join("\n") == """
+  expect game.request("ann", "replay ann").lines().last_items(3).join("\n") == """
     ann's dispatches: 1 delivered, 0 captured, 0 returned, 0 still on the road
         {parley_delivered}; rider captured by sal at Thornbury on Day 1 11:40
             by way of Westmark, Ashford, Kingsbridge, Thornbury, Eastgate, Thornbury
@@ -309,9 +311,9 @@ test "a homeward rider follows the asker's word at the inn, or else waits for go
     }
 
     line = "{parley_delivered}; rider still out, at Westmark"
-    expect game.events("ann") == [] and game.ask("referee", "riders") == line
+    expect game.events("ann") == [] and game.request("referee", "riders") == line
     game.order("referee", ["end"])
-    expect game.ask("ann", "replay").contains("\n    {line}\n")
+    expect game.request("ann", "replay").contains("\n    {line}\n")
   }
 }
 
@@ -327,7 +329,7 @@ test "each answer takes one rider, in turn" {
   ]
   _ = game.events("ann")
   game.order("bob", ["answer ann Yes", "answer ann No"])
-  expect game.ask("bob", "answer ann More") == "no_rider"
+  expect game.request("bob", "answer ann More") == "no_rider"
   game.play_until("07:20")
   from_bob = "is back with an answer from bob, who was at Westmark on Day 1 07:00, halted"
   expect game.events("ann") == [
@@ -360,7 +362,7 @@ test "asks and answers are moves in the replay, whose way includes the column's"
   game.order("bob", ["answer ann Here"])
   game.play_until("12:00")
   game.order("referee", ["end"])
-  replay = game.ask("ann", "replay")
+  replay = game.request("ann", "replay")
   for part in [
     "06:00  ann sends a rider to bob, to wait for an answer: Where to?\n    believed bob was at Cove",
     "09:00  bob answers ann: Here\n    believed ann was at Alby on Day 1 06:00, halted [still there]",

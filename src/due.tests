@@ -8,7 +8,7 @@ import ./playing { Game, new_game }
 // Ann's `riders` is just these lines from now until the clock shows that time, which is included.
 fn Game.expect_until(edit self, time: Str, lines: [Str]) {
   loop {
-    expect @ask("ann", "riders") == lines.join("\n")
+    expect @request("ann", "riders") == lines.join("\n")
     if game_time.show(@state.now) == "Day 1 {time}" { return }
     @wait(1)
   }
@@ -56,7 +56,7 @@ test "a rider who has to chase the asker is overdue, and then back" {
   game.expect_until("17:20", [expected])
   game.wait(1)
   game.expect_until("18:40", [overdue])
-  expect game.ask("referee", "riders").starts_with("{delivered}; rider still out, at ")
+  expect game.request("referee", "riders").starts_with("{delivered}; rider still out, at ")
   game.wait(1)
   game.expect_until("23:00", ["{delivered}; rider back on Day 1 19:00"])
 }
@@ -64,7 +64,7 @@ test "a rider who has to chase the asker is overdue, and then back" {
 test "a ride within one town is a turn" {
   var game = new_game()
   game.order("ann", ["ask bob Ready?"])
-  expect game.ask("ann", "riders")
+  expect game.request("ann", "riders")
     == "ann to bob, sent on Day 1 06:00: no word; due on Day 1 06:20, and back by Day 1 10:20"
 }
 
@@ -86,7 +86,7 @@ test "a ride goes to the town that the recipient has written from, and may end a
   game.order("bob", ["send ann Here"])
   game.play_until("20:00")
   game.order("ann", ["ask bob Still there?"])
-  expect game.ask("ann", "riders")
+  expect game.request("ann", "riders")
     == "ann to bob, sent on Day 1 20:00: no word; due on Day 1 21:20, and back by Day 2 02:20"
 }
 
@@ -107,9 +107,10 @@ test "a marching order makes no difference to a ride, even if the sender knows o
   var game = new_game()
   game.order("bob", ["march Marlow"])
   game.play_until("12:00")
-  expect game.ask("ann", "look").contains("was at Westmark on Day 1 07:00, marching for Marlow")
+  expect game.request("ann", "look").contains("was at Westmark on Day 1 07:00, marching for Marlow")
   game.order("ann", ["send bob Hello"])
-  expect game.ask("ann", "riders") == "ann to bob, sent on Day 1 12:00: no word; due on Day 1 12:20"
+  expect game.request("ann", "riders")
+    == "ann to bob, sent on Day 1 12:00: no word; due on Day 1 12:20"
 }
 
 test "nor does a patrol that the rider will go around" {
@@ -142,9 +143,9 @@ test "if no column moves, an ask is delivered when it's due, and is back on the 
   game.wait(rng.below(5))
   asker = pick(edit rng, players)
   game.order(asker, ["ask {pick(edit rng, players.filter(it => it != asker))} Well?"])
-  line = game.ask(asker, "riders")
+  line = game.request(asker, "riders")
   while not game.dispatch(asker, 1).is_back() {
-    expect game.ask(asker, "riders") == line
+    expect game.request(asker, "riders") == line
     game.wait(1)
   }
 

@@ -401,7 +401,7 @@ test "every screen and every rider's trail agree with a plain model" (seed: u32)
   for step in 0..60 {
     (player, line) = random_move(edit rng, game, players, "#{step}")
     :order(order) = protocol.parse(line) else panic("not an order")
-    expect game.ask(player, line) == model.obey(name_of(player), order)
+    expect game.request(player, line) == model.obey(name_of(player), order)
     expect_same(edit game, edit model)
     for _ in 0..rng.below(rest) {
       game.wait(1)

@@ -37,19 +37,19 @@ test "a column can halt or turn back on the road, and new orders never gain it t
 
 test "a refused order is told why" {
   var game = Game.mustering(["ann blue"])
-  expect game.ask("ann", "march Bury") == "not_begun"
+  expect game.request("ann", "march Bury") == "not_begun"
   game.order("referee", ["start"])
-  expect game.ask("ann", "march Nowhere") == "no_such_town"
-  expect game.ask("ann", "march Alby") == "already_there"
+  expect game.request("ann", "march Nowhere") == "no_such_town"
+  expect game.request("ann", "march Alby") == "already_there"
   for _ in 0..max_orders { game.order("ann", ["halt"]) }
-  expect game.ask("ann", "march Bury") == "quota"
+  expect game.request("ann", "march Bury") == "quota"
   game.order("referee", ["end"])
-  expect game.ask("ann", "halt") == "over"
+  expect game.request("ann", "halt") == "over"
 }
 
 test "everyone can see who is in each company" {
   var game = Game(["bob blue", "ann blue"])
-  expect game.ask("ann", "who") == "blue: ann, bob\nred: nobody"
+  expect game.request("ann", "who") == "blue: ann, bob\nred: nobody"
 }
 
 test "talk is heard by everyone in the town, rivals too, and by nobody else" {
@@ -69,15 +69,15 @@ test "columns can't talk on the road, even side by side" {
   var game = Game(["ann blue", "bob blue"])
   for player in ["ann", "bob"] { game.order(player, ["march Bury"]) }
   game.wait(3)
-  expect game.ask("ann", "say psst") == "not_in_town"
+  expect game.request("ann", "say psst") == "not_in_town"
 }
 
 test "words can't forge a line or move the cursor, and have a size and a quota" {
   var game = Game.mustering(["ann blue"])
   for words in ["", "a\rOK", "\u{1b}[2J", "a\u{202e}b", "x".repeat(501)] {
-    expect game.ask("ann", "say {words}") == "bad_words"
+    expect game.request("ann", "say {words}") == "bad_words"
   }
 
   for _ in 0..max_remarks { game.order("ann", ["say {"é".repeat(250)}"]) }
-  expect game.ask("ann", "say more") == "quota"
+  expect game.request("ann", "say more") == "quota"
 }

@@ -65,7 +65,7 @@ fn seat_of(who: Str) -> Seat {
 }
 
 // Returns a query's lines, "OK" or the refusal's name. As in the server, a refusal changes nothing.
-pub fn Game.ask(edit self, who: Str, line: Str) -> Text {
+pub fn Game.request(edit self, who: Str, line: Str) -> Text {
   var draft = copy @state
   reply = respond(edit draft, who, line) catch e { return e.name }
   expect broken_rule(@state, draft) is none
@@ -75,7 +75,7 @@ pub fn Game.ask(edit self, who: Str, line: Str) -> Text {
 
 fn respond(edit state: State, who: Str, line: Str) -> Text fails Refusal {
   match protocol.parse(line) {
-    :query(query) => return views.answer(state, seat_of(who), query).join("\n")
+    :query(query) => return views.show(state, seat_of(who), query).join("\n")
     :replay(player) => {
       var pages = replay.open(state, seat_of(who), player), lines = List<Text>()
       while pages.next_page(state) is some(page) { lines.extend(page) }
@@ -89,13 +89,13 @@ fn respond(edit state: State, who: Str, line: Str) -> Text fails Refusal {
   "OK"
 }
 
-// This is much quicker than `ask`, since a query can't change anything that has to be audited.
+// This is much quicker than `request`, since a query can't change anything that has to be audited.
 pub fn Game.view(self, who: Str, query: protocol.Query) -> List<Text> {
-  views.answer(@state, seat_of(who), query) catch _ { panic("the query was refused") }
+  views.show(@state, seat_of(who), query) catch _ { panic("the query was refused") }
 }
 
 pub fn Game.order(edit self, who: Str, lines: [Str]) {
-  for line in lines { expect @ask(who, line) == "OK" }
+  for line in lines { expect @request(who, line) == "OK" }
 }
 
 pub fn Game.wait(edit self, turns: Int) {

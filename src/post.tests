@@ -66,11 +66,11 @@ test "a dispatch can be sent from the road, and its heading guides the reply" {
 
 test "a refused dispatch is told why" {
   var game = apart()
-  expect game.ask("ann", "send cy hello") == "no_such_player"
-  expect game.ask("ann", "send ann hello") == "to_yourself"
-  expect game.ask("ann", "send bob") == "bad_words"
+  expect game.request("ann", "send cy hello") == "no_such_player"
+  expect game.request("ann", "send ann hello") == "to_yourself"
+  expect game.request("ann", "send bob") == "bad_words"
   for _ in 0..orders.max_dispatches { game.order("ann", ["send bob hello"]) }
-  expect game.ask("ann", "send bob hello") == "quota"
+  expect game.request("ann", "send bob hello") == "quota"
 }
 
 test "a rider who loses the trail waits two hours, and comes back with news from the road" {
@@ -82,8 +82,8 @@ test "a rider who loses the trail waits two hours, and comes back with news from
   _ = game.events("ann")
   expect next_event(edit game, "ann", "hello")
     == "13:40  A rider who couldn't find bob brings back ann's dispatch: hello"
-  expect game.ask("ann", "look").ends_with("rex (red) was at Bury on Day 1 13:20, halted.")
-  expect game.ask("ann", "riders")
+  expect game.request("ann", "look").ends_with("rex (red) was at Bury on Day 1 13:20, halted.")
+  expect game.request("ann", "riders")
     == "ann to bob, sent on Day 1 09:00: returned at Alby on Day 1 13:40"
 }
 
@@ -97,7 +97,7 @@ test "a returning rider chases the sender, and waits for good if that trail is c
     expect (next_event(edit game, "ann", "hello") is not none) == is_returned
     if is_returned { continue }
 
-    expect game.ask("referee", "riders").ends_with("still on the road, at Alby")
+    expect game.request("referee", "riders").ends_with("still on the road, at Alby")
     game.order("ann", ["march Alby"])
     expect next_event(edit game, "ann", "brings back") is not none
   }
@@ -116,10 +116,10 @@ test "a rider who has given up still delivers on meeting the recipient" {
 test "a sender can't tell a delivered dispatch from one that's on the road" {
   var game = apart()
   game.order("ann", ["send bob hello"])
-  before = game.ask("ann", "riders")
+  before = game.request("ann", "riders")
   game.wait(10)
   expect game.dispatch("ann", 1).fate == :delivered
-  expect game.ask("ann", "riders") == before and before.ends_with("no word; due on Day 1 07:20")
+  expect game.request("ann", "riders") == before and before.ends_with("no word; due on Day 1 07:20")
 }
 
 // Ann is at Alby and Bob is at Cove. A third column has marched to Bury, between them, and is on
@@ -141,9 +141,9 @@ test "a rival's patrol captures a dispatch, and neither sender nor recipient is 
   _ = game.events("ann")
   expect next_event(edit game, "rex", "dawn")
     == "10:40  rex's patrol captures a dispatch to bob from ann, who was at Alby on Day 1 10:00, halted: attack at dawn"
-  expect game.ask("rex", "look").contains("ann (blue) was at Alby on Day 1 10:00")
+  expect game.request("rex", "look").contains("ann (blue) was at Alby on Day 1 10:00")
   expect next_event(edit game, "bob", "") is none and game.events("ann") == []
-  expect game.ask("ann", "riders").ends_with("no word; due on Day 1 10:20")
+  expect game.request("ann", "riders").ends_with("no word; due on Day 1 10:20")
 }
 
 test "a friend's patrol lets a rider by, and so does a rival who isn't patrolling" {
@@ -211,5 +211,5 @@ test "a rider who gives up just as the sender marches by doesn't ride off with t
 
   // Ann is at Cove from 12:00 until 13:00, and the rider who is waiting there gives up at 12:20.
   game.wait(30)
-  expect game.ask("ann", "riders").ends_with("returned at Cove on Day 1 12:20")
+  expect game.request("ann", "riders").ends_with("returned at Cove on Day 1 12:20")
 }

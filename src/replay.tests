@@ -17,7 +17,7 @@ fn finished_game() -> Game {
 
 test "the replay shows what a player believed at each move, and not what they learned later" {
   var game = finished_game()
-  expect game.ask("bob", "replay ann").lines()[4..].join("\n") == """
+  expect game.request("bob", "replay ann").lines()[4..].join("\n") == """
     Day 1 06:00  The clock is stopped.
     Day 1 09:00  ann sends a rider to bob: stay there
         was with cy
@@ -38,12 +38,12 @@ test "the replay shows what a player believed at each move, and not what they le
 
 test "the whole replay has everyone's moves and dispatches" {
   var game = finished_game()
-  replay = game.ask("cy", "replay")
+  replay = game.request("cy", "replay")
   for part in ["bob, at Cove, is now marching", "ann notes", "bob's dispatches: 1 delivered"] {
     expect replay.contains(part)
   }
 
-  expect game.ask("cy", "replay zed") == "no_such_player"
+  expect game.request("cy", "replay zed") == "no_such_player"
 }
 
 test "nobody gets the replay until the game is over, or sees what was true in the meantime" {
@@ -52,7 +52,7 @@ test "nobody gets the replay until the game is over, or sees what was true in th
   game.wait(9)
   game.order("ann", ["note hm"])
   expect game.events("ann") == ["09:00  ann notes: hm"] and game.events("cy") == []
-  for who in ["ann", "referee"] { expect game.ask(who, "replay") == "not_over" }
+  for who in ["ann", "referee"] { expect game.request(who, "replay") == "not_over" }
 }
 
 // What the replay should say under a move that this player makes now, going by what `look` shows
@@ -79,7 +79,7 @@ fn beliefs_now(game: Game, player: Str) -> List<Text> {
 
 // The replay from the start of play, as it's split by the first line of the dispatches.
 fn replay_parts(edit game: Game, who: Str) -> (List<Text>, List<Text>) {
-  replay = game.ask("referee", if who == "referee" { "replay" } else { "replay {who}" })
+  replay = game.request("referee", if who == "referee" { "replay" } else { "replay {who}" })
   lines = replay.lines().map(line => copy line.trim_prefix("Day 1 "))
   start = lines.find_where(line => line.ends_with("The clock is stopped.")) else panic("no start")
   end = lines.find_where(line => line.contains("'s dispatches: ")) else panic("no dispatches")
@@ -100,7 +100,7 @@ test "the replay has each event that was shown, and under each move what `look` 
     (player, drawn) = random_move(edit rng, game, players, tag)
     order = if rng.below(10) == 0 { "note {tag}" } else { drawn }
     beliefs = beliefs_now(game, player)
-    is_move = game.ask(player, order) == "OK" and not order.starts_with("say")
+    is_move = game.request(player, order) == "OK" and not order.starts_with("say")
     if is_move and order.cut(' ').0 is "send" | "ask" { senders[tag] = player }
     for who in viewers {
       edit lines = expected.get_or_insert(who, [])

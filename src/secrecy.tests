@@ -59,7 +59,7 @@ fn Split.both(self, id: DispatchId) -> List<Dispatch?> {
 fn Split.give_orders(edit self, edit rng: random.Rng, tag: Str) {
   earlier = @dispatch_ids()
   (player, order) = random_move(edit rng, @games[0], players.filter(it => it != @spy), tag)
-  replies = [@games[0].ask(player, order), @games[1].ask(player, order)]
+  replies = [@games[0].request(player, order), @games[1].request(player, order)]
 
   // Someone who has had an ask in just one of the games can answer it in just that one.
   expect replies[0] == replies[1] or (order.starts_with("answer") and @alerted.has(player))
@@ -67,7 +67,7 @@ fn Split.give_orders(edit self, edit rng: random.Rng, tag: Str) {
   for i in 0..2 {
     if rng.below(3) != 0 { continue }
     (_, secret) = random_move(edit rng, @games[i], [@spy], "{tag}-{i}")
-    is_done = @games[i].ask(@spy, secret) == "OK"
+    is_done = @games[i].request(@spy, secret) == "OK"
     if is_done and secret.starts_with("say") { @alert_players_at([place(@games[i], @spy)]) }
   }
 

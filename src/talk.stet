@@ -111,7 +111,7 @@ fn Session.respond(edit self, edit connection: listener.Connection, line: [u8]) 
 
   claim before referee.rule(_, _) { old @seat is :referee }
   claim before seats.replace_key(_) { old @seat is :referee }
-  claim before views.answer(_, seat, _) { seat == old @seat }
+  claim before views.show(_, seat, _) { seat == old @seat }
   claim before replay.open(_, seat, _) { seat == old @seat }
 
   @seat.check_held(database.state())
@@ -149,7 +149,7 @@ fn Session.respond(edit self, edit connection: listener.Connection, line: [u8]) 
       "OK"
     }
     :query(query) => {
-      send_lines(edit connection, views.answer(database.state(), @seat, query))
+      send_lines(edit connection, views.show(database.state(), @seat, query))
       "OK"
     }
     :replay(player) => {

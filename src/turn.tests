@@ -36,7 +36,7 @@ test "no message outruns a horse, reaches the wrong eyes, is read twice or is lo
   for step in 0..60 {
     tag = "#{step}"
     (player, order) = random_move(edit rng, game, players, tag)
-    is_done = game.ask(player, order) == "OK"
+    is_done = game.request(player, order) == "OK"
     if is_done and order.words().list() is [verb, to, _] {
       owner = if verb == "answer" { to } else { player }
       post[tag] = Sent { owner, to, origin: place(game, player), at: game.state.now }
@@ -84,7 +84,7 @@ fn others_trails(game: Game) -> List<List<Place>> {
 }
 
 fn screen(edit game: Game, player: Str) -> List<Text> {
-  game.events(player) + [game.ask(player, "look"), game.ask(player, "riders")]
+  game.events(player) + [game.request(player, "look"), game.request(player, "riders")]
 }
 
 // Sal does different things in two games that are otherwise the same. Any leak of the true state
@@ -111,7 +111,7 @@ fn compare_until_paths_cross(seed: u32, with_asks: Bool) {
 
   for step in 0..60 {
     (player, order) = (pick(edit rng, players[..4]), random_order(edit rng, "#{step}", with_asks))
-    expect games[0].ask(player, order) == games[1].ask(player, order)
+    expect games[0].request(player, order) == games[1].request(player, order)
 
     // Riders move first, so one of Sal's can reach a column at the place that it's about to leave.
     starts = players[..4].map(it => place(games[0], it))
@@ -119,7 +119,7 @@ fn compare_until_paths_cross(seed: u32, with_asks: Bool) {
       sals = pick(edit rng, [
         "march Gate", "sneak Holt", "march Holt", "patrol", "say hm", "send ann hm",
       ])
-      if rng.below(5) == 0 { _ = game.ask("sal", sals) }
+      if rng.below(5) == 0 { _ = game.request("sal", sals) }
       touched.extend(sals_places(game))
       game.wait(1)
       touched.extend(sals_places(game))

@@ -12,7 +12,7 @@ import ./seats { Seat }
 import ./state { DispatchId, State }
 import ./words { Name }
 
-pub fn answer(state: State, seat: Seat, query: Query) -> List<Text> {
+pub fn show(state: State, seat: Seat, query: Query) -> List<Text> {
   // `look` and `riders` show a player nothing of what's happening elsewhere.
   claim if succeeds and seat is :player(name, _) {
     every line in result {

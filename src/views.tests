@@ -7,14 +7,14 @@ test "a player sees who is here, and only old news of the rest" {
   game.wait(20)
   game.order("cy", ["sneak Down"])
   game.order("ann", ["march Bury"])
-  expect game.ask("ann", "look") == """
+  expect game.request("ann", "look") == """
     Day 1 12:40. The clock is stopped.
     You are at Alby, marching for Bury, with 2 leagues to go.
     cy (blue) is here, on the move.
     bob (blue) was at Alby on Day 1 07:00, marching for Cove.
     rex (red) was at Cove on Day 1 06:00, halted.
     """
-  expect game.ask("referee", "look").contains("rex (red) is at Edge, halted.")
+  expect game.request("referee", "look").contains("rex (red) is at Edge, halted.")
 }
 
 test "a column that marches leaves word at each inn, and one that sneaks leaves none" {
@@ -30,7 +30,7 @@ test "a column that marches leaves word at each inn, and one that sneaks leaves 
     "14:00  rex reaches Alby.",
     "14:00  rex hears at the inn that ann was at Alby on Day 1 07:00, marching for Bury.",
   ]
-  expect game.ask("rex", "look").ends_with("bob (blue) was at Alby on Day 1 06:00, halted.")
+  expect game.request("rex", "look").ends_with("bob (blue) was at Alby on Day 1 06:00, halted.")
 }
 
 test "columns that pass on the road meet once, and those that travel together aren't told again" {

@@ -22,14 +22,14 @@ def play(half, name, client):
         order = rng.choice(["march", "sneak", "patrol", "say", "send", "send"])
         if order == "send":
             tag = f"#{name}-{half}-{move}"
-            client.ask(f"send {rng.choice([n for n in NAMES if n != name])} {tag}")
+            client.request(f"send {rng.choice([n for n in NAMES if n != name])} {tag}")
             confirmed.append(tag)
         elif order == "say":
-            client.ask("say good day", allowed=["not_in_town"])
+            client.request("say good day", allowed=["not_in_town"])
         elif order == "patrol":
-            client.ask(order)
+            client.request(order)
         else:
-            client.ask(f"{order} {rng.choice(TOWNS)}", allowed=["already_there"])
+            client.request(f"{order} {rng.choice(TOWNS)}", allowed=["already_there"])
         time.sleep(rng.random() / 5)
 
 
@@ -41,7 +41,7 @@ def play_half(half, clients):
 server = relay.start("--pace", "20ms")
 try:
     before = [relay.Client(f"join {n} {['blue', 'red'][i % 2]}") for i, n in enumerate(NAMES)]
-    relay.referee().ask("start")
+    relay.referee().request("start")
     play_half(1, before)
 
     server.kill()
@@ -53,8 +53,8 @@ try:
         assert new.events[1 : 1 + len(seen)] == seen, "a player's history changed in the crash"
     play_half(2, after)
 
-    relay.referee().ask("end")
-    replay = [client.ask("replay") for client in after][0]
+    relay.referee().request("end")
+    replay = [client.request("replay") for client in after][0]
     tallies = [re.findall(r" (\d+) ", line) for line in replay if "'s dispatches: " in line]
     delivered, captured, returned, riding = (sum(int(t[i]) for t in tallies) for i in range(4))
     assert delivered + captured + returned + riding == len(confirmed)

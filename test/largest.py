@@ -22,11 +22,11 @@ WORDS = "w" * 500
 
 def fill(i, client):
     for _ in range(DISPATCHES):
-        client.ask(f"send {NAMES[(i + 1) % PLAYERS]} {WORDS}")
+        client.request(f"send {NAMES[(i + 1) % PLAYERS]} {WORDS}")
     for _ in range(ORDERS):
-        client.ask("patrol")
+        client.request("patrol")
     for _ in range(REMARKS):
-        client.ask(f"say {WORDS}")
+        client.request(f"say {WORDS}")
 
 
 # A ring of 1,000 places, with the companies on opposite sides.
@@ -37,30 +37,30 @@ server = relay.start("--map", "ring", "--pace", "1h")
 try:
     clients = [relay.Client(f"join {n} {['blue', 'red'][i % 2]}") for i, n in enumerate(NAMES)]
     referee = relay.referee()
-    referee.ask("start")
-    referee.ask("pause")
+    referee.request("start")
+    referee.request("pause")
     with ThreadPoolExecutor(PLAYERS) as pool:
         timed("orders", lambda: list(pool.map(fill, range(PLAYERS), clients)))
 
     referee = timed("the referee signs in", relay.referee)
     for _ in range(TURNS - 1):
-        referee.ask("step")
+        referee.request("step")
         time.sleep(1)  # The relay compacts its save between turns.
-    timed("the last turn", lambda: referee.ask("step"))
+    timed("the last turn", lambda: referee.request("step"))
     megabytes = sum(file.stat().st_size for file in Path("data").iterdir()) >> 20
     print(f"on disk: {megabytes} MB")
-    assert len(timed("riders", lambda: referee.ask("riders"))) == PLAYERS * DISPATCHES
-    own_riders = timed("a player's riders", lambda: clients[0].ask("riders"))
+    assert len(timed("riders", lambda: referee.request("riders"))) == PLAYERS * DISPATCHES
+    own_riders = timed("a player's riders", lambda: clients[0].request("riders"))
     assert len(own_riders) == DISPATCHES
     assert all(line.endswith("no word; due on Day 8 04:40") for line in own_riders)  # 500 leagues
 
     server.kill()
     server.wait()
     server = timed("a restart", relay.start)
-    relay.referee().ask("end")
+    relay.referee().request("end")
     player = timed("a player resumes", lambda: relay.Client(clients[0].resume))
-    assert player.ask("riders") == own_riders
-    replay = timed("the replay", lambda: player.ask("replay"))
+    assert player.request("riders") == own_riders
+    replay = timed("the replay", lambda: player.request("replay"))
     assert sum(line.endswith(f"{DISPATCHES} still on the road") for line in replay) == PLAYERS
 finally:
     server.kill()

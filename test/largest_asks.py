@@ -19,28 +19,28 @@ QUESTION, ANSWER = "q" * 500, "a" * 500
 def everyone(verb, seats_away, words):
     def fill(i, client):
         for _ in range(ASKS):
-            client.ask(f"{verb} {NAMES[(i + seats_away) % PLAYERS]} {words}")
+            client.request(f"{verb} {NAMES[(i + seats_away) % PLAYERS]} {words}")
 
     with ThreadPoolExecutor(PLAYERS) as pool:
         timed(verb, lambda: list(pool.map(fill, range(PLAYERS), clients)))
 
 
 def step(what):
-    timed(what, lambda: referee.ask("step"))
+    timed(what, lambda: referee.request("step"))
 
 
 server = relay.start("--pace", "1h")
 try:
     clients = [relay.Client(f"join {name} blue") for name in NAMES]
     referee = relay.referee()
-    referee.ask("start")
-    referee.ask("pause")
+    referee.request("start")
+    referee.request("pause")
     everyone("ask", 1, QUESTION)
     for client in clients:
-        client.ask("march Ashford")
+        client.request("march Ashford")
     for what in ["the deliveries", "a turn of waiting", "a league with the columns"]:
         step(what)
-    riders = timed("riders", lambda: referee.ask("riders"))
+    riders = timed("riders", lambda: referee.request("riders"))
     assert len(riders) == PLAYERS * ASKS
     assert all("rider still out, at milestone 1" in line for line in riders)
     everyone("answer", -1, ANSWER)
@@ -50,11 +50,11 @@ try:
     server = timed("a restart", relay.start)
     referee = relay.referee()
     step("the homecomings")
-    assert referee.ask("riders") == []
-    referee.ask("end")
+    assert referee.request("riders") == []
+    referee.request("end")
     player = timed("a player resumes", lambda: relay.Client(clients[0].resume))
     assert sum("is back" in event and event.endswith(ANSWER) for event in player.events) == ASKS
-    replay = timed("the replay", lambda: player.ask("replay"))
+    replay = timed("the replay", lambda: player.request("replay"))
     assert sum(line.endswith("rider back on Day 1 07:20") for line in replay) == PLAYERS * ASKS
 finally:
     server.kill()

@@ -20,12 +20,12 @@ NAMES = [f"p{i}".ljust(20, "x") for i in range(PLAYERS)]
 
 def fill(i, client):
     for _ in range(DISPATCHES):
-        client.ask(f"send {NAMES[(i + 1) % PLAYERS]} {'w' * 500}")
+        client.request(f"send {NAMES[(i + 1) % PLAYERS]} {'w' * 500}")
 
 
 def steps(client, turns):
     for _ in range(turns):
-        client.ask("step")
+        client.request("step")
 
 
 def one_referee():
@@ -39,12 +39,12 @@ def many_referees():
 
 
 def the_clock():
-    referee.ask("start")
+    referee.request("start")
     times = set()
     while len(times) < TURNS:
-        times.add(referee.ask("look")[0])
+        times.add(referee.request("look")[0])
         time.sleep(0.05)
-    referee.ask("pause")
+    referee.request("pause")
 
 
 roads = [f"road t{i} t{i + 1} 100" for i in range(9)]
@@ -54,8 +54,8 @@ server = relay.start("--map", "line", "--pace", "10ms")
 try:
     clients = [relay.Client(f"join {n} {['blue', 'red'][i % 2]}") for i, n in enumerate(NAMES)]
     referee = relay.referee()
-    referee.ask("start")
-    referee.ask("pause")
+    referee.request("start")
+    referee.request("pause")
     with ThreadPoolExecutor(PLAYERS) as pool:
         list(pool.map(fill, range(PLAYERS), clients))
 
@@ -65,13 +65,13 @@ try:
             play()
         print(f"{play.__name__}: {watch.peak:.0f} MB at most, for a game of {game_size:.0f} MB")
         assert watch.peak <= 10 * game_size
-        riders = referee.ask("riders")
+        riders = referee.request("riders")
         assert len(riders) == PLAYERS * DISPATCHES
 
         server.kill()
         server.wait()
         server = relay.start("--pace", "10ms")
         referee = relay.referee()
-        assert referee.ask("riders") == riders
+        assert referee.request("riders") == riders
 finally:
     server.kill()

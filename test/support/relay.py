@@ -30,10 +30,10 @@ class Client:
         self.socket = socket.create_connection(("127.0.0.1", PORT), timeout=120)
         self.input = self.socket.makefile(encoding="utf-8")
         self.events = []
-        self.ask(sign_in)
+        self.request(sign_in)
         self.resume = self.status.partition("come back with: ")[2] or sign_in
 
-    def ask(self, line, allowed=()):
+    def request(self, line, allowed=()):
         """Returns the reply's lines, and keeps the events that came with it."""
         self.socket.sendall(f"{line}\n".encode())
         lines = []

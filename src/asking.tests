@@ -317,6 +317,39 @@ test "a homeward rider follows the asker's word at the inn, or else waits for go
   }
 }
 
+test "an asker who comes back to where the trail ended gets the answer in the next turn" {
+  var game = Game(["ann blue", "rex red"], playing.borderlands)
+  game.order("ann", ["ask rex Parley?", "sneak Marlow"])
+  game.agree()
+  game.play_until("16:00")
+  game.order("ann", ["march Westmark"])
+  game.play_until("21:00")
+  expect game.events("ann").last_items(2) == [
+    "20:00  ann reaches Westmark.",
+    "20:20  ann's rider, sent on Day 1 06:00, is back with an answer {agreed}",
+  ]
+}
+
+test "of two ways that tie, a rider takes the road that the map lists first, out and home" {
+  var game = Game(["ann blue", "rex red"], """
+    road A C 2
+    road A B 2
+    road B D 2
+    road C D 2
+    company blue A
+    company red D
+    """)
+  game.order("ann", ["ask rex Well?"])
+  game.play_until("07:20")
+  game.order("rex", ["answer ann Yes"])
+  game.play_until("10:00")
+  game.order("referee", ["end"])
+  expect game.request("ann", "replay ann").lines().last_items(2) == [
+    "    ann to rex, sent on Day 1 06:00: delivered at D on Day 1 07:20; rider back on Day 1 09:00",
+    "        by way of A, C, D, B, A",
+  ]
+}
+
 test "each answer takes one rider, in turn" {
   var game = new_game()
   game.order("ann", ["ask bob One?"])

@@ -81,3 +81,11 @@ test "words can't forge a line or move the cursor, and have a size and a quota" 
   for _ in 0..max_remarks { game.order("ann", ["say {"é".repeat(250)}"]) }
   expect game.request("ann", "say more") == "quota"
 }
+
+test "talk and notes share a quota, which orders to the column don't use" {
+  var game = Game(["ann blue"])
+  for _ in 0..1_999 { game.order("ann", ["say Hello"]) }
+  game.order("ann", ["note Hm"])
+  for line in ["note Hm", "say Hello"] { expect game.request("ann", line) == "quota" }
+  game.order("ann", ["halt"])
+}

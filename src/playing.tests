@@ -51,7 +51,7 @@ pub fn Game.mustering(players: [Str], map: Str = small_map) -> Game {
   Game { state }
 }
 
-const borderlands: Str = embed "borderlands.map"
+pub const borderlands: Str = embed "borderlands.map"
 
 // A game on the built-in map, with Ann and Bob at Westmark, and Rex and Sal at Eastgate.
 pub fn new_game() -> Game {

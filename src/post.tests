@@ -185,6 +185,24 @@ test "a rider who has no way around a known patrol tries it anyway" {
   expect game.dispatch("ann", 2).fate == :delivered
 }
 
+test "of two patrols in one town, the first by name captures, whichever came first" {
+  var game = Game(["ann blue", "cy green", "sal red", "rex red"], """
+    road A B 2
+    road B C 2
+    company blue A
+    company red B
+    company green C
+    """)
+  for player in ["sal", "rex"] { game.order(player, ["patrol"]) }
+  game.order("ann", ["send cy Hello"])
+  for player in game.state.players() { _ = game.events(player) }
+  game.play_until("08:00")
+  expect game.events("rex") == [
+    "06:40  rex's patrol captures a dispatch to cy from ann, who was at A on Day 1 06:00, halted: Hello",
+  ]
+  for other in ["ann", "cy", "sal"] { expect game.events(other) == [] }
+}
+
 test "a rider who gets ahead of a column by going around a patrol waits until it's due" {
   var game = Game(["ann blue", "bob blue", "rex red"], """
     road A B 1

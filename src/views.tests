@@ -1,4 +1,4 @@
-import ./playing { Game }
+import ./playing { borderlands, Game }
 
 test "a player sees who is here, and only old news of the rest" {
   var game = Game(["ann blue", "bob blue", "cy blue", "rex red"])
@@ -31,6 +31,14 @@ test "a column that marches leaves word at each inn, and one that sneaks leaves 
     "14:00  rex hears at the inn that ann was at Alby on Day 1 07:00, marching for Bury.",
   ]
   expect game.request("rex", "look").ends_with("bob (blue) was at Alby on Day 1 06:00, halted.")
+}
+
+test "a column that sneaks out is seen to go, but not where" {
+  var game = Game(["ann blue", "bob blue"], borderlands)
+  game.order("bob", ["sneak Ashford"])
+  game.play_until("09:00")
+  expect game.events("ann") == ["07:00  bob slips out of Westmark."]
+  expect game.view("ann", :look).last() == "bob (blue) was at Westmark on Day 1 06:40, on the move."
 }
 
 test "columns that pass on the road meet once, and those that travel together aren't told again" {

@@ -15,13 +15,14 @@ fn Game.post(edit self, player: Str) -> List<Text> {
   @events(player).filter(line => ["rider", "dispatch", "answer"].any(it => line.contains(it)))
 }
 
+// What `riders` may say of that ask.
 const parley_sent = "ann to rex, sent on Day 1 06:00"
 
-const parley_due =
+pub const parley_due =
   "ann to rex, sent on Day 1 06:00: no word; due on Day 1 10:00, and back by Day 1 17:40"
 
-const parley_overdue = "ann to rex, sent on Day 1 06:00: no word; overdue since Day 1 17:40"
-const parley_delivered = "ann to rex, sent on Day 1 06:00: delivered at Eastgate on Day 1 10:00"
+pub const parley_overdue = "ann to rex, sent on Day 1 06:00: no word; overdue since Day 1 17:40"
+pub const parley_delivered = "ann to rex, sent on Day 1 06:00: delivered at Eastgate on Day 1 10:00"
 
 test "only the recipient is told that the rider will wait" {
   var game = parley()

@@ -2,9 +2,26 @@ const town_count = 5
 
 type Town = Int where 0 <= it < town_count
 type Length = Int where 1 <= it <= 6
+type Link = (Town, Town, Length)
+
+// Each of these joins all the towns. In the second, the two ways from t0 to t2 tie.
+const chain: List<Link> = [(0, 1, 4), (1, 2, 1), (2, 3, 6), (3, 4, 2)]
+const diamond: List<Link> = [(0, 1, 2), (1, 2, 2), (0, 3, 1), (3, 2, 3), (3, 4, 2)]
+
+fn first_usable(drawn: [Link], count: Size) -> List<Link> {
+  copy drawn.filter(((a, b, _)) => a != b).first_items(count)
+}
+
+fn atlas_of(roads: [Link]) -> Atlas {
+  var atlas = Atlas.new()
+  for (a, b, leagues) in roads { atlas.add_road(Road { from: "t{a}", to: "t{b}", leagues }) }
+  atlas
+}
+
+fn Atlas.place_of(self, town: Int) -> Place { @town("t{town}") else panic("no town") }
 
 // The distances between towns by Floyd and Warshall's method, which knows nothing of milestones.
-fn plain_distances(roads: [(Town, Town, Length)]) -> List<List<Int>> {
+fn plain_distances(roads: [Link]) -> List<List<Int>> {
   var best = List.filled_by(town_count, a => List.filled_by(town_count, b => 999 * (a - b).abs()))
   for (a, b, leagues) in roads {
     best[a][b] = min(best[a][b], leagues)
@@ -21,17 +38,14 @@ fn plain_distances(roads: [(Town, Town, Length)]) -> List<List<Int>> {
 }
 
 test "walking from town to town takes a step for each league of the shortest way" (
-  more: List<(Town, Town, Length)>,
+  more: List<Link>,
 ) {
-  var roads: List<(Town, Town, Length)> = [(0, 1, 4), (1, 2, 1), (2, 3, 6), (3, 4, 2)]
-  roads.extend(more.filter(((a, b, _)) => a != b).first_items(6))
-  var atlas = Atlas.new()
-  for (a, b, leagues) in roads { atlas.add_road(Road { from: "t{a}", to: "t{b}", leagues }) }
-
+  roads = chain + first_usable(more, 6)
+  atlas = atlas_of(roads)
   for a, row in plain_distances(roads) {
     for b, expected in row {
-      var place = atlas.town("t{a}") else panic("no town"), steps = 0
-      goal = atlas.town("t{b}") else panic("no town")
+      var place = atlas.place_of(a), steps = 0
+      goal = atlas.place_of(b)
       expect atlas.leagues_between(place, goal) == expected
       while place != goal {
         place = atlas.step_toward(place, goal)
@@ -44,15 +58,12 @@ test "walking from town to town takes a step for each league of the shortest way
 }
 
 test "a way around the shunned towns is the shortest that passes none, if there is one" (
-  more: List<(Town, Town, Length)>,
+  more: List<Link>,
   shunned: List<Town>,
 ) {
-  var roads: List<(Town, Town, Length)> = [(0, 1, 4), (1, 2, 1), (2, 3, 6), (3, 4, 2)]
-  roads.extend(more.filter(((a, b, _)) => a != b).first_items(6))
-  var atlas = Atlas.new()
-  for (a, b, leagues) in roads { atlas.add_road(Road { from: "t{a}", to: "t{b}", leagues }) }
-
-  towns = List.filled_by(town_count, a => atlas.town("t{a}") else panic("no town"))
+  roads = chain + first_usable(more, 6)
+  atlas = atlas_of(roads)
+  towns = List.filled_by(town_count, a => atlas.place_of(a))
   places = shunned.map(a => towns[a])
   for a in 0..town_count {
     for b in 0..town_count {
@@ -77,15 +88,11 @@ test "a way around the shunned towns is the shortest that passes none, if there 
 }
 
 test "stopping the search early changes no step, even between ways that tie" (
-  more: List<(Town, Town, Length)>,
+  more: List<Link>,
   shunned: List<Town>,
 ) {
-  var roads: List<(Town, Town, Length)> = [(0, 1, 2), (1, 2, 2), (0, 3, 1), (3, 2, 3), (3, 4, 2)]
-  roads.extend(more.filter(((a, b, _)) => a != b).first_items(4))
-  var atlas = Atlas.new()
-  for (a, b, leagues) in roads { atlas.add_road(Road { from: "t{a}", to: "t{b}", leagues }) }
-
-  closed = shunned.map(a => atlas.town("t{a}") else panic("no town"))
+  atlas = atlas_of(diamond + first_usable(more, 4))
+  closed = shunned.map(a => atlas.place_of(a))
   places = List.filled_by(atlas.place_count(), i => Place(i))
   for from in places {
     for goal in places.filter(place => place != from) {

@@ -1,5 +1,6 @@
 // The times in a player's `riders`. Ann and Bob are at Westmark, and Rex and Sal at Eastgate.
 import random
+import ./asking { parley_delivered, parley_due, parley_overdue }
 import ./dispatch { Dispatch, Letter }
 import ./drawn { pick, players, random_game }
 import ./game_time
@@ -14,12 +15,6 @@ fn Game.expect_until(edit self, time: Str, lines: [Str]) {
   }
 }
 
-const expected =
-  "ann to rex, sent on Day 1 06:00: no word; due on Day 1 10:00, and back by Day 1 17:40"
-
-const overdue = "ann to rex, sent on Day 1 06:00: no word; overdue since Day 1 17:40"
-const delivered = "ann to rex, sent on Day 1 06:00: delivered at Eastgate on Day 1 10:00"
-
 test "a dispatch is due one ride after it's sent, and is never overdue" {
   var game = new_game()
   game.order("ann", ["send rex Hello"])
@@ -29,9 +24,9 @@ test "a dispatch is due one ride after it's sent, and is never overdue" {
 test "an unanswered rider who is back on time is never overdue" {
   var game = new_game()
   game.order("ann", ["ask rex Parley?"])
-  game.expect_until("17:20", [expected])
+  game.expect_until("17:20", [parley_due])
   game.wait(1)
-  game.expect_until("23:00", ["{delivered}; rider back on Day 1 17:40"])
+  game.expect_until("23:00", ["{parley_delivered}; rider back on Day 1 17:40"])
 }
 
 test "a captured rider becomes overdue, which is no event" {
@@ -39,26 +34,26 @@ test "a captured rider becomes overdue, which is no event" {
   game.order("ann", ["ask rex Parley?"])
   _ = game.events("ann")
   game.order("sal", ["march Thornbury"])
-  game.expect_until("09:20", [expected])
+  game.expect_until("09:20", [parley_due])
   game.order("sal", ["patrol"])
-  game.expect_until("10:40", [expected])
+  game.expect_until("10:40", [parley_due])
   game.order("rex", ["answer ann Agreed"])
-  game.expect_until("17:20", [expected])
+  game.expect_until("17:20", [parley_due])
   expect game.events("sal").any(line => line.starts_with("11:40  sal's patrol captures"))
   game.wait(1)
-  game.expect_until("23:00", [overdue])
+  game.expect_until("23:00", [parley_overdue])
   expect game.events("ann") == []
 }
 
 test "a rider who has to chase the asker is overdue, and then back" {
   var game = new_game()
   game.order("ann", ["ask rex Parley?", "march Marlow"])
-  game.expect_until("17:20", [expected])
+  game.expect_until("17:20", [parley_due])
   game.wait(1)
-  game.expect_until("18:40", [overdue])
-  expect game.request("referee", "riders").starts_with("{delivered}; rider still out, at ")
+  game.expect_until("18:40", [parley_overdue])
+  expect game.request("referee", "riders").starts_with("{parley_delivered}; rider still out, at ")
   game.wait(1)
-  game.expect_until("23:00", ["{delivered}; rider back on Day 1 19:00"])
+  game.expect_until("23:00", ["{parley_delivered}; rider back on Day 1 19:00"])
 }
 
 test "a ride within one town is a turn" {

@@ -4,9 +4,9 @@ test "a column marches a league an hour by the shortest way, seen only by those 
   var game = Game(["ann blue", "bob blue", "rex red"])
   game.order("ann", ["march edge"])
   game.wait(2)
-  expect game.place_of("ann") == "Alby"
+  expect game.place_name("ann") == "Alby"
   game.wait(1)
-  expect game.place_of("ann") == "milestone 1 from Alby to Bury"
+  expect game.place_name("ann") == "milestone 1 from Alby to Bury"
   game.wait(30)
   expect game.events("ann") == [
     "06:00  ann, at Alby, is now marching for Edge.",
@@ -27,12 +27,12 @@ test "a column can halt or turn back on the road, and new orders never gain it t
   game.wait(8)
   game.order("ann", ["halt"])
   game.wait(9)
-  expect game.place_of("ann") == "milestone 2 from Alby to Down"
+  expect game.place_name("ann") == "milestone 2 from Alby to Down"
   game.order("ann", ["march Alby"])
   game.wait(5)
-  expect game.place_of("ann") == "milestone 1 from Alby to Down"
+  expect game.place_name("ann") == "milestone 1 from Alby to Down"
   game.wait(1)
-  expect game.place_of("ann") == "Alby"
+  expect game.place_name("ann") == "Alby"
 }
 
 test "a refused order is told why" {

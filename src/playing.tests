@@ -137,7 +137,7 @@ pub fn Game.events(edit self, who: Str) -> List<Text> {
   lines
 }
 
-pub fn Game.place_of(self, player: Str) -> Text {
+pub fn Game.place_name(self, player: Str) -> Text {
   @state.atlas.name_of(@state.column(name_of(player)).place)
 }
 

@@ -67,7 +67,7 @@ fn beliefs_now(game: Game, player: Str) -> List<Text> {
     }
 
     sighting = (line.cut_text(") was ").1 else panic("no sighting")).trim_suffix(".")
-    place = game.place_of(other)
+    place = game.place_name(other)
     is_right = sighting.starts_with("at {place} on Day")
     truth = if is_right { "still there" } else { "in truth, now at {place}" }
     beliefs.push("    believed {other} was {sighting} [{truth}]")

@@ -1,5 +1,6 @@
 // Helpers for tests that play a game with no server or disk.
 import server/saved_state
+import ./atlas { Place }
 import ./dispatch { Dispatch }
 import ./feed
 import ./game_time
@@ -137,9 +138,14 @@ pub fn Game.events(edit self, who: Str) -> List<Text> {
   lines
 }
 
-pub fn Game.place_name(self, player: Str) -> Text {
-  @state.atlas.name_of(@state.column(name_of(player)).place)
+// All that a player can see now, with the events that they hadn't yet read.
+pub fn Game.screen(edit self, player: Str) -> List<Text> {
+  @events(player) + @view(player, :look) + @view(player, :riders) + @view(player, :who)
 }
+
+pub fn Game.place_of(self, player: Str) -> Place { @state.column(name_of(player)).place }
+
+pub fn Game.place_name(self, player: Str) -> Text { @state.atlas.name_of(@place_of(player)) }
 
 pub fn Game.dispatch(self, sender: Str, number: Size) -> Dispatch {
   @state.dispatches.get((name_of(sender), number)) else panic("no such dispatch")

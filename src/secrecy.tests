@@ -4,7 +4,7 @@
 import random
 import ./atlas { Place }
 import ./dispatch { Dispatch, Fate, Stage }
-import ./drawn { pick, players, random_game, random_move }
+import ./drawn { pick, players, random_game, random_move, random_order }
 import ./news { Sighting }
 import ./playing { Game, name_of }
 import ./state { DispatchId }
@@ -27,8 +27,6 @@ data Tally {
 // Nobody is shown a revision.
 fn visible(sighting: Sighting) -> Sighting { Sighting { ..sighting, revision: 0 } }
 
-fn place(game: Game, player: Str) -> Place { game.state.column(name_of(player)).place }
-
 // The places where the two games look different: the spy's, and the inns that have other word.
 fn Split.signs(self) -> List<Place> {
   spy = name_of(@spy)
@@ -44,7 +42,7 @@ fn Split.signs(self) -> List<Place> {
 
 fn Split.alert_players_at(edit self, places: [Place]) {
   for player in players {
-    if places.has(place(@games[0], player)) { @alerted.add(player) }
+    if places.has(@games[0].place_of(player)) { @alerted.add(player) }
   }
 }
 
@@ -68,7 +66,7 @@ fn Split.give_orders(edit self, edit rng: random.Rng, tag: Str) {
     if rng.below(3) != 0 { continue }
     (_, secret) = random_move(edit rng, @games[i], [@spy], "{tag}-{i}")
     is_done = @games[i].request(@spy, secret) == "OK"
-    if is_done and secret.starts_with("say") { @alert_players_at([place(@games[i], @spy)]) }
+    if is_done and secret.starts_with("say") { @alert_players_at([@games[i].place_of(@spy)]) }
   }
 
   for id in @dispatch_ids().difference(earlier) {
@@ -113,7 +111,7 @@ fn Split.play_turn(edit self) {
   // A column sees both the place that it leaves and the one that it reaches.
   all_signs = signs + later_signs
   for player in players {
-    places = [place(before.games[0], player), place(@games[0], player)]
+    places = [before.games[0].place_of(player), @games[0].place_of(player)]
     if places.any(it => all_signs.has(it)) { @alerted.add(player) }
   }
 }
@@ -136,13 +134,6 @@ fn holder(dispatch: Dispatch) -> Text? {
   }
 }
 
-fn screen(edit game: Game, player: Str) -> List<Text> {
-  game.events(player)
-    + game.view(player, :look)
-    + game.view(player, :riders)
-    + game.view(player, :who)
-}
-
 fn Split.compare(edit self, edit tally: Tally) {
   for id in @dispatch_ids().difference(@alerted_riders) {
     journeys = @both(id).map(dispatch => dispatch.map(it => (it.trail, it.fate, it.errand?.stage)))
@@ -150,7 +141,7 @@ fn Split.compare(edit self, edit tally: Tally) {
   }
 
   for player in players {
-    screens = [screen(edit @games[0], player), screen(edit @games[1], player)]
+    screens = [@games[0].screen(player), @games[1].screen(player)]
     if @alerted.has(player) { continue }
     expect screens[0] == screens[1]
 
@@ -158,7 +149,7 @@ fn Split.compare(edit self, edit tally: Tally) {
     if sent.any(both => both[0]?.fate != both[1]?.fate) { tally.with_other_fates += 1 }
     words = sent.map(both => both.map(it => it?.errand?.answer?.words))
     if words.any(both => both[0] != both[1]) { tally.with_other_answers += 1 }
-    if place(@games[0], player) == place(@games[0], @spy) { tally.with_the_spy += 1 }
+    if @games[0].place_of(player) == @games[0].place_of(@spy) { tally.with_the_spy += 1 }
     if screens[0].any(line => line.contains("a dispatch")) { tally.after_reading += 1 }
   }
 }
@@ -189,4 +180,75 @@ test "those games do compare screens at meetings, at deliveries, and as a dispat
   for seed in 0..8 { play_with_spies(u32(seed), edit tally) }
   expect tally.with_the_spy > 0 and tally.after_reading > 0 and tally.with_other_fates > 0
   expect tally.with_other_answers > 0
+}
+
+// ## Before any paths cross
+
+// The places that Sal's column and riders have touched, and those where everyone else's are now.
+fn sals_places(game: Game) -> List<Place> {
+  [game.place_of("sal")]
+    + game.state.dispatches.all().under("sal").values().flat_map(it => it.trail)
+}
+
+fn others_places(game: Game) -> List<Place> {
+  columns = players.filter(it => it != "sal").map(it => game.place_of(it))
+  columns + others_trails(game).map(trail => trail[trail.size - 1])
+}
+
+fn others_trails(game: Game) -> List<List<Place>> {
+  game.state.dispatches.all().values().filter(it => it.letter.from != "sal").map(it => it.trail)
+}
+
+// Sal does different things in two games that are otherwise the same. Any leak of the true state
+// into a rider's choice, a view or a refusal would show as a difference between them.
+fn compare_until_paths_cross(seed: u32, with_asks: Bool) {
+  // Far is as far from Alby by Gate as by Holt, so a rider who knew of Sal's march would show it.
+  map = """
+    {playing.small_map}
+    road Alby Gate 8
+    road Edge Holt 1
+    road Gate Far 4
+    road Holt Far 4
+    company green Far
+    """
+  var rng = random.new(seed), touched = Set<Place>()
+  var games = List.filled(2, Game(["ann blue", "bob blue", "cy blue", "rex red", "sal green"], map))
+  for i, order in ["march Gate", "sneak Holt"] {
+    games[i].order("sal", [order])
+    for _ in 0..6 {
+      touched.extend(sals_places(games[i]))
+      games[i].wait(1)
+    }
+  }
+
+  for step in 0..60 {
+    (player, order) = (pick(edit rng, players[..4]), random_order(edit rng, "#{step}", with_asks))
+    expect games[0].request(player, order) == games[1].request(player, order)
+
+    // Riders move first, so one of Sal's can reach a column at the place that it's about to leave.
+    starts = players[..4].map(it => games[0].place_of(it))
+    for edit game in games {
+      sals = pick(edit rng, [
+        "march Gate", "sneak Holt", "march Holt", "patrol", "say hm", "send ann hm",
+      ])
+      if rng.below(5) == 0 { _ = game.request("sal", sals) }
+      touched.extend(sals_places(game))
+      game.wait(1)
+      touched.extend(sals_places(game))
+    }
+
+    if games.any(game => (starts + others_places(game)).any(it => touched.has(it))) { return }
+    expect others_trails(games[0]) == others_trails(games[1])
+    for other in players[..4] { expect games[0].screen(other) == games[1].screen(other) }
+  }
+}
+
+test "what Sal does changes no other rider's way or player's screen until their paths cross" (
+  seed: u32,
+) {
+  compare_until_paths_cross(seed, with_asks: true)
+}
+
+test "their paths cross if Sal's rider reaches a column in the turn that it moves on" {
+  compare_until_paths_cross(531095057, with_asks: false)  // That's how this seed's game was drawn.
 }

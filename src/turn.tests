@@ -1,12 +1,10 @@
 // These tests play random games, and judge them by what appears on the players' screens.
 import random
 import ./atlas { Place }
-import ./drawn { pick, players, random_move, random_order }
+import ./drawn { players, random_move }
 import ./playing { Game, name_of }
 
 const roster: List<Text> = ["ann blue", "bob blue", "cy blue", "rex red", "sal red"]
-
-fn place(game: Game, player: Str) -> Place { game.state.column(name_of(player)).place }
 
 fn company(game: Game, player: Str) -> Text { game.state.column(name_of(player)).company }
 
@@ -39,11 +37,11 @@ test "no message outruns a horse, reaches the wrong eyes, is read twice or is lo
     is_done = game.request(player, order) == "OK"
     if is_done and order.words().list() is [verb, to, _] {
       owner = if verb == "answer" { to } else { player }
-      post[tag] = Sent { owner, to, origin: place(game, player), at: game.state.now }
+      post[tag] = Sent { owner, to, origin: game.place_of(player), at: game.state.now }
     }
 
     for other in players {
-      is_in_earshot = order.starts_with("say") and place(game, other) == place(game, player)
+      is_in_earshot = order.starts_with("say") and game.place_of(other) == game.place_of(player)
       expect game.events(other).size
         == if is_done and (other == player or is_in_earshot) { 1 } else { 0 }
     }
@@ -67,78 +65,4 @@ test "no message outruns a horse, reaches the wrong eyes, is read twice or is lo
       expect dispatch.as_of - post[dispatch.letter.words].at >= dispatch.trail.size - 1
     }
   }
-}
-
-// The places that Sal's column and riders have touched, and those where everyone else's are now.
-fn sals_places(game: Game) -> List<Place> {
-  [place(game, "sal")] + game.state.dispatches.all().under("sal").values().flat_map(it => it.trail)
-}
-
-fn others_places(game: Game) -> List<Place> {
-  columns = players.filter(it => it != "sal").map(it => place(game, it))
-  columns + others_trails(game).map(trail => trail[trail.size - 1])
-}
-
-fn others_trails(game: Game) -> List<List<Place>> {
-  game.state.dispatches.all().values().filter(it => it.letter.from != "sal").map(it => it.trail)
-}
-
-fn screen(edit game: Game, player: Str) -> List<Text> {
-  game.events(player) + [game.request(player, "look"), game.request(player, "riders")]
-}
-
-// Sal does different things in two games that are otherwise the same. Any leak of the true state
-// into a rider's choice, a view or a refusal would show as a difference between them.
-fn compare_until_paths_cross(seed: u32, with_asks: Bool) {
-  // Far is as far from Alby by Gate as by Holt, so a rider who knew of Sal's march would show it.
-  map = """
-    {playing.small_map}
-    road Alby Gate 8
-    road Edge Holt 1
-    road Gate Far 4
-    road Holt Far 4
-    company green Far
-    """
-  var rng = random.new(seed), touched = Set<Place>()
-  var games = List.filled(2, Game(["ann blue", "bob blue", "cy blue", "rex red", "sal green"], map))
-  for i, order in ["march Gate", "sneak Holt"] {
-    games[i].order("sal", [order])
-    for _ in 0..6 {
-      touched.extend(sals_places(games[i]))
-      games[i].wait(1)
-    }
-  }
-
-  for step in 0..60 {
-    (player, order) = (pick(edit rng, players[..4]), random_order(edit rng, "#{step}", with_asks))
-    expect games[0].request(player, order) == games[1].request(player, order)
-
-    // Riders move first, so one of Sal's can reach a column at the place that it's about to leave.
-    starts = players[..4].map(it => place(games[0], it))
-    for edit game in games {
-      sals = pick(edit rng, [
-        "march Gate", "sneak Holt", "march Holt", "patrol", "say hm", "send ann hm",
-      ])
-      if rng.below(5) == 0 { _ = game.request("sal", sals) }
-      touched.extend(sals_places(game))
-      game.wait(1)
-      touched.extend(sals_places(game))
-    }
-
-    if games.any(game => (starts + others_places(game)).any(it => touched.has(it))) { return }
-    expect others_trails(games[0]) == others_trails(games[1])
-    for other in players[..4] {
-      expect screen(edit games[0], other) == screen(edit games[1], other)
-    }
-  }
-}
-
-test "what Sal does changes no other rider's way or player's screen until their paths cross" (
-  seed: u32,
-) {
-  compare_until_paths_cross(seed, with_asks: true)
-}
-
-test "their paths cross if Sal's rider reaches a column in the turn that it moves on" {
-  compare_until_paths_cross(531095057, with_asks: false)  // That's how this seed's game was drawn.
 }

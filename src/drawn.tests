@@ -8,8 +8,8 @@ const towns: List<Text> = ["Alby", "Bury", "Cove", "Down", "Edge"]
 pub fn pick(edit rng: random.Rng, choices: [Text]) -> Text { choices[rng.below(choices.size)] }
 
 // Any message in the order ends with the tag.
-pub fn random_order(edit rng: random.Rng, tag: Str, with_asks: Bool = true) -> Text {
-  match rng.below(if with_asks { 14 } else { 10 }) {
+pub fn random_order(edit rng: random.Rng, tag: Str) -> Text {
+  match rng.below(14) {
     0..=1 => "march {pick(edit rng, towns)}"
     2..=3 => "sneak {pick(edit rng, towns)}"
     4 => "halt"

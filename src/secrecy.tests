@@ -199,9 +199,23 @@ fn others_trails(game: Game) -> List<List<Place>> {
   game.state.dispatches.all().values().filter(it => it.letter.from != "sal").map(it => it.trail)
 }
 
+// What happens before a turn: a player, their order in both games, and Sal's order in each, if any.
+type Round = (Text, Text, Text?, Text?)
+
+fn random_round(edit rng: random.Rng, tag: Str) -> Round {
+  (player, order) = (pick(edit rng, players[..4]), random_order(edit rng, tag))
+  (player, order, sals_order(edit rng), sals_order(edit rng))
+}
+
+fn sals_order(edit rng: random.Rng) -> Text? {
+  order =
+    pick(edit rng, ["march Gate", "sneak Holt", "march Holt", "patrol", "say hm", "send ann hm"])
+  if rng.below(5) == 0 { order } else { none }
+}
+
 // Sal does different things in two games that are otherwise the same. Any leak of the true state
 // into a rider's choice, a view or a refusal would show as a difference between them.
-fn compare_until_paths_cross(seed: u32, with_asks: Bool) {
+fn compare_until_paths_cross(rounds: [Round]) {
   // Far is as far from Alby by Gate as by Holt, so a rider who knew of Sal's march would show it.
   map = """
     {playing.small_map}
@@ -211,7 +225,7 @@ fn compare_until_paths_cross(seed: u32, with_asks: Bool) {
     road Holt Far 4
     company green Far
     """
-  var rng = random.new(seed), touched = Set<Place>()
+  var touched = Set<Place>()
   var games = List.filled(2, Game(["ann blue", "bob blue", "cy blue", "rex red", "sal green"], map))
   for i, order in ["march Gate", "sneak Holt"] {
     games[i].order("sal", [order])
@@ -221,17 +235,14 @@ fn compare_until_paths_cross(seed: u32, with_asks: Bool) {
     }
   }
 
-  for step in 0..60 {
-    (player, order) = (pick(edit rng, players[..4]), random_order(edit rng, "#{step}", with_asks))
+  for (player, order, first, second) in rounds {
     expect games[0].request(player, order) == games[1].request(player, order)
 
     // Riders move first, so one of Sal's can reach a column at the place that it's about to leave.
     starts = players[..4].map(it => games[0].place_of(it))
-    for edit game in games {
-      sals = pick(edit rng, [
-        "march Gate", "sneak Holt", "march Holt", "patrol", "say hm", "send ann hm",
-      ])
-      if rng.below(5) == 0 { _ = game.request("sal", sals) }
+    for i, sals in [first, second] {
+      edit game = games[i]
+      if sals is some(line) { _ = game.request("sal", line) }
       touched.extend(sals_places(game))
       game.wait(1)
       touched.extend(sals_places(game))
@@ -246,9 +257,35 @@ fn compare_until_paths_cross(seed: u32, with_asks: Bool) {
 test "what Sal does changes no other rider's way or player's screen until their paths cross" (
   seed: u32,
 ) {
-  compare_until_paths_cross(seed, with_asks: true)
+  var rng = random.new(seed)
+  compare_until_paths_cross(List.filled_by(60, step => random_round(edit rng, "#{step}")))
 }
 
+// This game was once drawn at random. The paths cross in its last turn.
 test "their paths cross if Sal's rider reaches a column in the turn that it moves on" {
-  compare_until_paths_cross(531095057, with_asks: false)  // That's how this seed's game was drawn.
+  compare_until_paths_cross([
+    ("rex", "send bob #0", none, none),
+    ("bob", "send bob #1", none, none),
+    ("ann", "march Bury", none, "march Holt"),
+    ("rex", "send rex #3", none, none),
+    ("rex", "march Edge", "patrol", none),
+    ("bob", "say #5", none, none),
+    ("rex", "sneak Bury", none, none),
+    ("ann", "march Bury", none, none),
+    ("ann", "send rex #8", none, none),
+    ("bob", "march Edge", none, none),
+    ("cy", "patrol", none, none),
+    ("ann", "sneak Edge", none, none),
+    ("cy", "patrol", none, none),
+    ("bob", "march Edge", none, none),
+    ("bob", "march Cove", none, none),
+    ("cy", "sneak Bury", none, none),
+    ("rex", "send rex #16", none, none),
+    ("rex", "march Edge", none, "sneak Holt"),
+    ("bob", "send bob #18", none, none),
+    ("ann", "send bob #19", none, "say hm"),
+    ("ann", "march Cove", none, "send ann hm"),
+    ("rex", "march Alby", "send ann hm", none),
+    ("rex", "march Edge", "march Gate", none),
+  ])
 }

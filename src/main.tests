@@ -4,66 +4,15 @@ import server/scenarios {
   checkpoint, power_loss, send_sigterm, set_disk_fault, start, wait, write_bytes,
 }
 import ./help
+import ./scenes/relay {
+  join, lines_with, receive, referee, referee_key, reply_to, restart, resume_line, send,
+  start_relay, status, status_line, step, with_relay, without_relay,
+}
 
 with scenarios
 
-const referee_key = "0123456789abcdef"
-
-fn with_server(scenario: fn()) {
-  scenarios.run(
-    main,
-    settings: ["REFEREE_KEY={referee_key}", "--listen", "127.0.0.1:8090"],
-    scenario,
-  )
-}
-
-// Sends a line on the named connection, which stays open, and returns all that arrives up to the
-// end of its reply.
-fn send(connection: Str, line: Str) -> Text {
-  reply = scenarios.write_bytes_until(connection, "{line}\n", 10s, so_far => {
-    status_line(so_far.bytes().utf8_lossy()) is not none
-  })
-
-  reply.bytes().utf8_lossy()
-}
-
-// The line that ends a reply. An event may come right after it.
-fn status_line(reply: Str) -> Str? {
-  reply.lines().first_where(line => line.starts_with("OK") or line.starts_with("ERR"))
-}
-
-expect status_line("* before\nOK you are the referee\n* after\n") == "OK you are the referee"
-
-// Sends a line, and returns its reply's "OK", or its "ERR" and code.
-fn status(connection: Str, line: Str) -> Text {
-  last = copy (status_line(send(connection, line)) else "")
-  if last.starts_with("OK") { "OK" } else { last.cut(':').0 }
-}
-
-// Joins on a connection with the player's name, and returns the line that signs them in again.
-fn join(name: Str, company: Str = "blue") -> Text {
-  resume_line(send(name, "join {name} {company}"))
-}
-
-fn resume_line(reply: Str) -> Text {
-  (status_line(reply) else "").cut_text("come back with: ").1 else panic("no key was given")
-}
-
-// Signs in on the connection "ref", and gives each of these rulings.
-fn referee(rulings: [Str]) {
-  expect status("ref", "referee {referee_key}") == "OK"
-  for ruling in rulings { expect status("ref", ruling) == "OK" }
-}
-
-// Returns what has been pushed to a connection since it was last read.
-fn receive(connection: Str) -> Text { write_bytes(connection, "", 100ms).bytes().utf8_lossy() }
-
-fn lines_with(part: Str, text: Str) -> List<Text> {
-  text.lines().filter(line => line.contains(part)).map(line => copy line)
-}
-
 test "a player comes back with their key, even after a power failure" {
-  with_server(() => {
+  with_relay(() => {
     resume = join("ann")
     power_loss()
     start([])
@@ -74,7 +23,7 @@ test "a player comes back with their key, even after a power failure" {
 }
 
 test "a wrong key, or a visitor's line that isn't a command, closes the connection" {
-  with_server(() => {
+  with_relay(() => {
     _ = join("ann")
     bobs_key = join("bob").cut_last(' ').1 else panic("no key")
     for line in [
@@ -93,7 +42,7 @@ test "a wrong key, or a visitor's line that isn't a command, closes the connecti
 }
 
 test "when several people ask for one name at once, one gets it" {
-  with_server(() => {
+  with_relay(() => {
     replies =
       simulate(only: [], () => tasks.map_index(3, i => status("client-{i}", "join ann blue")))
     expect replies.sorted() == ["ERR taken", "ERR taken", "OK"]
@@ -101,14 +50,14 @@ test "when several people ask for one name at once, one gets it" {
 }
 
 test "the seats run out" {
-  with_server(() => {
+  with_relay(() => {
     for i in 0..state.max_players { _ = join("player-{i}") }
     expect status("late", "join late red") == "ERR full"
   })
 }
 
 test "a request that can't be saved is refused, and works once there's room" {
-  with_server(() => {
+  with_relay(() => {
     set_disk_fault(:full)
     expect status("ann", "join ann blue") == "ERR not_saved"
     set_disk_fault(:ok)
@@ -117,7 +66,7 @@ test "a request that can't be saved is refused, and works once there's room" {
 }
 
 test "the clock waits while the disk is full, and goes on once there's room" {
-  with_server(() => {
+  with_relay(() => {
     for name in ["ann", "bob"] { _ = join(name) }
     referee(["start"])
     expect status("ann", "send bob hello") == "OK"
@@ -131,7 +80,7 @@ test "the clock waits while the disk is full, and goes on once there's room" {
 }
 
 test "five minutes' silence closes a visitor's connection, but not a player's or the referee's" {
-  with_server(() => {
+  with_relay(() => {
     _ = join("ann")
     referee([])
     expect status("visitor", "who") == "OK"
@@ -145,7 +94,7 @@ test "five minutes' silence closes a visitor's connection, but not a player's or
 }
 
 test "a line may have 1,024 bytes, and no part of a longer one is carried out" {
-  with_server(() => {
+  with_relay(() => {
     for name in ["ann", "bob"] { _ = join(name) }
     expect status("ann", "say first".pad_start(1_024)) == "OK"
     reply = write_bytes("ann", "say second".pad_end(1_025) + "\nsay third\n", 1s)
@@ -155,7 +104,7 @@ test "a line may have 1,024 bytes, and no part of a longer one is carried out" {
 }
 
 test "a shutdown doesn't wait for an idle player" {
-  with_server(() => {
+  with_relay(() => {
     _ = join("ann")
     since = checkpoint()
     send_sigterm()
@@ -170,27 +119,17 @@ test "a game keeps its own map, and won't start with another or a bad one" {
     ("other", "company blue A\nroad A B 2\n"),
     ("bad", "road A B\n"),
   ]
-  scenarios.run(
-    main,
-    settings: ["REFEREE_KEY={referee_key}", "--listen", "127.0.0.1:8090", "--map", "small"],
-    files: files,
-    scene: () => {
-      send_sigterm()
-      for name in ["other", "bad", "missing"] {
-        since = checkpoint()
-        start(["--listen", "127.0.0.1:8090", "--map", name])
-        expect since.exit_codes() == [2]
-      }
-
-      start(["--listen", "127.0.0.1:8090"])
-      expect send("ann", "map")
-        .ends_with("   A-B\n  A to B: 1 league\n  The blue company starts at A.\nOK\n")
-    },
-  )
+  with_relay(["--map", "small"], files, () => {
+    send_sigterm()
+    for name in ["other", "bad", "missing"] { expect start_relay(["--map", name]) == 2 }
+    expect start_relay() is none
+    expect send("ann", "map")
+      .ends_with("   A-B\n  A to B: 1 league\n  The blue company starts at A.\nOK\n")
+  })
 }
 
 test "only the referee runs the clock, and players are told as it starts and stops" {
-  with_server(() => {
+  with_relay(() => {
     _ = join("ann")
     expect status("ann", "start") == "ERR not_referee"
     expect status("visitor", "start") == "ERR not_referee"
@@ -211,7 +150,7 @@ test "only the referee runs the clock, and players are told as it starts and sto
 }
 
 test "players who talk at once all hear the same conversation, and hear it again on resuming" {
-  with_server(() => {
+  with_relay(() => {
     resume = join("p0")
     for name in ["p1", "p2"] { _ = join(name) }
     _ = join("rex", "red")
@@ -224,7 +163,7 @@ test "players who talk at once all hear the same conversation, and hear it again
 }
 
 test "a dispatch that arrives while its recipient is away is there on their return, and in the replay" {
-  with_server(() => {
+  with_relay(() => {
     _ = join("ann")
     resume = join("rex", "red")
     referee(["start"])
@@ -245,7 +184,7 @@ test "a dispatch that arrives while its recipient is away is there on their retu
 }
 
 test "a new key shuts out the old one, even on a connection that's open" {
-  with_server(() => {
+  with_relay(() => {
     old_resume = join("ann")
     _ = join("bob")
     expect status("bob", "rekey ann") == "ERR not_referee"
@@ -265,7 +204,7 @@ test "a new key shuts out the old one, even on a connection that's open" {
 }
 
 test "a player who types their new key on the old connection isn't told that they're signed in" {
-  with_server(() => {
+  with_relay(() => {
     _ = join("ann")
     referee([])
     new_resume = resume_line(send("ref", "rekey ann"))
@@ -277,7 +216,7 @@ test "a player who types their new key on the old connection isn't told that the
 test "whatever is typed on a connection that has lost its seat, it's told so and closed" {
   ruling = each("dismiss ann", "rekey ann")
   lines = help.lines().map(line => copy line.cut_text("  ").0) + ["march", "HELO there"]
-  with_server(() => {
+  with_relay(() => {
     resume = join("ann")
     for line in lines { expect status(line, resume) == "OK" }
     referee([ruling])
@@ -289,7 +228,7 @@ test "whatever is typed on a connection that has lost its seat, it's told so and
 }
 
 test "whoever takes a dismissed player's name doesn't hear what they heard" {
-  with_server(() => {
+  with_relay(() => {
     _ = join("ann")
     expect status("ann", "say the blue plan") == "OK"
     referee(["dismiss ann"])
@@ -303,7 +242,7 @@ test "whoever takes a dismissed player's name doesn't hear what they heard" {
 
 // This runs many times, each with a different crash or disk fault inside `simulate`.
 test "whatever fails, a confirmed dispatch is kept, and is delivered just once" {
-  with_server(() => {
+  with_relay(() => {
     (ann, bob) = (join("ann"), join("bob"))
     referee(["start", "pause"])
     reply = simulate(() => {
@@ -320,20 +259,8 @@ test "whatever fails, a confirmed dispatch is kept, and is delivered just once" 
   })
 }
 
-fn step(turns: Int) {
-  for _ in 0..turns { expect status("ref", "step") == "OK" }
-}
-
-// The power fails, and the referee signs in again.
-fn restart() {
-  power_loss()
-  start([])
-  scenarios.close("ref")
-  referee([])
-}
-
 test "a waiting rider and an answer both outlast a power failure" {
-  with_server(() => {
+  with_relay(() => {
     (ann, rex) = (join("ann"), join("rex", "red"))
     _ = join("sal", "red")
     referee(["start", "pause"])
@@ -363,7 +290,7 @@ test "a waiting rider and an answer both outlast a power failure" {
 }
 
 test "a dispatch's times outlast a power failure, and its captured rider then becomes overdue" {
-  with_server(() => {
+  with_relay(() => {
     ann = join("ann")
     for name in ["rex", "sal"] { _ = join(name, "red") }
     referee(["start", "pause"])
@@ -389,7 +316,7 @@ test "a dispatch's times outlast a power failure, and its captured rider then be
 }
 
 test "when answers race each other and the deadline, just the one that got OK comes back" {
-  with_server(() => {
+  with_relay(() => {
     (_, bob) = (join("ann"), join("bob"))
     for i in 0..2 { expect status("bob-{i}", bob) == "OK" }
     referee(["start", "pause"])
@@ -410,7 +337,7 @@ test "when answers race each other and the deadline, just the one that got OK co
 }
 
 test "whatever fails, a confirmed answer is kept, and its rider comes back just once" {
-  with_server(() => {
+  with_relay(() => {
     (ann, bob) = (join("ann"), join("bob"))
     referee(["start", "pause"])
     expect status("ann", "ask bob Well?") == "OK"
@@ -436,7 +363,7 @@ fn swell_the_save() {
 }
 
 test "whatever fails as the save is compacted, a confirmed dispatch is kept, and turns go on" {
-  with_server(() => {
+  with_relay(() => {
     (ann, bob) = (join("ann"), join("bob"))
     referee(["start", "pause"])
     swell_the_save()
@@ -452,7 +379,7 @@ test "whatever fails as the save is compacted, a confirmed dispatch is kept, and
 }
 
 test "a save that can't be compacted holds up no turn once there's room" {
-  with_server(() => {
+  with_relay(() => {
     referee(["start", "pause"])
     swell_the_save()
     since = checkpoint()
@@ -463,14 +390,6 @@ test "a save that can't be compacted holds up no turn once there's room" {
     step(1)
     expect send("ref", "look").starts_with("  Day 1 06:20.")
   })
-}
-
-fn with_pace(pace: Duration, scenario: fn()) {
-  scenarios.run(
-    main,
-    settings: ["REFEREE_KEY={referee_key}", "--listen", "127.0.0.1:8090", "--pace", "{pace}"],
-    scenario,
-  )
 }
 
 // Waits until this many milliseconds after the scene's clock showed `since`.
@@ -486,7 +405,7 @@ fn start_clock() -> Int {
 }
 
 test "the turn after each start takes a whole pace, and a refused start changes nothing" {
-  with_pace(2s, () => {
+  with_relay(["--pace", "2s"], () => {
     up = checkpoint().at
     referee([])
     wait_until(up, 1_500)
@@ -531,7 +450,7 @@ fn expect_turns(turns_before: Int, running_since: Int?, until: Int) {
 test "whatever interrupts it, the clock plays a turn for each whole pace that it has run" (
   script: [(Interruption, Tenths); 10],
 ) {
-  with_pace(2s, () => {
+  with_relay(["--pace", "2s"], () => {
     var resume = join("ann"), turns_before = 0, running_since: Int? = none
     referee([])
     for (interruption, rest) in script {
@@ -562,7 +481,7 @@ test "whatever interrupts it, the clock plays a turn for each whole pace that it
 }
 
 test "a pause and a start that are still being saved as a turn falls due put that turn off" {
-  with_pace(2s, () => {
+  with_relay(["--pace", "2s"], () => {
     referee([])
     expect status("other-ref", "referee {referee_key}") == "OK"
     wait_until(start_clock(), 1_700)
@@ -590,12 +509,8 @@ const negotiation: [u8] = [
   0xff, 0xfd, 0x01, 0xff, 0xfb, 0x03, 0xff, 0xfd, 0x03,
 ]
 
-fn reply_to(connection: Str, bytes: [u8]) -> Text {
-  write_bytes(connection, bytes, 1s).bytes().utf8() else panic("the reply has a byte such as FF")
-}
-
 test "a telnet client that negotiates options can join, talk and resume" {
-  with_server(() => {
+  with_relay(() => {
     welcome = reply_to("ann", concat([negotiation, "join ann blue\r\n"]))
     expect welcome.contains("\nOK welcome")
     expect reply_to("ann", concat(["say Good ", [0xff, 0xfd, 0x03], "day\r\n"]))
@@ -608,7 +523,7 @@ test "a telnet client that negotiates options can join, talk and resume" {
 
 test "an option request at any point of any kind of line makes no difference to the reply" {
   ending = each("\n", "\r\n")
-  with_server(() => {
+  with_relay(() => {
     resume = join("ann")
     for line in [
       resume[..],
@@ -636,7 +551,7 @@ test "an option request at any point of any kind of line makes no difference to 
 }
 
 test "FF begins an option request just when FB to FE and any byte but a line feed follow it" {
-  with_server(() => {
+  with_relay(() => {
     _ = join("ann")
     heard = "* Day 1 06:00  ann says, in Westmark: ab\nOK\n"
     for byte in List.filled_by(256, i => u8(i)).filter(byte => byte != '\n') {
@@ -659,7 +574,7 @@ test "FF begins an option request just when FB to FE and any byte but a line fee
 
 test "an option request counts toward a line's limit, but not a message's" {
   last = each(u8(0x01), u8('\r'))
-  with_server(() => {
+  with_relay(() => {
     _ = join("ann")
     line = concat(["say {"w".repeat(500)}".pad_end(1_021), [0xff, 0xfb, last], "\n"])
     expect reply_to("ann", line).ends_with("\nOK\n")
@@ -668,7 +583,7 @@ test "an option request counts toward a line's limit, but not a message's" {
 }
 
 test "a player's option request gets no reply, and isn't an unfinished line that times out" {
-  with_server(() => {
+  with_relay(() => {
     for name in ["ann", "bob", "cy"] { _ = join(name) }
     for name in ["ann", "bob"] { _ = receive(name) }
     expect reply_to("ann", negotiation) == "" and reply_to("bob", "loo") == ""
@@ -685,13 +600,11 @@ test "a player's option request gets no reply, and isn't an unfinished line that
 
 // Starts the relay, and tells the scenario whether it took this key or refused it as a bad setting.
 fn with_key(key: Str, scenario: fn(Bool)) {
-  scenarios.run(main, autostart: false, () => {
+  without_relay(() => {
     since = checkpoint()
-    start(["REFEREE_KEY=\"{key}\"", "--listen", "127.0.0.1:8090"])  // It takes off the quotes.
-    has_started = since.exit_codes().is_empty()
-    expect has_started == since.output().contains("listening")
-    expect has_started or (since.exit_codes() == [2] and since.was_logged("REFEREE_KEY"))
-    scenario(has_started)
+    code = start_relay(key: key)
+    expect code is none or (code == 2 and since.was_logged("REFEREE_KEY"))
+    scenario(code is none)
   })
 }
 
@@ -767,7 +680,7 @@ test "any key that the relay starts with signs the referee in, and none that's o
 }
 
 test "nobody and referee are reserved names, in any capitals" {
-  with_server(() => {
+  with_relay(() => {
     for line in ["join nobody red", "join referee blue", "join Referee red"] {
       expect status_line(send("guest", line)) == "ERR taken: that name is reserved"
     }
@@ -782,7 +695,7 @@ fn words_in(text: Str) -> List<Text> {
 }
 
 test "no word of the relay's own, taken as a name, hides a player or passes for the referee" {
-  with_server(() => {
+  with_relay(() => {
     title = words_in(send("ref", "referee {referee_key}")).last() else panic("no welcome")
     unmanned = send("ref", "who")
     for word in Set.of(words_in(unmanned + send("ref", "help") + send("ref", "look"))) {
@@ -802,9 +715,9 @@ test "no word of the relay's own, taken as a name, hides a player or passes for 
 const older_save = embed "../test/older_save/"
 
 test "players with reserved names carry on from an older save, and so does its clock" {
-  scenarios.run(main, autostart: false, () => {
+  without_relay(() => {
     for (name, bytes) in older_save { scenarios.write_file("data/{name}", bytes) }
-    start(["REFEREE_KEY={referee_key}", "--listen", "127.0.0.1:8090"])
+    expect start_relay() is none
     expect status("nobody", "resume nobody aea4b46c85de7498571379de5aa9020d") == "OK"
     expect status("ann", "resume ann e5d9661992773ce29d96dca66faa1790") == "OK"
     expect status("player", "resume referee 0c50563887699085fc3277cbb84cde71") == "OK"

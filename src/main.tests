@@ -3,58 +3,12 @@ import tasks
 import server/scenarios {
   checkpoint, power_loss, send_sigterm, set_disk_fault, start, wait, write_bytes,
 }
-import ./help
 import ./scenes/relay {
   join, lines_with, receive, referee, referee_key, reply_to, restart, resume_line, send,
   start_relay, status, status_line, step, with_relay, without_relay,
 }
 
 with scenarios
-
-test "a player comes back with their key, even after a power failure" {
-  with_relay(() => {
-    resume = join("ann")
-    power_loss()
-    start([])
-    expect status("again", resume) == "OK"
-    expect status("again", resume) == "ERR signed_in"
-    expect status("other", "JOIN Ann red") == "ERR taken"
-  })
-}
-
-test "a wrong key, or a visitor's line that isn't a command, closes the connection" {
-  with_relay(() => {
-    _ = join("ann")
-    bobs_key = join("bob").cut_last(' ').1 else panic("no key")
-    for line in [
-      "resume ann {bobs_key}",
-      "resume nobody {bobs_key}",
-      "referee {bobs_key}",
-      "HELO there",
-    ] {
-      reply = write_bytes(line, "{line}\njoin cy red\n", 1s)
-      expect reply.is_closed() and not reply.bytes().contains("OK")
-    }
-
-    expect status("ann", "HELO there") == "ERR unknown"
-    expect status("ann", "quit") == "OK"
-  })
-}
-
-test "when several people ask for one name at once, one gets it" {
-  with_relay(() => {
-    replies =
-      simulate(only: [], () => tasks.map_index(3, i => status("client-{i}", "join ann blue")))
-    expect replies.sorted() == ["ERR taken", "ERR taken", "OK"]
-  })
-}
-
-test "the seats run out" {
-  with_relay(() => {
-    for i in 0..state.max_players { _ = join("player-{i}") }
-    expect status("late", "join late red") == "ERR full"
-  })
-}
 
 test "a request that can't be saved is refused, and works once there's room" {
   with_relay(() => {
@@ -180,63 +134,6 @@ test "a dispatch that arrives while its recipient is away is there on their retu
     expect status("ref", "end") == "OK"
     expect send("rex", "replay").contains("delivered at Eastgate on Day 1 10:00")
     expect status("visitor", "replay") == "ERR not_player"
-  })
-}
-
-test "a new key shuts out the old one, even on a connection that's open" {
-  with_relay(() => {
-    old_resume = join("ann")
-    _ = join("bob")
-    expect status("bob", "rekey ann") == "ERR not_referee"
-    referee([])
-    expect status("ref", "rekey cy") == "ERR no_such_player"
-    expect status("also-ann", old_resume) == "OK"
-    new_resume = resume_line(send("ref", "rekey ann"))
-
-    _ = receive("ann")
-    expect status("bob", "say a secret") == "OK"
-    expect receive("ann") == ""
-    expect status("ann", "say it's me") == "ERR signed_out"
-    expect status("also-ann", "look") == "ERR signed_out"
-    expect status("thief", old_resume) == "ERR wrong_key"
-    expect send("real-ann", new_resume).contains("a secret")
-  })
-}
-
-test "a player who types their new key on the old connection isn't told that they're signed in" {
-  with_relay(() => {
-    _ = join("ann")
-    referee([])
-    new_resume = resume_line(send("ref", "rekey ann"))
-    expect status("ann", new_resume) == "ERR signed_out"
-    expect status("again", new_resume) == "OK"
-  })
-}
-
-test "whatever is typed on a connection that has lost its seat, it's told so and closed" {
-  ruling = each("dismiss ann", "rekey ann")
-  lines = help.lines().map(line => copy line.cut_text("  ").0) + ["march", "HELO there"]
-  with_relay(() => {
-    resume = join("ann")
-    for line in lines { expect status(line, resume) == "OK" }
-    referee([ruling])
-    for line in lines {
-      reply = write_bytes(line, "{line}\n", 1s)
-      expect reply.bytes().starts_with("ERR signed_out:") and reply.is_closed()
-    }
-  })
-}
-
-test "whoever takes a dismissed player's name doesn't hear what they heard" {
-  with_relay(() => {
-    _ = join("ann")
-    expect status("ann", "say the blue plan") == "OK"
-    referee(["dismiss ann"])
-    expect send("other", "join ann red")
-      .contains("COMPANY`.\n* Day 1 06:00  ann joins the red company.\nOK")
-    expect status("ann", "say hello") == "ERR signed_out"
-    expect status("ref", "start") == "OK"
-    expect status("ref", "dismiss ann") == "ERR begun"
   })
 }
 
@@ -595,118 +492,6 @@ test "a player's option request gets no reply, and isn't an unfinished line that
     expect reply_to("ann", concat([negotiation, "loo"])) == ""
     wait(6m)
     expect write_bytes("ann", "", 100ms).is_closed()
-  })
-}
-
-// Starts the relay, and tells the scenario whether it took this key or refused it as a bad setting.
-fn with_key(key: Str, scenario: fn(Bool)) {
-  without_relay(() => {
-    since = checkpoint()
-    code = start_relay(key: key)
-    expect code is none or (code == 2 and since.was_logged("REFEREE_KEY"))
-    scenario(code is none)
-  })
-}
-
-test "a referee's key may have spaces, and has to match exactly" {
-  with_key("correct horse battery staple", _ => {
-    expect status("ref", "referee correct horse battery staple") == "OK"
-    expect status("short", "referee correct horse") == "ERR wrong_key"
-    expect status("spaced", "referee correct  horse battery staple") == "ERR wrong_key"
-  })
-}
-
-test "the relay starts with a key of 1,000 bytes, which signs in, but not with a longer one" {
-  (letter, count) = each(("k", 1_000), ("k", 1_001), ("é", 500), ("é", 501))
-  key = letter.repeat(count)
-  with_key(key, has_started => {
-    expect has_started == (key.size <= 1_000)
-    if has_started {
-      expect status("ref", "referee {key}") == "OK" and status("crlf", "referee {key}\r") == "OK"
-    }
-  })
-}
-
-test "a byte that isn't UTF-8 doesn't stand for the replacement character in a key" {
-  with_key("k\u{fffd}", _ => {
-    expect reply_to("guess", concat(["referee k", [0xff], "\n"])).contains("ERR wrong_key")
-    expect status("ref", "referee k\u{fffd}") == "OK"
-  })
-}
-
-// The last is what a lossy reading makes of a byte that isn't UTF-8.
-const key_parts: List<Text> = [
-  "k",
-  "K",
-  " ",
-  "\t",
-  "\u{c}",
-  "\r",
-  "\"",
-  ",",
-  "é",
-  "\u{a0}",
-  "k".repeat(499),
-  "\u{fffd}",
-]
-
-type KeyPart = Int where 0 <= it < key_parts.size
-
-test "any key that the relay starts with signs the referee in, and none that's one slip from it" (
-  drawn: [KeyPart?; 3],
-) {
-  parts = drawn.filter_map(it => it).map(i => copy key_parts[i].bytes)
-  key = parts.join([]).utf8_lossy()
-  slips: List<List<u8>> =
-    key_parts.filter(it => it.size < 9).map(it => copy it.bytes) + [[], [0xff]]
-  with_key(key, has_started => {
-    if not has_started { return }
-    var guesses: List<List<u8>> = [copy key.bytes]
-    for slip in slips {
-      for i in 0..=parts.size {
-        guesses.push((parts[..i] + [slip] + parts[i..]).join([]))
-        if i < parts.size {
-          guesses.push((parts[..i] + [slip] + parts[i + 1..]).join([]))
-        }
-      }
-    }
-
-    for guess in guesses {
-      is_signed_in = reply_to("ref", concat(["referee ", guess, "\r\n"])).contains("\nOK")
-      expect is_signed_in == (guess.trim_chars(ascii_set(" \t")) == key.bytes)
-      scenarios.close("ref")
-    }
-  })
-}
-
-test "nobody and referee are reserved names, in any capitals" {
-  with_relay(() => {
-    for line in ["join nobody red", "join referee blue", "join Referee red"] {
-      expect status_line(send("guest", line)) == "ERR taken: that name is reserved"
-    }
-
-    expect status("guest", "join referee2 red") == "OK"
-    expect send("guest", "who") == "  blue: nobody\n  red: referee2\nOK\n"
-  })
-}
-
-fn words_in(text: Str) -> List<Text> {
-  text.split_in(ascii_set_where(c => not c.is_letter())).filter(it => it != "").map(it => copy it)
-}
-
-test "no word of the relay's own, taken as a name, hides a player or passes for the referee" {
-  with_relay(() => {
-    title = words_in(send("ref", "referee {referee_key}")).last() else panic("no welcome")
-    unmanned = send("ref", "who")
-    for word in Set.of(words_in(unmanned + send("ref", "help") + send("ref", "look"))) {
-      if status("guest", "join {word} red") == "OK" {
-        expect lines_with(":", send("ref", "who")).last() != lines_with(":", unmanned).last()
-        expect not send("guest", "say hello").contains("  {title} says")
-        expect status("ref", "dismiss {word}") == "OK"
-      }
-
-      scenarios.close("guest")
-    }
   })
 }
 

@@ -6,32 +6,14 @@ They take about a quarter of an hour. Run this in an empty folder, with PROGRAM 
 import shutil
 import sys
 import time
-from concurrent.futures import ThreadPoolExecutor
 from pathlib import Path
 
 sys.dont_write_bytecode = True
 sys.path.insert(0, str(Path(__file__).resolve().parent.parent / "test" / "support"))
 import folder
+import game
 import relay
-from relay import timed
-
-DISPATCHES = 500
-
-
-def begin():
-    referee = relay.referee()
-    referee.request("start")
-    referee.request("pause")
-    return referee
-
-
-def fill(clients, lines):
-    def repeat(client, line):
-        for _ in range(DISPATCHES):
-            client.request(line)
-
-    with ThreadPoolExecutor(len(clients)) as pool:
-        list(pool.map(repeat, clients, lines))
+from game import DISPATCHES
 
 
 def step(referee, turns, rest):
@@ -48,43 +30,38 @@ def step(referee, turns, rest):
 
 
 def many_riders():
-    names = [f"p{i}".ljust(20, "x") for i in range(24)]
-    clients = [relay.Client(f"join {n} {['blue', 'red'][i % 2]}") for i, n in enumerate(names)]
-    referee = begin()
-    fill(clients, [f"send {rival} {'w' * 500}" for rival in names[1:] + names[:1]])
+    clients = game.seat()
+    referee = game.begin()
+    game.fill_post(clients, "send")
     step(referee, 500, rest=1)
     deliveries = [event for event in referee.events if "A rider brings" in event]
-    assert len(deliveries) == len(names) * DISPATCHES
+    assert len(deliveries) == len(clients) * DISPATCHES
     assert all(event.startswith("Day 8 04:40") for event in deliveries)
     return referee
 
 
 def no_rest():
-    a, b, _ = [relay.Client(f"join {seat}") for seat in ["a blue", "b blue", "z red"]]
-    referee = begin()
-    fill([a, b], ["ask z hi"] * 2)
+    askers = game.seat(["a", "b"], ["blue"])
+    _recipient = game.seat(["z"], ["red"])
+    referee = game.begin()
+    game.repeat(askers, ["ask z hi"] * 2, DISPATCHES)
     step(referee, 1500, rest=0)
     fate = "sent on Day 1 06:00: delivered at t998 on Day 15 02:40; rider still out, at t507"
     assert referee.request("riders") == [f"{n} to z, {fate}" for n in "ab" for _ in range(DISPATCHES)]
     return referee
 
 
-def play(game, red_home, roads):
-    print(game.__name__, flush=True)
-    Path("map").write_text("\n".join(["company blue t0", f"company red {red_home}", *roads]))
-    server = relay.start("--map", "map", "--pace", "1h")
+def play(journey, map_text):
+    print(journey.__name__, flush=True)
     try:
-        riders = game().request("riders")
-        server.kill()
-        server.wait()
-        server = timed("a restart", relay.start)
-        print(f"on disk: {folder.megabytes():.0f} MB after it")
-        assert relay.referee().request("riders") == riders
+        with relay.Relay(pace="1h", map_text=map_text) as server:
+            riders = journey().request("riders")
+            server.kill_and_restart()
+            print(f"on disk: {folder.megabytes():.0f} MB after it")
+            assert relay.referee().request("riders") == riders
     finally:
-        server.kill()
-        server.wait()
         shutil.rmtree("data")
 
 
-play(no_rest, "t998", [f"road t{i} t{i + 1} 1" for i in range(998)])
-play(many_riders, "t50", [f"road t{i} t{(i + 1) % 100} 10" for i in range(100)])
+play(no_rest, game.line_map(roads=998, leagues=1))
+play(many_riders, game.RING_MAP)

@@ -4,11 +4,11 @@ import random
 import re
 import sys
 import time
-from concurrent.futures import ThreadPoolExecutor
 from pathlib import Path
 
 sys.dont_write_bytecode = True
 sys.path.insert(0, str(Path(__file__).resolve().parent / "support"))
+import game
 import relay
 
 TOWNS = "Westmark Ashford Marlow Coldwell Highpass Kingsbridge Ferryby Thornbury Saltby".split()
@@ -34,19 +34,15 @@ def play(half, name, client):
 
 
 def play_half(half, clients):
-    with ThreadPoolExecutor(len(NAMES)) as pool:
-        list(pool.map(play, [half] * len(NAMES), NAMES, clients))
+    game.at_once(lambda name, client: play(half, name, client), NAMES, clients)
 
 
-server = relay.start("--pace", "20ms")
-try:
-    before = [relay.Client(f"join {n} {['blue', 'red'][i % 2]}") for i, n in enumerate(NAMES)]
+with relay.Relay(pace="20ms") as server:
+    before = game.seat(NAMES)
     relay.referee().request("start")
     play_half(1, before)
 
-    server.kill()
-    server.wait()
-    server = relay.start("--pace", "20ms")
+    server.kill_and_restart()
     after = [relay.Client(client.resume) for client in before]
     for old, new in zip(before, after):
         seen = old.events[1:]  # The first is the greeting.
@@ -64,7 +60,5 @@ try:
     assert set(read) <= set(confirmed)
     print(f"{delivered} delivered, {captured} captured, {returned} returned, {riding} riding")
 
-    server.terminate()
-    assert server.wait(10) == 0, "the relay didn't stop cleanly"
-finally:
-    server.kill()
+    server.process.terminate()
+    assert server.process.wait(10) == 0, "the relay didn't stop cleanly"

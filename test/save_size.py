@@ -6,36 +6,27 @@ itself, so any more is waste. The relay is killed after each way of playing, and
 """
 import sys
 import time
-from concurrent.futures import ThreadPoolExecutor
 from pathlib import Path
 
 sys.dont_write_bytecode = True
 sys.path.insert(0, str(Path(__file__).resolve().parent / "support"))
 import folder
+import game
 import relay
 
-PLAYERS, DISPATCHES, TURNS = 24, 150, 24
-NAMES = [f"p{i}".ljust(20, "x") for i in range(PLAYERS)]
+PLAYERS, DISPATCHES, TURNS = len(game.NAMES), 150, 24
 
 
-def fill(i, client):
-    for _ in range(DISPATCHES):
-        client.request(f"send {NAMES[(i + 1) % PLAYERS]} {'w' * 500}")
-
-
-def steps(client, turns):
-    for _ in range(turns):
-        client.request("step")
+def share_steps(referees):
+    game.repeat(referees, ["step"] * len(referees), TURNS // len(referees))
 
 
 def one_referee():
-    steps(referee, TURNS)
+    share_steps([referee])
 
 
 def many_referees():
-    referees = [relay.referee() for _ in range(12)]
-    with ThreadPoolExecutor(len(referees)) as pool:
-        list(pool.map(lambda client: steps(client, TURNS // len(referees)), referees))
+    share_steps([relay.referee() for _ in range(12)])
 
 
 def the_clock():
@@ -47,17 +38,10 @@ def the_clock():
     referee.request("pause")
 
 
-roads = [f"road t{i} t{i + 1} 100" for i in range(9)]
-Path("line").write_text("\n".join(["company blue t0", "company red t9", *roads]))
-
-server = relay.start("--map", "line", "--pace", "10ms")
-try:
-    clients = [relay.Client(f"join {n} {['blue', 'red'][i % 2]}") for i, n in enumerate(NAMES)]
-    referee = relay.referee()
-    referee.request("start")
-    referee.request("pause")
-    with ThreadPoolExecutor(PLAYERS) as pool:
-        list(pool.map(fill, range(PLAYERS), clients))
+with relay.Relay(pace="10ms", map_text=game.line_map(roads=9, leagues=100)) as server:
+    clients = game.seat()
+    referee = game.begin()
+    game.fill_post(clients, "send", times=DISPATCHES)
 
     game_size = folder.megabytes()
     for play in [one_referee, many_referees, the_clock]:
@@ -68,10 +52,6 @@ try:
         riders = referee.request("riders")
         assert len(riders) == PLAYERS * DISPATCHES
 
-        server.kill()
-        server.wait()
-        server = relay.start("--pace", "10ms")
+        server.kill_and_restart()
         referee = relay.referee()
         assert referee.request("riders") == riders
-finally:
-    server.kill()

@@ -3,6 +3,7 @@ import os
 import socket
 import subprocess
 import time
+from pathlib import Path
 
 REFEREE_KEY = "0123456789abcdef"
 PORT = int(os.environ["PORT"])
@@ -15,14 +16,44 @@ def timed(what, work):
     return result
 
 
-def start(*options):
-    server = subprocess.Popen(
-        [os.environ["PROGRAM"], "--listen", f"127.0.0.1:{PORT}", *options],
+def launch(*options, port=PORT):
+    return subprocess.Popen(
+        [os.environ["PROGRAM"], "--listen", f"127.0.0.1:{port}", *options],
         env={**os.environ, "REFEREE_KEY": REFEREE_KEY},
         stdout=subprocess.PIPE,
     )
-    assert server.stdout.readline().startswith(b"listening"), "the relay didn't start"
-    return server
+
+
+class Relay:
+    """Runs the relay for the length of a `with`, on the built-in map unless it's given another."""
+
+    def __init__(self, pace, map_text=None):
+        self.pace = pace
+        self.map_text = map_text
+
+    def __enter__(self):
+        if self.map_text is None:
+            self.start()
+        else:
+            Path("map").write_text(self.map_text)
+            self.start("--map", "map")
+        return self
+
+    def __exit__(self, *_):
+        self.kill()
+
+    def start(self, *options):
+        self.process = launch("--pace", self.pace, *options)
+        assert self.process.stdout.readline().startswith(b"listening"), "the relay didn't start"
+
+    def kill(self):
+        self.process.kill()
+        self.process.wait()
+
+    def kill_and_restart(self):
+        """The map isn't given again, since the save has it."""
+        self.kill()
+        timed("a restart", self.start)
 
 
 class Client:

@@ -24,6 +24,21 @@ test "when several people ask for one name at once, one gets it" {
   })
 }
 
+test "before the game, a refused request is told why, and the connection carries on" {
+  with_relay(() => {
+    expect status("ann", "look") == "ERR not_player"
+    expect status("ann", "join ann green") == "ERR no_such_company"
+    expect status("ann", "join ann blue") == "OK"
+    expect status("ann", "note Hm") == "ERR not_begun"
+    expect send("ann", "") == send("ann", "help")
+
+    referee([])
+    expect status("ref", "pause") == "ERR not_running"
+    expect status("ref", "dismiss zed") == "ERR no_such_player"
+    expect status("ref", "say Hello") == "ERR not_player"
+  })
+}
+
 test "the seats run out" {
   with_relay(() => {
     for i in 0..state.max_players { _ = join("player-{i}") }

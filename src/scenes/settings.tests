@@ -1,8 +1,25 @@
 // Starting and stopping the relay.
 import server/scenarios { checkpoint, send_sigterm }
-import ./relay { join, send, start_relay, with_relay }
+import ./relay { join, send, start_relay, with_relay, without_relay }
 
 with scenarios
+
+test "the least pace is 10ms" {
+  without_relay(() => {
+    expect start_relay(["--pace", "9ms"]) == 2
+    expect start_relay(["--pace", "10ms"]) is none
+  })
+}
+
+test "a map's file may have 65,536 bytes, and no more" {
+  without_relay(() => {
+    map = "company blue A\nroad A B 1\n#"
+    scenarios.write_file("map", map.pad_end(65_537))
+    expect start_relay(["--map", "map"]) == 2
+    scenarios.write_file("map", map.pad_end(65_536))
+    expect start_relay(["--map", "map"]) is none
+  })
+}
 
 test "a game keeps its own map, and won't start with another or a bad one" {
   files: List<(Str, [u8])> = [

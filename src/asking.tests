@@ -152,7 +152,7 @@ test "a waiting rider is told none of the recipient's news" {
   game.play_until("10:00")
   game.order("sal", ["send rex I'm at Saltby"])
   game.play_until("17:40")
-  expect game.dispatch("ann", 1).is_back()
+  expect game.dispatch("ann", 1).stage is :back and game.dispatch("ann", 1).was_delivered()
   expect game.request("rex", "look").contains("sal (red) was at Saltby")
   expect game.request("ann", "look").contains("sal (red) was at Eastgate on Day 1 06:00, halted.")
 }

@@ -59,19 +59,20 @@ pub fn are_captures_fair(before: State, after: State) -> Bool {
 fn is_fate_final(was: Dispatch?, now: Dispatch?) -> Bool {
   earlier = was else return true
   dispatch = now else return false
-  (earlier.fate is :on_the_road or earlier.errand?.stage is some(:waiting | :homeward))
+  earlier.stage is :outbound | :given_up | :waiting | :homeward
     and dispatch.letter == earlier.letter
     and dispatch.is_ask == earlier.is_ask
     and dispatch.times == earlier.times
-    and (earlier.errand is not some(errand) or is_errand_kept(errand, dispatch.errand))
+    and is_errand_kept(earlier, dispatch)
 }
 
-fn is_errand_kept(earlier: Errand, now: Errand?) -> Bool {
-  errand = now else return false
-  errand.place == earlier.place
-    and errand.since == earlier.since
-    and (errand.stage is not :waiting or earlier.stage is :waiting)
-    and (errand.answer == earlier.answer or (earlier.answer is none and errand.stage is :waiting))
+fn is_errand_kept(earlier: Dispatch, dispatch: Dispatch) -> Bool {
+  was = earlier.errand else return true
+  now = dispatch.errand else return false
+  now.place == was.place
+    and now.since == was.since
+    and (dispatch.stage is not :waiting or earlier.stage is :waiting)
+    and (now.answer == was.answer or (was.answer is none and dispatch.stage is :waiting))
 }
 
 fn is_fair_ride(before: State, after: State, was: Dispatch?, dispatch: Dispatch) -> Bool {
@@ -106,11 +107,11 @@ fn is_fair_hand_over(before: State, after: State, was: Dispatch?, dispatch: Disp
     return is_fair_visit(before, after, dispatch, errand)
   }
 
-  holder = match (dispatch.fate, dispatch.errand?.stage) {
-    (:on_the_road, _) | (_, some(:waiting | :homeward)) => return true
-    (:captured(captor), _) | (_, some(:captured(captor))) => captor
-    (:returned, _) | (_, some(:back)) => dispatch.letter.from
-    (:delivered, none) => dispatch.letter.to
+  holder = match dispatch.stage {
+    :outbound | :given_up | :waiting | :homeward => return true
+    :captured(captor) => captor
+    :back => dispatch.letter.from
+    :delivered => dispatch.letter.to
   }
 
   dispatch.as_of == after.now and before.column(holder).place == dispatch.place()
@@ -118,7 +119,7 @@ fn is_fair_hand_over(before: State, after: State, was: Dispatch?, dispatch: Disp
 
 // An ask has just been delivered. Its rider may since have gone a league with the column.
 fn is_fair_visit(before: State, after: State, dispatch: Dispatch, errand: Errand) -> Bool {
-  errand.stage is :waiting
+  dispatch.stage is :waiting
     and errand.answer is none
     and errand.since == after.now
     and before.column(dispatch.letter.to).place == errand.place
@@ -126,11 +127,7 @@ fn is_fair_visit(before: State, after: State, dispatch: Dispatch, errand: Errand
 }
 
 fn is_fair_capture(before: State, was: Dispatch?, dispatch: Dispatch) -> Bool {
-  captor = match (dispatch.fate, dispatch.errand?.stage) {
-    (:captured(name), _) | (_, some(:captured(name))) => name
-    else => return true
-  }
-
+  :captured(captor) = dispatch.stage else return true
   patrol = before.column(captor)
   patrol.stance is :patrolling
     and patrol.company != dispatch.letter.heading.company
@@ -244,32 +241,40 @@ fn letters_handed_over(before: State, after: State) -> Map<Entry, Int> {
 
 fn events_owed(was: Dispatch?, dispatch: Dispatch) -> List<(Name, Event)> {
   letter = dispatch.letter
-  if was?.errand is some(earlier) and dispatch.errand is some(errand) {
-    return errand_events_owed(letter, earlier, errand)
+  if was is some(earlier) and earlier.errand is not none and dispatch.errand is some(errand) {
+    return errand_events_owed(earlier, dispatch, errand.answer)
   }
 
-  match (dispatch.fate, dispatch.errand) {
-    (:on_the_road, _) => []
-    (:delivered, none) => [(letter.to, :delivered(letter))]
-    (:delivered, some(errand)) => [
+  if dispatch.errand is some(errand) {
+    return [
       (letter.to, :delivered(letter)),
       (letter.to, :rider_waits(letter.from, errand.deadline())),
     ]
-    (:captured(captor), _) => [(captor, :captured(letter, captor))]
-    (:returned, _) => [(letter.from, :returned(letter))]
+  }
+
+  match dispatch.stage {
+    :outbound | :given_up | :waiting | :homeward => []
+    :delivered => [(letter.to, :delivered(letter))]
+    :captured(captor) => [(captor, :captured(letter, captor))]
+    :back => [(letter.from, :returned(letter))]
   }
 }
 
-fn errand_events_owed(ask: Letter, earlier: Errand, errand: Errand) -> List<(Name, Event)> {
+fn errand_events_owed(
+  earlier: Dispatch,
+  dispatch: Dispatch,
+  answer: Letter?,
+) -> List<(Name, Event)> {
+  ask = dispatch.letter
   var events = List<(Name, Event)>()
-  if earlier.stage is :waiting and errand.stage is not :waiting and errand.answer is none {
+  if earlier.stage is :waiting and dispatch.stage is not :waiting and answer is none {
     events.push((ask.to, :rider_left_unanswered(ask.from)))
   }
 
-  match errand.stage {
-    :waiting | :homeward => {}
-    :back => events.push((ask.from, :rider_back(ask.from, ask.to, ask.heading.at, errand.answer)))
-    :captured(captor) => events.push((captor, :rider_captured(ask.from, captor, errand.answer)))
+  match dispatch.stage {
+    :outbound | :given_up | :waiting | :homeward | :delivered => {}
+    :back => events.push((ask.from, :rider_back(ask.from, ask.to, ask.heading.at, answer)))
+    :captured(captor) => events.push((captor, :rider_captured(ask.from, captor, answer)))
   }
 
   events

@@ -358,7 +358,7 @@ test "an ask can't be handed to someone who is somewhere else, or become a plain
 test "a rider who is back can't be sent out again, or come back twice" {
   (waiting, homeward) = (game_with_ask(4).dispatch("ann", 1), game_with_ask(17).dispatch("ann", 1))
   game = game_with_ask(19)
-  expect game.dispatch("ann", 1).is_back()
+  expect game.dispatch("ann", 1).stage is :back and game.dispatch("ann", 1).was_delivered()
   for earlier in [waiting, homeward] {
     expect game.rule_broken_by(state => state.dispatches.put(asked, earlier)) == fate_rule
   }

@@ -1,4 +1,6 @@
-// A message, its rider's journey and its fate. Other modules can't write a dispatch's fields.
+// A message and its rider's journey. Other modules can't write a dispatch's fields.
+part dispatch_v1
+
 import server/store
 import ./atlas { Atlas, Place }
 import ./game_time { Turns, turns_per_hour }
@@ -37,12 +39,25 @@ pub fn reckon_times(atlas: Atlas, letter: Letter, senders_news: News, is_ask: Bo
   Times { due, back_by: if is_ask { some(due + answer_wait - 1 + ride) } else { none } }
 }
 
-pub type Fate = on_the_road | delivered | captured(by: Name) | returned
+// Where a rider has got to. A journey takes one of these ways:
+//
+//     outbound -> delivered                        a `send` that finds its recipient
+//     outbound -> waiting -> homeward -> back      an `ask` that does
+//     outbound -> given_up -> back                 either, if the trail goes cold
+//
+// A rider who has given up still delivers on meeting the recipient. One who has lost the sender
+// too has nowhere better to go, and stays at that stage. Any rider who is riding can be captured.
+pub type Stage =
+  | outbound   // Riding to the recipient.
+  | given_up   // Riding back to the sender, with the dispatch.
+  | waiting    // With the recipient's column, for an answer.
+  | homeward   // Riding back to the asker, with an answer or without.
+  | delivered  // This and the rest are ends.
+  | back       // With the sender.
+  | captured(by: Name)
 
-// What an ask's rider does once it has been delivered, which was at this place and time.
-pub data Errand { place: Place, since: Turns, stage: Stage = :waiting, answer: Letter? = none }
-
-pub type Stage = waiting | homeward | back | captured(by: Name)
+// Where and when an ask was delivered, and the answer that its rider was then given.
+pub data Errand { place: Place, since: Turns, answer: Letter? = none }
 
 pub fn Errand.deadline(self) -> Turns { @since + answer_wait }
 
@@ -61,7 +76,7 @@ pub type Dispatch {
   pub readonly rider: Rider,
   pub readonly trail: List<Place>,  // Each place that the rider has been, in order.
   pub readonly as_of: Turns,        // The turn of the last league, or of the journey's end.
-  pub readonly fate: Fate = :on_the_road,
+  pub readonly stage: Stage = :outbound,
   pub readonly is_ask: Bool = false,
   pub readonly errand: Errand? = none,
   pub readonly times: Times? = none,  // A dispatch that an earlier build saved has none.
@@ -72,9 +87,20 @@ pub type Dispatch {
   claim every method {
     @letter == old @letter and @is_ask == old @is_ask and @times == old @times
   }
-  claim (@errand is not none) == (@is_ask and @fate is :delivered)
 
-pub Dispatch is store.Row
+  // An ask's rider has an errand from the delivery on, and no other rider has one.
+  claim @is_ask or @errand is none
+  claim match @stage {
+    :outbound | :given_up => @errand is none
+    :waiting | :homeward => @errand is not none
+    :delivered => not @is_ask
+    :back | :captured(_) => true
+  }
+
+pub Dispatch is store.Row {
+  version = 2
+  fn upgrade(take old: DispatchV1) -> Dispatch { old.upgraded() }
+}
 
 pub fn Dispatch.new(
   letter: Letter,
@@ -82,13 +108,13 @@ pub fn Dispatch.new(
   is_ask: Bool = false,
   times: Times? = none,
 ) -> Dispatch {
-  claim result.letter == letter and result.is_ask == is_ask and result.fate is :on_the_road
+  claim result.letter == letter and result.is_ask == is_ask and result.stage is :outbound
   claim result.trail == [letter.heading.place] and result.times == times
   claim identical(result.rider.news, senders_news)
 
   Dispatch {
     letter,
-    rider: Rider(letter.from, letter.heading.company, letter.to, senders_news),
+    rider: Rider(letter.heading.company, letter.to, senders_news),
     trail: [letter.heading.place],
     as_of: letter.heading.at,
     is_ask,
@@ -102,44 +128,41 @@ pub fn Dispatch.place(self) -> Place {
   @trail[@trail.size - 1]
 }
 
-pub fn Dispatch.is_waiting(self) -> Bool { @errand?.stage is some(:waiting) }
+pub fn Dispatch.is_riding(self) -> Bool { @stage is :outbound | :given_up | :homeward }
 
-pub fn Dispatch.wants_answer(self) -> Bool { @is_waiting() and @errand?.answer is none }
-
-pub fn Dispatch.is_back(self) -> Bool { @errand?.stage is some(:back) }
-
-// The rider is looking for the recipient or the sender.
-pub fn Dispatch.is_riding(self) -> Bool {
-  @fate is :on_the_road or @errand?.stage is some(:homeward)
-}
+pub fn Dispatch.is_waiting(self) -> Bool { @stage is :waiting }
 
 pub fn Dispatch.is_out(self) -> Bool { @is_riding() or @is_waiting() }
 
-pub spec fn Dispatch.captor(self) -> Name? {
-  match (@fate, @errand?.stage) {
-    (:captured(name), _) | (_, some(:captured(name))) => name
-    else => none
-  }
-}
+pub fn Dispatch.wants_answer(self) -> Bool { @is_waiting() and @errand?.answer is none }
+
+// The recipient has had the letter, whatever has become of an ask's rider since.
+pub fn Dispatch.was_delivered(self) -> Bool { @stage is :delivered or @errand is not none }
 
 // An ask is delivered once, and its rider then keeps any answer. The rider waits for four hours, or
 // if answered, until the turn after delivery is past.
-pub spec fn Dispatch.carries_on(self, earlier: Errand, now: Turns) -> Bool {
-  turns = now - earlier.since
-  @errand is some(errand)
-    and errand == Errand { ..earlier, stage: errand.stage }
-    and (errand.stage is :waiting)
-      == (earlier.stage is :waiting and turns < 12 and (earlier.answer is none or turns < 2))
+pub spec fn Dispatch.carries_on(self, earlier: Dispatch, now: Turns) -> Bool {
+  errand = earlier.errand else return false
+  turns = now - errand.since
+  @errand == errand
+    and (@stage is :waiting)
+      == (earlier.stage is :waiting and turns < 12 and (errand.answer is none or turns < 2))
+}
+
+// The ask was delivered at this place and time, and its rider is waiting there for an answer.
+pub spec fn Dispatch.has_begun_errand(self, place: Place, now: Turns) -> Bool {
+  @stage is :waiting and @errand == Errand { place, since: now }
 }
 
 // The rider has stopped if whoever is being sought is here, and has handed nothing to anyone else.
 spec fn Dispatch.has_met_those_at(self, earlier: Dispatch, scene: Scene, now: Turns) -> Bool {
-  match earlier.errand {
-    none => (@fate is :delivered) == scene.present.has(@letter.to)
-      and (@fate is not :returned or scene.present.has(@letter.from))
-      and (@errand is none or @errand == Errand { place: scene.place, since: now })
-    some(errand) => @carries_on(errand, now)
-      and @is_back() == (not @is_waiting() and scene.present.has(@letter.from))
+  if earlier.errand is none {
+    (@stage is :delivered | :waiting) == scene.present.has(@letter.to)
+      and (@stage is not :back or scene.present.has(@letter.from))
+      and (@errand is none or @has_begun_errand(scene.place, now))
+  } else {
+    @carries_on(earlier, now)
+      and (@stage is :back) == (@stage is not :waiting and scene.present.has(@letter.from))
   }
 }
 
@@ -151,43 +174,40 @@ pub fn Dispatch.look_around(edit self, scene: Scene, now: Turns) {
   claim @rider.news.comes_from(old @rider.news, scene.news)
   claim @rider.news.covers(old @rider.news) and @rider.news.covers(scene.news)
   claim @has_met_those_at(old self, scene, now)
-  claim @captor() is none
-  claim @as_of == if @is_out() and @fate == old @fate { old @as_of } else { now }
+  claim @stage is not :captured(_)
+  claim @as_of == if @is_out() and @errand == old @errand { old @as_of } else { now }
 
   // Nobody gets a letter, or their rider back, sooner than a rider could have come this way.
-  claim (@is_out() and @fate == old @fate) or now - @letter.heading.at >= @trail.size - 1
+  claim (@is_out() and @errand == old @errand) or now - @letter.heading.at >= @trail.size - 1
 
   @rider.hear(scene.news)
-  if @errand is none { @try_to_deliver(scene, now) } else { @see_to_errand(scene, now) }
+  @turn_back_if_time(now)
+  @hand_over(scene, now)
 }
 
-fn Dispatch.try_to_deliver(edit self, scene: Scene, now: Turns) {
-  require @fate is :on_the_road, now >= @as_of
-
-  @rider.give_up_if_overdue(now)
-  if scene.present.has(@letter.to) {
-    @fate = :delivered
-    if @is_ask { @errand = Errand { place: scene.place, since: now } }
-  } else if @rider.has_given_up() and scene.present.has(@letter.from) {
-    @fate = :returned
+fn Dispatch.turn_back_if_time(edit self, now: Turns) {
+  @stage = match (@stage, @errand) {
+    (:outbound, _) if @rider.is_out_of_patience(now) => :given_up
+    (:waiting, some(errand)) if errand.is_time_to_leave(now) => :homeward
+    else => return
   }
 
-  if @fate is not :on_the_road { @as_of = now }
+  @rider.seek(@letter.from)
 }
 
-fn Dispatch.see_to_errand(edit self, scene: Scene, now: Turns) {
+fn Dispatch.hand_over(edit self, scene: Scene, now: Turns) {
   require now >= @as_of
 
-  edit errand = @errand else panic("the ask has been delivered")
-  if errand.stage is :waiting and errand.is_time_to_leave(now) {
-    errand.stage = :homeward
-    @rider.turn_back()
+  if @stage is :outbound | :given_up and scene.present.has(@letter.to) {
+    @stage = if @is_ask { :waiting } else { :delivered }
+    if @is_ask { @errand = Errand { place: scene.place, since: now } }
+  } else if @stage is :given_up | :homeward and scene.present.has(@letter.from) {
+    @stage = :back
+  } else {
+    return
   }
 
-  if errand.stage is :homeward and scene.present.has(@letter.from) {
-    errand.stage = :back
-    @as_of = now
-  }
+  @as_of = now
 }
 
 // The rider has just ridden in. A letter that can be handed over here gets past any patrol.
@@ -204,25 +224,20 @@ pub fn Dispatch.arrive(edit self, scene: Scene, now: Turns) {
   spec company = (old @letter).heading.company
 
   claim if @is_riding() { scene.patrols.all(it => it.company == company) }
-  claim if @captor() is some(captor) {
+  claim if @stage is :captured(captor) {
     scene.patrols.any(it => it.leader == captor and it.company != company)
   }
 
   @look_around(scene, now)
   rival = scene.patrols.first_where(it => it.company != @letter.heading.company) else return
-  if not @is_riding() { return }
-  if edit @errand is some(errand) {
-    errand.stage = :captured(rival.leader)
-  } else {
-    @fate = :captured(rival.leader)
-  }
+  if @is_riding() { @stage = :captured(rival.leader) }
 }
 
 // Rides one league, unless the rider chooses to stay. Returns whether the rider moved.
 pub fn Dispatch.ride(edit self, atlas: Atlas, now: Turns) -> Bool {
   require @is_riding(), now > @as_of
 
-  claim @fate == old @fate and @errand == old @errand and identical(@rider.news, old @rider.news)
+  claim @stage == old @stage and @errand == old @errand and identical(@rider.news, old @rider.news)
   claim @trail == if result { old @trail + [@place()] } else { old @trail }
   claim if result { atlas.are_neighbors(old @place(), @place()) }
   claim @as_of == if result { now } else { old @as_of }
@@ -238,7 +253,7 @@ pub fn Dispatch.ride(edit self, atlas: Atlas, now: Turns) -> Bool {
 pub fn Dispatch.follow(edit self, atlas: Atlas, next: Place, now: Turns) {
   require @is_waiting(), atlas.are_neighbors(@place(), next)
 
-  claim @trail == old @trail + [next] and @errand == old @errand
+  claim @trail == old @trail + [next] and @stage == old @stage and @errand == old @errand
   claim identical(@rider, old @rider)
 
   @trail.push(next)
@@ -249,7 +264,7 @@ pub fn Dispatch.take_answer(edit self, answer: Letter) {
   require @wants_answer()
 
   claim old @errand is some(errand) and @errand == Errand { ..errand, answer }
-  claim @trail == old @trail and identical(@rider, old @rider)
+  claim @stage == old @stage and @trail == old @trail and identical(@rider, old @rider)
 
   edit errand = @errand else panic("a waiting rider has delivered an ask")
   errand.answer = answer

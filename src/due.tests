@@ -139,7 +139,7 @@ test "if no column moves, an ask is delivered when it's due, and is back on the 
   asker = pick(edit rng, players)
   game.order(asker, ["ask {pick(edit rng, players.filter(it => it != asker))} Well?"])
   line = game.request(asker, "riders")
-  while not game.dispatch(asker, 1).is_back() {
+  while game.dispatch(asker, 1).stage is not :back {
     expect game.request(asker, "riders") == line
     game.wait(1)
   }

@@ -4,7 +4,7 @@ import random
 import ./atlas { Atlas, Place }
 import ./chronicle { Deed, Entry, Event, Move }
 import ./column { Stance }
-import ./dispatch { Fate, Letter, Stage }
+import ./dispatch { Letter }
 import ./drawn { players, random_game, random_move }
 import ./game_time
 import ./narration
@@ -29,6 +29,10 @@ data Party {
   gone_ahead: Map<Name, Int> = Map(),  // When each of those who were here with it moved on.
   unread: List<Entry> = [],
 }
+
+// What became of the dispatch, and then of an ask's rider.
+type Fate = on_the_road | delivered | captured(by: Name) | returned
+type Stage = waiting | homeward | back | captured(by: Name)
 
 data Courier {
   letter: Letter,
@@ -374,6 +378,18 @@ fn Model.forecast(self, courier: Courier) -> Text? {
   "; overdue since {game_time.show(back)}"
 }
 
+// How the relay should put the courier's progress.
+fn Courier.relays_stage(self) -> dispatch.Stage {
+  match (@fate, @stage) {
+    (:on_the_road, _) => if @seeks == @letter.to { :outbound } else { :given_up }
+    (:captured(captor), _) | (_, some(:captured(captor))) => :captured(captor)
+    (:returned, _) | (_, some(:back)) => :back
+    (:delivered, none) => :delivered
+    (:delivered, some(:waiting)) => :waiting
+    (:delivered, some(:homeward)) => :homeward
+  }
+}
+
 fn expect_same(edit game: Game, edit model: Model) {
   for player in model.parties.keys() {
     events = model.parties[player].unread.map(entry => narration.entry_line(model.atlas, entry))
@@ -386,8 +402,8 @@ fn expect_same(edit game: Game, edit model: Model) {
 
     sent = game.state.dispatches.all().under(player).values()
     couriers = model.couriers.filter(it => it.letter.from == player)
-    expect sent.map(it => (it.trail, it.fate, it.errand?.stage))
-      == couriers.map(it => (it.trail, it.fate, it.stage))
+    expect sent.map(it => (it.trail, it.stage, it.was_delivered()))
+      == couriers.map(it => (it.trail, it.relays_stage(), it.fate is :delivered))
     expect game.view(player, :riders).map(line => line.cut_text(": no word").1.map(it => copy it))
       == couriers.map(it => model.forecast(it))
   }

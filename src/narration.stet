@@ -93,20 +93,18 @@ pub fn activity_text(atlas: Atlas, activity: Activity) -> Text {
 pub fn fate_text(atlas: Atlas, dispatch: Dispatch) -> Text {
   place = atlas.name_of(dispatch.place())
   when = game_time.show(dispatch.as_of)
-  if dispatch.errand is some(errand) {
-    delivery = "delivered at {atlas.name_of(errand.place)} on {game_time.show(errand.since)}"
-    return match errand.stage {
-      :waiting | :homeward => "{delivery}; rider still out, at {place}"
-      :back => "{delivery}; rider back on {when}"
-      :captured(captor) => "{delivery}; rider captured by {captor} at {place} on {when}"
-    }
+  delivery = match dispatch.errand {
+    none => ""
+    some(it) => "delivered at {atlas.name_of(it.place)} on {game_time.show(it.since)}; rider "
   }
 
-  match dispatch.fate {
-    :on_the_road => "still on the road, at {place}"
+  match dispatch.stage {
+    :outbound | :given_up => "still on the road, at {place}"
+    :waiting | :homeward => "{delivery}still out, at {place}"
     :delivered => "delivered at {place} on {when}"
-    :captured(captor) => "captured by {captor} at {place} on {when}"
-    :returned => "returned at {place} on {when}"
+    :back if dispatch.errand is none => "returned at {place} on {when}"
+    :back => "{delivery}back on {when}"
+    :captured(captor) => "{delivery}captured by {captor} at {place} on {when}"
   }
 }
 

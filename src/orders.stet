@@ -148,7 +148,8 @@ fn next_id(state: State, sender: Name) -> DispatchId {
 spec fn awaits_answer(dispatch: Dispatch, from: Name, to: Name) -> Bool {
   dispatch.letter.from == to
     and dispatch.letter.to == from
-    and dispatch.errand is some(Errand { stage: :waiting, answer: none, .. })
+    and dispatch.stage is :waiting
+    and dispatch.errand is some(Errand { answer: none, .. })
 }
 
 spec fn is_answer_awaited(state: State, from: Name, to: Name) -> Bool {

@@ -1,6 +1,6 @@
 // The riders' part of a turn.
 import ./atlas { Place }
-import ./dispatch { Dispatch, Errand, Patrol, Scene }
+import ./dispatch { Dispatch, Patrol, Scene, Stage }
 import ./game_time { Turns }
 import ./news
 import ./state { DispatchId, State }
@@ -43,21 +43,21 @@ spec fn has_ridden(state: State, turn: Turns, was: Dispatch, now: Dispatch) -> B
   has_moved = now.trail == was.trail + [now.place()]
     and state.atlas.are_neighbors(was.place(), now.place())
     and now.as_of == turn
-  is_held_by = match (now.fate, now.errand?.stage) {
-    (:on_the_road, _) | (_, some(:homeward)) => not is_stopped(state, now, has_moved)
-    (_, some(:waiting)) if was.is_waiting() => now.trail == was.trail
-    (:captured(captor), _) | (_, some(:captured(captor))) => has_moved
+  is_held_by = match now.stage {
+    :outbound | :given_up | :homeward => not is_stopped(state, now, has_moved)
+    :waiting if was.is_waiting() => now.trail == was.trail
+    :captured(captor) => has_moved
       and is_with(state, turn, captor, now)
       and state.columns.row(captor) is some(patrol)
       and patrol.stance is :patrolling
       and patrol.company != now.letter.heading.company
-    (:returned, _) | (_, some(:back)) => is_with(state, turn, now.letter.from, now)
-    (:delivered, _) => is_with(state, turn, now.letter.to, now)
+    :back => is_with(state, turn, now.letter.from, now)
+    :delivered | :waiting => is_with(state, turn, now.letter.to, now)
   }
 
   is_errand_kept = match was.errand {
-    none => now.errand is none or now.errand == Errand { place: now.place(), since: turn }
-    some(errand) => now.carries_on(errand, turn)
+    none => now.errand is none or now.has_begun_errand(now.place(), turn)
+    some(_) => now.carries_on(was, turn)
   }
 
   was.is_out()
@@ -137,11 +137,7 @@ pub fn move_riders(edit state: State) {
     }
 
     prove has_ridden(old state, state.now, before, dispatch)
-    match before.errand {
-      none => hand_over(edit state, dispatch)
-      some(_) => report_errand(edit state, dispatch, was_waiting: before.is_waiting())
-    }
-
+    if dispatch.stage != before.stage { report(edit state, dispatch, before.stage) }
     if dispatch != before { state.dispatches.put(id, dispatch) }
     prove every scene: Scene { is_true_scene(state, scene) == is_true_scene(earlier, scene) } by {
       scene_stays_true(state, earlier, scene)
@@ -161,8 +157,8 @@ pub spec fn have_followed(start: State, end: State) -> Bool {
 
 spec fn has_followed(state: State, was: Dispatch, now: Dispatch) -> Bool {
   was.is_waiting()
-    and (now.letter, now.is_ask, now.errand) == (was.letter, was.is_ask, was.errand)
-    and now.times == was.times
+    and (now.letter, now.is_ask, now.times) == (was.letter, was.is_ask, was.times)
+    and (now.stage, now.errand) == (was.stage, was.errand)
     and now.trail == was.trail + [now.place()]
     and state.atlas.are_neighbors(was.place(), now.place())
     and state.columns.row(now.letter.to)?.place == now.place()
@@ -240,55 +236,40 @@ proof fn scene_stays_true(state: State, other: State, scene: Scene) {
   claim is_true_scene(state, scene) == is_true_scene(other, scene)
 }
 
-// Tells whoever now has the letter, and nobody else.
-fn hand_over(edit state: State, dispatch: Dispatch) {
+// Tells whoever sees the rider reach this new stage, and nobody else. Once an ask has been
+// delivered, nobody reads it again.
+fn report(edit state: State, dispatch: Dispatch, earlier: Stage) {
   claim looks_the_same(state, old state) and state.continues(old state, turns: 0)
   claim identical(state.dispatches, old state.dispatches)
 
   letter = dispatch.letter
-  match dispatch.fate {
-    :on_the_road => {}
-    :delivered => {
+  if earlier is :waiting and dispatch.errand?.answer is none {
+    state.record([letter.to], :rider_left_unanswered(letter.from))
+  }
+
+  match (dispatch.stage, dispatch.errand) {
+    (:outbound | :given_up | :homeward, _) => {}
+    (:delivered | :waiting, errand) => {
       state.tell([letter.to], news.of(letter.from, letter.heading))
       state.record([letter.to], :delivered(letter))
-      if dispatch.errand is some(errand) {
-        state.record([letter.to], :rider_waits(letter.from, errand.deadline()))
+      if errand is some(it) {
+        state.record([letter.to], :rider_waits(letter.from, it.deadline()))
       }
     }
-    :captured(captor) => {
+    (:back, errand) => {
+      state.tell([letter.from], dispatch.rider.news)
+      state.record([letter.from], match errand {
+        none => :returned(letter)
+        some(it) => :rider_back(letter.from, letter.to, letter.heading.at, it.answer)
+      })
+    }
+    (:captured(captor), none) => {
       state.tell([captor], news.of(letter.from, letter.heading))
       state.record([captor], :captured(letter, captor))
     }
-    :returned => {
-      state.tell([letter.from], dispatch.rider.news)
-      state.record([letter.from], :returned(letter))
-    }
-  }
-}
-
-// Tells whoever sees an ask's rider leave, come back or be captured. Nobody reads the ask again.
-fn report_errand(edit state: State, dispatch: Dispatch, was_waiting: Bool) {
-  claim looks_the_same(state, old state) and state.continues(old state, turns: 0)
-  claim identical(state.dispatches, old state.dispatches)
-
-  (asker, recipient) = (dispatch.letter.from, dispatch.letter.to)
-  errand = dispatch.errand else panic("the ask has been delivered")
-  if was_waiting and errand.stage is not :waiting and errand.answer is none {
-    state.record([recipient], :rider_left_unanswered(asker))
-  }
-
-  match errand.stage {
-    :waiting | :homeward => {}
-    :back => {
-      state.tell([asker], dispatch.rider.news)
-      state.record(
-        [asker],
-        :rider_back(asker, recipient, dispatch.letter.heading.at, errand.answer),
-      )
-    }
-    :captured(captor) => {
-      if errand.answer is some(answer) { state.tell([captor], news.of(recipient, answer.heading)) }
-      state.record([captor], :rider_captured(asker, captor, errand.answer))
+    (:captured(captor), some(errand)) => {
+      if errand.answer is some(answer) { state.tell([captor], news.of(letter.to, answer.heading)) }
+      state.record([captor], :rider_captured(letter.from, captor, errand.answer))
     }
   }
 }

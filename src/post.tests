@@ -118,7 +118,7 @@ test "a sender can't tell a delivered dispatch from one that's on the road" {
   game.order("ann", ["send bob hello"])
   before = game.request("ann", "riders")
   game.wait(10)
-  expect game.dispatch("ann", 1).fate == :delivered
+  expect game.dispatch("ann", 1).stage == :delivered
   expect game.request("ann", "riders") == before and before.ends_with("no word; due on Day 1 07:20")
 }
 
@@ -181,8 +181,8 @@ test "a rider who has no way around a known patrol tries it anyway" {
   game.wait(2)
   game.order("ann", ["send bob hello", "send rex we shall see"])
   game.wait(2)
-  expect game.dispatch("ann", 1).fate == :captured("rex")
-  expect game.dispatch("ann", 2).fate == :delivered
+  expect game.dispatch("ann", 1).stage == :captured("rex")
+  expect game.dispatch("ann", 2).stage == :delivered
 }
 
 test "of two patrols in one town, the first by name captures, whichever came first" {

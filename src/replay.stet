@@ -70,10 +70,12 @@ fn dispatch_lines(state: State, sender: Name) -> List<Text> {
   lines
 }
 
+// An ask that was delivered counts as that, whatever then became of its rider.
 fn tally(dispatches: [Dispatch]) -> Text {
-  delivered = dispatches.count(it => it.fate is :delivered)
-  captured = dispatches.count(it => it.fate is :captured(_))
-  returned = dispatches.count(it => it.fate is :returned)
-  riding = dispatches.count(it => it.fate is :on_the_road)
+  others = dispatches.filter_map(it => if it.was_delivered() { none } else { some(it.stage) })
+  delivered = dispatches.size - others.size
+  captured = others.count(stage => stage is :captured(_))
+  returned = others.count(stage => stage is :back)
+  riding = others.count(stage => stage is :outbound | :given_up)
   "{delivered} delivered, {captured} captured, {returned} returned, {riding} still on the road"
 }

@@ -15,19 +15,16 @@ type Leg = to_sighting | onward | waiting(until: Turns)
 
 pub type Rider {
   pub readonly news: News,
-  sender: Name,
   company: Name,
-  quarry: Name,  // The recipient, or the sender once the rider has turned back.
+  pub readonly quarry: Name,  // Whoever the rider is looking for.
   leg: Leg = :to_sighting,
 }
 
-pub Rider is store.Row
+pub Rider is store.Row { removed = ["sender"] }
 
-pub fn Rider.new(sender: Name, company: Name, recipient: Name, senders_news: News) -> Rider {
-  Rider { news: senders_news, sender, company, quarry: recipient }
+pub fn Rider.new(company: Name, quarry: Name, senders_news: News) -> Rider {
+  Rider { news: senders_news, company, quarry }
 }
-
-pub fn Rider.has_given_up(self) -> Bool { @quarry == @sender }
 
 // Later word of the quarry starts the search afresh.
 pub fn Rider.hear(edit self, news: News) {
@@ -36,13 +33,13 @@ pub fn Rider.hear(edit self, news: News) {
   if @lead() != lead { @leg = :to_sighting }
 }
 
-// A rider who has lost the sender too has nowhere better to go, and waits for good.
-pub fn Rider.give_up_if_overdue(edit self, now: Turns) {
-  if @leg is :waiting(until) and now >= until and not @has_given_up() { @turn_back() }
+// The rider has waited long enough at the end of the trail.
+pub fn Rider.is_out_of_patience(self, now: Turns) -> Bool {
+  @leg is :waiting(until) and now >= until
 }
 
-pub fn Rider.turn_back(edit self) {
-  @quarry = @sender
+pub fn Rider.seek(edit self, quarry: Name) {
+  @quarry = quarry
   @leg = :to_sighting
 }
 

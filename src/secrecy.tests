@@ -3,7 +3,7 @@
 // that reaches a player or a rider, they have to see and do just the same in both.
 import random
 import ./atlas { Place }
-import ./dispatch { Dispatch, Fate, Stage }
+import ./dispatch { Dispatch }
 import ./drawn { pick, players, random_game, random_move, random_order }
 import ./news { Sighting }
 import ./playing { Game, name_of }
@@ -102,7 +102,7 @@ fn Split.play_turn(edit self) {
     }
 
     for i in 0..2 {
-      if was[i] is none or progress(was[i]) == progress(now[i]) { continue }
+      if was[i] is none or was[i]?.stage == now[i]?.stage { continue }
       dispatch = now[i] else panic("a dispatch vanished")
       if @alerted_riders.has(id) and holder(dispatch) is some(reader) { @alerted.add(reader) }
     }
@@ -116,27 +116,19 @@ fn Split.play_turn(edit self) {
   }
 }
 
-fn progress(dispatch: Dispatch?) -> (Fate?, Stage?) { (dispatch?.fate, dispatch?.errand?.stage) }
-
 fn holder(dispatch: Dispatch) -> Text? {
-  match dispatch.errand?.stage {
-    some(:back) => return dispatch.letter.from
-    some(:captured(captor)) => return captor
-    some(:homeward) => return none
-    some(:waiting) | none => {}
-  }
-
-  match dispatch.fate {
-    :on_the_road => none
-    :delivered => dispatch.letter.to
+  match dispatch.stage {
+    :outbound | :given_up | :homeward => none
+    :delivered | :waiting => dispatch.letter.to
+    :back => dispatch.letter.from
     :captured(captor) => captor
-    :returned => dispatch.letter.from
   }
 }
 
 fn Split.compare(edit self, edit tally: Tally) {
   for id in @dispatch_ids().difference(@alerted_riders) {
-    journeys = @both(id).map(dispatch => dispatch.map(it => (it.trail, it.fate, it.errand?.stage)))
+    journeys =
+      @both(id).map(dispatch => dispatch.map(it => (it.trail, it.stage, it.was_delivered())))
     expect journeys[0] == journeys[1]
   }
 
@@ -146,7 +138,8 @@ fn Split.compare(edit self, edit tally: Tally) {
     expect screens[0] == screens[1]
 
     sent = @dispatch_ids().keys().filter(id => id.0 == player).map(id => @both(id))
-    if sent.any(both => both[0]?.fate != both[1]?.fate) { tally.with_other_fates += 1 }
+    deliveries = sent.map(both => both.map(it => it?.was_delivered()))
+    if deliveries.any(both => both[0] != both[1]) { tally.with_other_fates += 1 }
     words = sent.map(both => both.map(it => it?.errand?.answer?.words))
     if words.any(both => both[0] != both[1]) { tally.with_other_answers += 1 }
     if @games[0].place_of(player) == @games[0].place_of(@spy) { tally.with_the_spy += 1 }

@@ -54,14 +54,15 @@ test "no message outruns a horse, reaches the wrong eyes, is read twice or is lo
   dispatches = game.state.dispatches.all().values()
   expect dispatches.size + dispatches.count(it => it.errand?.answer is not none) == post.size
   for dispatch in dispatches {
-    is_out = dispatch.fate is :on_the_road
-    expect post[dispatch.letter.words].times_read == if is_out { 0 } else { 1 }
-    expect not dispatch.is_out() or (dispatch.rider.has_given_up() and not dispatch.is_waiting())
+    is_unread = dispatch.stage is :outbound | :given_up
+    expect post[dispatch.letter.words].times_read == if is_unread { 0 } else { 1 }
+    expect dispatch.stage is not :outbound | :waiting
+    expect not dispatch.is_out() or dispatch.rider.quarry == dispatch.letter.from
     if dispatch.errand?.answer is some(answer) {
       expect post[answer.words].times_read == if dispatch.is_out() { 0 } else { 1 }
     }
 
-    if dispatch.is_back() {
+    if dispatch.stage is :back {
       expect dispatch.as_of - post[dispatch.letter.words].at >= dispatch.trail.size - 1
     }
   }

@@ -101,8 +101,7 @@ spec fn is_about_own_dispatch(state: State, player: Name, line: Text) -> Bool {
     id.0 == player
       and state.dispatches.row(id) is some(dispatch)
       and (line == no_word_line(dispatch.letter, dispatch.times, state.now)
-        or ((dispatch.fate is :returned or dispatch.errand?.stage is some(:back))
-          and line == fate_line(state.atlas, dispatch)))
+        or (dispatch.stage is :back and line == fate_line(state.atlas, dispatch)))
   }
 }
 
@@ -110,7 +109,7 @@ fn riders_of(state: State, player: Name) -> List<Text> {
   claim every line in result { is_about_own_dispatch(state, player, line) }
 
   state.dispatches.all().under(player).values().map(dispatch => {
-    if dispatch.fate is :returned or dispatch.is_back() {
+    if dispatch.stage is :back {
       fate_line(state.atlas, dispatch)
     } else {
       no_word_line(dispatch.letter, dispatch.times, state.now)

@@ -1,5 +1,5 @@
 // Reading a line: its limit, silence, and a telnet client's option requests.
-import server/scenarios { wait, write_bytes }
+import server/scenarios { checkpoint, send_sigterm, wait, write_bytes }
 import ./relay { join, receive, referee, referee_key, reply_to, resume_line, status, with_relay }
 
 with scenarios
@@ -33,6 +33,18 @@ test "five minutes' silence closes a visitor's connection, but not a player's or
     expect write_bytes("visitor", "", 100ms).is_closed()
     wait(1h)
     for connection in ["ann", "ref"] { expect status(connection, "look") == "OK" }
+  })
+}
+
+test "a visitor's silence is timed whatever the players do, and after option requests too" {
+  bytes = each(negotiation[..0], negotiation)
+  with_relay(() => {
+    _ = join("ann")
+    expect not write_bytes("visitor", bytes, 1s).is_closed()
+    wait(160s)
+    expect status("ann", "say hello") == "OK"
+    wait(160s)
+    expect write_bytes("visitor", "", 100ms).is_closed()
   })
 }
 
@@ -124,5 +136,28 @@ test "a player's option request gets no reply, and isn't an unfinished line that
     expect reply_to("ann", concat([negotiation, "loo"])) == ""
     wait(6m)
     expect write_bytes("ann", "", 100ms).is_closed()
+  })
+}
+
+test "option requests from long ago count toward the next line, and no other" {
+  excess = each(0, 1)
+  with_relay(() => {
+    _ = join("ann")
+    expect reply_to("ann", negotiation) == ""
+    wait(1h)
+    reply = status("ann", "who".pad_end(1_024 - negotiation.size + excess))
+    expect reply == if excess == 0 { "OK" } else { "ERR too_long" }
+    if excess == 0 { expect status("ann", "who".pad_end(1_024)) == "OK" }
+  })
+}
+
+test "nor do they hold up a shutdown" {
+  with_relay(() => {
+    _ = join("ann")
+    expect reply_to("ann", negotiation) == ""
+    wait(1h)
+    since = checkpoint()
+    send_sigterm()
+    expect since.exit_codes() == [0] and checkpoint().at - since.at < 1000
   })
 }

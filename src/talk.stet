@@ -8,6 +8,7 @@ import server/rules
 import ./chronicle { EntryId }
 import ./compaction
 import ./feed
+import ./lines
 import ./orders
 import ./protocol
 import ./referee
@@ -15,17 +16,14 @@ import ./refusal { Refusal }
 import ./replay
 import ./seats { Seat }
 import ./state { database }
-import ./telnet
 import ./ticker
 import ./views
-
-const max_line_size = 1_024
 
 const greeting =
   "* Orders Sent on Horseback. Try `map`, `who` and `help`, and then `join NAME COMPANY`.\n"
 
 pub const options: listener.Options = listener.Options {
-  idle_timeout: 5m,
+  idle_timeout: lines.max_silence,
   shutdown_timeout: 4s,
   files_per_connection: 0,
   memory_per_connection: 512 << 10,  // A page of the replay.
@@ -33,6 +31,7 @@ pub const options: listener.Options = listener.Options {
 
 type Session {
   referee_key: config.Tokens,
+  reader: lines.Reader = lines.Reader(),
   seat: Seat = :visitor,
   told: EntryId = 0,  // The last event that was sent.
   is_over: Bool = false,
@@ -59,37 +58,15 @@ pub fn handle_connection(edit connection: listener.Connection, referee_key: conf
 
 // Waits for a request, and meanwhile sends events as they happen.
 fn Session.next_line(edit self, edit connection: listener.Connection) -> List<u8> {
-  var room = max_line_size
   loop {
     @send_events(edit connection)
     news = database.watch(state => feed.page_after(state, @seat, @told) is not none) catch _ {
       fail listener.EndReason.aborted
     }
 
-    connection.mark_idle()  // A shutdown doesn't wait for a connection that is between requests.
-    line = connection.read_line_or(room, news.key, () => news.is_due()) catch :idle {
-      // Option requests alone aren't a line that has stalled, but they count toward the next.
-      is_stalled = not telnet.without_requests(connection.buffered()).is_empty()
-      if is_stalled or @seat is :visitor { fail listener.EndReason.idle }
-      room -= connection.buffered_size()
-      connection.skip(connection.buffered_size())
-      continue
-    }
-
-    return as_typed(line else continue, connection.had_crlf, room)
+    line = @reader.read(edit connection, @seat is not :visitor, news.key, () => news.is_due())
+    return line else continue
   }
-}
-
-// Takes out a line's option requests. The CR of what looked like its ending may be an option.
-fn as_typed(line: [u8], had_crlf: Bool, room: Int) -> List<u8> {
-  var typed = telnet.without_requests(concat([line, if had_crlf { "\r" } else { "" }]))
-  if typed.last() == '\r' {
-    _ = typed.pop()
-  } else if had_crlf and line.size == room {
-    fail listener.EndReason.too_long
-  }
-
-  typed
 }
 
 fn Session.send_events(edit self, edit connection: listener.Connection) {
@@ -120,10 +97,6 @@ fn Session.respond(edit self, edit connection: listener.Connection, line: [u8]) 
       if @seat is not :visitor { fail Refusal.signed_in }
       (seat, welcome) = seats.sign_in(connection.socket, request, @referee_key)
       @seat = seat
-
-      // A player may go a long while without typing. TCP keepalive drops a dead connection.
-      connection.read_timeout = options.idle_timeout
-      connection.idle_timeout = forever
       "OK {welcome}"
     }
     :ruling(ruling) => {
@@ -154,7 +127,7 @@ fn Session.respond(edit self, edit connection: listener.Connection, line: [u8]) 
     }
     :replay(player) => {
       var pages = replay.open(database.state(), @seat, player)
-      while pages.next_page(database.state()) is some(lines) { send_lines(edit connection, lines) }
+      while pages.next_page(database.state()) is some(page) { send_lines(edit connection, page) }
       "OK"
     }
     :rekey(player) => {
@@ -176,8 +149,8 @@ fn Session.refuse(edit self, refusal: Refusal) -> Text {
 }
 
 // The lines of a reply are indented, so that none can pass for its end or for news.
-fn send_lines(edit connection: listener.Connection, lines: [Text]) {
-  connection.send(lines.map(line => "  {line}\n").join(""))
+fn send_lines(edit connection: listener.Connection, reply: [Text]) {
+  connection.send(reply.map(line => "  {line}\n").join(""))
 }
 
 fn describe_failure(failure: error.Error) -> Text {

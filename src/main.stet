@@ -15,6 +15,7 @@ import ./atlas { Atlas }
 import ./column
 import ./compaction { Compactor, Save }
 import ./dispatch
+import ./lines
 import ./map_file
 import ./orders
 import ./post
@@ -48,8 +49,10 @@ claim never uses state.State.dismiss except [referee.rule]
 claim never uses state.State.replace_key except [seats.replace_key]
 claim never uses turn.play except [referee.rule, ticker.run]
 
-// This leaves room for the rest of the line that signs the referee in.
 const max_key_size = 1_000
+
+// The longest key fits on the line that signs the referee in.
+claim "referee ".size + max_key_size <= lines.max_size
 
 data Options is cli.Cli {
   listen: net.Address,  // where players connect

@@ -36,16 +36,11 @@ pub type Ruling = start | pause | step | dismiss(player: Name) | end
 pub fn parse(line: [u8]) -> Request {
   (verb, rest) = first_word(line)
 
-  // The referee's key is compared exactly, so it isn't read as words.
-  if verb.equals_no_case_ascii("referee") {
-    key = line.trim_start()[verb.size..].trim_chars(space_or_tab)
-    if not key.is_empty() { return :sign_in(:referee(key)) }
-  }
-
   // A word that isn't UTF-8 is no command, name or key, so it's refused as any wrong one is.
   match (verb.utf8_lossy().lower_ascii()[..], rest.utf8_lossy().words().list()[..]) {
     ("join", [name, company]) => :sign_in(:join(parse_name(name), parse_name(company)))
     ("resume", [name, key]) => :sign_in(:resume(parse_name(name), key))
+    ("referee", _) => :sign_in(:referee(parse_key(rest)))
     ("start", []) => :ruling(:start)
     ("pause", []) => :ruling(:pause)
     ("step", []) => :ruling(:step)
@@ -74,15 +69,22 @@ pub fn parse(line: [u8]) -> Request {
   }
 }
 
-// Returns the first word, and what follows it.
+// Returns the first word, and all that follows it.
 fn first_word(text: [u8]) -> ([u8], [u8]) {
   word = text.words().first() else return ("", "")
-  (word, text.trim()[word.size..].trim())
+  (word, text.trim_start()[word.size..])
 }
 
 fn parse_name(word: Str) -> Name { Name.of(word.lower_ascii()) else fail Refusal.bad_name }
 
+// The referee's key is compared exactly, so it isn't read as words.
+fn parse_key(bytes: [u8]) -> List<u8> {
+  key = bytes.trim_chars(space_or_tab)
+  if key.is_empty() { fail Refusal.usage }
+  key
+}
+
 fn parse_words(bytes: [u8]) -> Words {
-  text = bytes.utf8() else fail Refusal.bad_words
+  text = bytes.trim().utf8() else fail Refusal.bad_words
   Words.of(text) else fail Refusal.bad_words
 }

@@ -20,6 +20,7 @@ import ./map_file
 import ./orders
 import ./post
 import ./referee
+import ./requests
 import ./rider
 import ./seats
 import ./secrecy
@@ -39,9 +40,10 @@ claim never uses dispatch.Dispatch.take_answer except [orders.answer]
 
 // There's no other way to give an order or a ruling than the one that checks who is asking.
 claim never uses column.Column.obey except [orders.give]
-claim never uses orders.give except [talk.Session.respond]
-claim never uses referee.rule except [talk.Session.respond]
-claim never uses seats.replace_key except [talk.Session.respond]
+claim never uses orders.give except [requests.carry_out]
+claim never uses referee.rule except [requests.carry_out]
+claim never uses seats.replace_key except [requests.carry_out]
+claim never uses requests.carry_out except [talk.Session.respond]
 
 // Nor can what those do be done behind their backs.
 claim never uses state.State.enter_phase except [referee.rule]

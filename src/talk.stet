@@ -1,23 +1,17 @@
-// Handles one connection. A client hears of a change only once it's on disk.
+// Handles one connection, and sends its replies and events. A client hears of a change only once
+// it's on disk.
 import error
 import net
 import tasks
 import server/config
 import server/listener
-import server/rules
 import ./chronicle { EntryId }
-import ./compaction
 import ./feed
 import ./lines
-import ./orders
-import ./protocol
-import ./referee
 import ./refusal { Refusal }
-import ./replay
+import ./requests
 import ./seats { Seat }
 import ./state { database }
-import ./ticker
-import ./views
 
 const greeting =
   "* Orders Sent on Horseback. Try `map`, `who` and `help`, and then `join NAME COMPANY`.\n"
@@ -79,61 +73,27 @@ fn Session.send_events(edit self, edit connection: listener.Connection) {
   }
 }
 
-// Carries out a request, and returns the line that ends its reply.
+// Sends the reply to a request, and returns the line that is to end it.
 fn Session.respond(edit self, edit connection: listener.Connection, line: [u8]) -> Text {
-  // An order goes to the column of whoever is signed in here, if their key is still the right one.
-  claim before orders.give(state, player, _) {
-    old @seat is :player(name, key) and player == name and state.accounts.row(name)?.key == key
-  }
+  // A request is made as whoever is signed in here.
+  claim before requests.carry_out(seat, _, _, _) { seat == old @seat }
 
-  claim before referee.rule(_, _) { old @seat is :referee }
-  claim before seats.replace_key(_) { old @seat is :referee }
-  claim before views.show(_, seat, _) { seat == old @seat }
-  claim before replay.open(_, seat, _) { seat == old @seat }
-
-  @seat.check_held(database.state())
-  match protocol.parse(line) {
-    :sign_in(request) => {
-      if @seat is not :visitor { fail Refusal.signed_in }
-      (seat, welcome) = seats.sign_in(connection.socket, request, @referee_key)
-      @seat = seat
-      "OK {welcome}"
-    }
-    :ruling(ruling) => {
-      if @seat is not :referee { fail Refusal.not_referee }
-      if ruling is :step {
-        compaction.then_play(() => {
-          database.change(rules.no_caller(), (state, _) => referee.rule(edit state, :step))
-        })
-      } else {
-        database.change(rules.no_caller(), (state, _) => referee.rule(edit state, ruling))
-        ticker.ruled.wake_all()
-      }
-
+  match requests.carry_out(@seat, line, connection.socket, @referee_key) {
+    :done => "OK"
+    :shown(reply) => {
+      send_lines(edit connection, reply)
       "OK"
     }
-    :order(order) => {
-      :player(name, _) = @seat else fail Refusal.not_player
-      database.change(rules.no_caller(), (state, _) => {
-        @seat.check_held(state)  // The referee's change may have come first.
-        orders.give(edit state, name, order)
-      })
-
-      "OK"
-    }
-    :query(query) => {
-      send_lines(edit connection, views.show(database.state(), @seat, query))
-      "OK"
-    }
-    :replay(player) => {
-      var pages = replay.open(database.state(), @seat, player)
+    :replay(replay) => {
+      var pages = copy replay
       while pages.next_page(database.state()) is some(page) { send_lines(edit connection, page) }
       "OK"
     }
-    :rekey(player) => {
-      if @seat is not :referee { fail Refusal.not_referee }
-      "OK {player} can come back with: resume {player} {seats.replace_key(player)}"
+    :signed_in(seat, welcome) => {
+      @seat = seat
+      "OK {welcome}"
     }
+    :new_key(player, key) => "OK {player} can come back with: resume {player} {key}"
     :quit => {
       @is_over = true
       "OK farewell"

@@ -76,7 +76,9 @@ fn main() {
   // A turn is one change, which writes every moving rider's trail. If that were ever refused as too
   // large, the clock would stop for good. The players' quotas limit it instead.
   store_options = saved_state.Options { max_change_bytes: system.no_limit }
-  with saved_state.Store = database.open_in(data, store_options), Compactor = Save(data) {
+  with saved_state.Store = database.open_in(data, store_options),
+      Compactor = Save(data),
+      compaction.Lock = compaction.new_lock() {
     set_up_map(given_map)
     database.upkeep().run(() => serve(options.listen, options.pace, referee_key))
   }

@@ -1,5 +1,6 @@
-// A slow, plain model of the rules in NOTES.md, and a test that every player's screen agrees with
-// it. It shares only the map, the parser and the wording with the relay, and has to stay that way.
+// A slow, plain model of the rules in README.md and NOTES.md, and a test that every player's screen
+// agrees with it. It shares only the map, the parser and the wording with the relay, and has to
+// stay that way.
 import random
 import ./atlas { Atlas, Place }
 import ./chronicle { Deed, Entry, Event, Move }

@@ -1,6 +1,6 @@
-// Rules 2, 4 and 8, at any point in a game. A game that has had its meetings, deliveries and
-// captures splits in two, and one player, the spy, does different things in each. Until a sign of
-// that reaches a player or a rider, they have to see and do just the same in both.
+// Rules 2 and 4 in NOTES.md, at any point in a game. A game that has had its meetings, deliveries
+// and captures splits in two, and one player, the spy, does different things in each. Until a sign
+// of that reaches a player or a rider, they have to see and do just the same in both.
 import random
 import ./atlas { Place }
 import ./dispatch { Dispatch }
